@@ -1,0 +1,26 @@
+// The state of the interface, and what the student can do to it. There are no ports here.
+import ./phrase { Bol }
+
+pub data App {
+  phrase: List<Bol> = [],
+  // How many of the phrase's bols come before the place where the next one is typed.
+  cursor: Size = 0,
+}
+
+pub fn App.type_bol(edit self, bol: Bol) {
+  @phrase.insert(@cursor, bol)
+  @cursor += 1
+}
+
+pub fn App.erase_before_cursor(edit self) {
+  if @cursor == 0 { return }
+  @cursor -= 1
+  @erase_at_cursor()
+}
+
+pub fn App.erase_at_cursor(edit self) {
+  if @cursor < @phrase.size { @phrase.remove(@cursor) }
+}
+
+// The cursor stops at either end of the phrase.
+pub fn App.move_cursor(edit self, to: Int) { @cursor = to.clamp(0, @phrase.size) }

@@ -1,0 +1,32 @@
+// A student at a terminal, for the tests that press keys and read the screen.
+import extra/term_ui as ui
+import extra/tui { Frame }
+import ./app { App }
+import ./view
+
+pub const backspace = "\x7f"
+pub const delete = "\x1b[3~"
+pub const home = "\x1b[H"
+pub const end = "\x1b[F"
+
+pub data Student { app: App, session: ui.Session }
+
+// The student begins with an empty phrase.
+pub fn Student.new(size: (Int, Int) = (80, 24)) -> Student {
+  Student { app: App {}, session: ui.Session.new(size) }
+}
+
+pub fn Student.frame(edit self) -> Frame {
+  @session.render((edit provider) => with ui.View = edit provider { view.show(edit @app) })
+}
+
+// Presses the keys, and returns the text on the screen.
+pub fn Student.press(edit self, keys: Str) -> Text {
+  @session.send_keys(keys)
+  @frame().text()
+}
+
+pub fn screen_after(keys: Str) -> Text {
+  var student = Student.new()
+  student.press(keys)
+}

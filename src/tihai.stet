@@ -1,0 +1,95 @@
+// The arithmetic of a tihai. Time is counted in pulses, and pulse 0 is the sam of the cycle in
+// which the tihai starts. So every multiple of the cycle's length is a sam.
+import ./phrase { Bol }
+
+// These ranges aren't musical limits. They only keep the arithmetic from overflowing.
+pub type CyclePulses = Int where 1 <= it < 1 << 32
+pub type Gap = Int where 0 <= it < 1 << 32
+
+// What a tihai holds at one pulse. `repetition` is 0, 1 or 2, and `index` is a place in the phrase.
+pub type Part = outside | gap | phrase(repetition: Int, index: Size)
+
+// A phrase that's played three times from `start`, with `gap` silent pulses after the first two.
+pub type Tihai {
+  pub readonly phrase: List<Bol>,
+  pub readonly cycle_pulses: CyclePulses,
+  pub readonly start: Size,
+  pub readonly gap: Gap,
+  last_stroke: Size,
+}
+  claim @start < @cycle_pulses
+  claim is_last_stroke(@phrase, @last_stroke)
+  // No code can make a tihai that misses sam.
+  claim lands(@phrase.size, @last_stroke, @cycle_pulses, @start, @gap)
+
+pub spec fn is_last_stroke(bols: [Bol], at: Int) -> Bool {
+  0 <= at < bols.size and bols[at] != :rest and every i in at + 1..bols.size { bols[i] == :rest }
+}
+
+pub spec fn lands(size: Int, last_stroke: Int, cycle_pulses: Int, start: Int, gap: Int) -> Bool {
+  cycle_pulses > 0 and (start + size + gap + size + gap + last_stroke) % cycle_pulses == 0
+}
+
+// Returns the tihai that has this gap, since there's just one start in the cycle that suits it.
+// Returns none if the phrase has no stroke to land.
+pub fn Tihai.with_gap(bols: [Bol], cycle_pulses: CyclePulses, gap: Gap) -> Tihai? {
+  claim (result is none) == bols.all(bol => bol == :rest)
+  claim if result is some(found) {
+    found.phrase == bols and found.cycle_pulses == cycle_pulses and found.gap == gap
+  }
+
+  last_stroke = try bols.find_last_where(bol => bol != :rest)
+  pulses_before_sam = 2 * (bols.size + gap) + last_stroke
+  start = (-pulses_before_sam).floor_mod(cycle_pulses)
+  Tihai { phrase: bols, cycle_pulses, start, gap, last_stroke }
+}
+
+// The pulse of the last stroke.
+pub fn Tihai.landing(self) -> Int { @start + 2 * (@phrase.size + @gap) + @last_stroke }
+
+pub fn Tihai.part_at(self, pulse: Int) -> Part {
+  claim if result is :phrase(_, index) { index < @phrase.size }
+
+  size = @phrase.size
+  for repetition in 0..3 {
+    from = @start + repetition * (size + @gap)
+    if pulse < from {
+      return if repetition == 0 { :outside } else { :gap }
+    }
+
+    if pulse < from + size { return :phrase(repetition, pulse - from) }
+  }
+
+  :outside
+}
+
+// Returns what's recited at this pulse, which is a rest in a gap and outside the tihai.
+pub fn Tihai.bol_at(self, pulse: Int) -> Bol {
+  if @part_at(pulse) is :phrase(_, index) { @phrase[index] } else { :rest }
+}
+
+// Whatever is recited last is recited on sam.
+pub proof fn last_stroke_is_on_sam(tihai: Tihai, later: Int) {
+  claim tihai.landing() % tihai.cycle_pulses == 0
+  claim tihai.bol_at(tihai.landing()) != :rest
+  claim if later > tihai.landing() { tihai.bol_at(later) == :rest }
+}
+
+// Each bol of the phrase is recited three times, at equal distances.
+pub proof fn phrase_is_recited_thrice(tihai: Tihai, index: Size, repetition: Size) {
+  require index < tihai.phrase.size, repetition < 3
+  claim tihai.bol_at(tihai.start + repetition * (tihai.phrase.size + tihai.gap) + index)
+    == tihai.phrase[index]
+}
+
+// Nothing is recited before the start, in either gap or after the third repetition.
+pub proof fn the_rest_is_silent(tihai: Tihai, pulse: Int) {
+  spec size = tihai.phrase.size
+  spec at = pulse - tihai.start
+  claim if at < 0
+      or size <= at < size + tihai.gap
+      or 2 * size + tihai.gap <= at < 2 * (size + tihai.gap)
+      or at >= 3 * size + 2 * tihai.gap {
+    tihai.bol_at(pulse) == :rest
+  }
+}

@@ -1,0 +1,63 @@
+type SmallCycle = Int where 1 <= it <= 40
+type SmallGap = Int where 0 <= it <= 90
+
+// Writes a tihai out pulse by pulse from sam, as a student would on paper.
+fn write_out(bols: [Bol], start: Int, gap: Int) -> List<Bol> {
+  var page = List.filled(start, Bol.rest)
+  for repetition in 0..3 {
+    if repetition > 0 { page.grow_by(gap, :rest) }
+    page.extend(bols)
+  }
+
+  page
+}
+
+fn ends_on_sam(page: [Bol], cycle_pulses: Int) -> Bool {
+  page.find_last_where(bol => bol != :rest) is some(last) and last % cycle_pulses == 0
+}
+
+fn start_for(bols: [Bol], cycle_pulses: CyclePulses, gap: Gap) -> Int? {
+  Tihai.with_gap(bols, cycle_pulses, gap)?.start
+}
+
+test start_for {
+  // The first tihai in most lessons, from the ninth beat of teental.
+  [:ti, :te, :dha], 16, 0           => 8
+  [:ti, :te, :dha], 16, 1           => 6
+  // This one goes from sam to sam.
+  [:ti, :te, :ka, :ta, :dha], 16, 1 => 0
+  // This one crosses a sam on its way.
+  [:ti, :te, :ka, :ta, :dha], 7, 0  => 0
+  // A rest at the end of the phrase falls after sam.
+  [:dha, :rest], 16, 0              => 12
+  [:dha], 1, 0                      => 0
+  [:rest], 16, 0                    => none
+  [], 16, 0                         => none
+}
+
+test "a tihai matches one that's written out, and ends on sam" (
+  bols: List<Bol>,
+  cycle_pulses: SmallCycle,
+  gap: SmallGap,
+) {
+  tihai = Tihai.with_gap(bols, cycle_pulses, gap) else return
+  page = write_out(bols, tihai.start, gap)
+  expect ends_on_sam(page, cycle_pulses)
+  for pulse in -2..page.size + 2 { expect tihai.bol_at(pulse) == (page.get(pulse) else :rest) }
+}
+
+test "each pulse belongs to a repetition, a gap or neither" {
+  tihai = Tihai.with_gap([:na, :dha], 8, 1) else panic("it has strokes")
+  expect List.filled_by(10, pulse => tihai.part_at(pulse)) == [
+    :outside,
+    :phrase(0, 0),
+    :phrase(0, 1),
+    :gap,
+    :phrase(1, 0),
+    :phrase(1, 1),
+    :gap,
+    :phrase(2, 0),
+    :phrase(2, 1),
+    :outside,
+  ]
+}
