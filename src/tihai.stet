@@ -44,6 +44,88 @@ pub fn Tihai.with_gap(bols: [Bol], cycle_pulses: CyclePulses, gap: Gap) -> Tihai
   Tihai { phrase: bols, cycle_pulses, start, gap, last_stroke }
 }
 
+// What comes of a student's choice of start or gap.
+pub type Outcome = no_stroke | lands(Tihai) | misses(Miss)
+
+// A start that can't work, and the tihais that begin one pulse before it and one pulse after it.
+pub data Miss { start: Size, earlier: Tihai, later: Tihai }
+
+// Both are equally near, so this prefers the one with the shorter gap.
+pub fn Miss.nearest(self) -> Tihai {
+  if @earlier.gap < @later.gap { @earlier } else { @later }
+}
+
+pub spec fn can_work(bols: [Bol], last_stroke: Int, cycle_pulses: Int, start: Int) -> Bool {
+  any gap: Int {
+    gap >= 0 and lands(bols.size, last_stroke, cycle_pulses, start, gap)
+  }
+}
+
+pub spec fn Tihai.is_from(self, bols: [Bol], cycle_pulses: Int, start: Int) -> Bool {
+  @phrase == bols and @cycle_pulses == cycle_pulses and @start == start
+}
+
+// Returns the tihai that lands from this start with the shortest gap, or else the nearest that do.
+pub fn from_start(bols: [Bol], cycle_pulses: CyclePulses, start: Size) -> Outcome {
+  require start < cycle_pulses
+  claim (result is :no_stroke) == bols.all(bol => bol == :rest)
+  claim if result is :lands(found) {
+    found.is_from(bols, cycle_pulses, start) and every gap in 0..found.gap {
+      not lands(bols.size, found.last_stroke, cycle_pulses, start, gap)
+    }
+  }
+
+  claim if result is :misses(miss) {
+    miss.start == start
+      and not can_work(bols, miss.later.last_stroke, cycle_pulses, start)
+      and miss.earlier.is_from(bols, cycle_pulses, (start + cycle_pulses - 1) % cycle_pulses)
+      and miss.later.is_from(bols, cycle_pulses, (start + 1) % cycle_pulses)
+  }
+
+  last_stroke = bols.find_last_where(bol => bol != :rest) else return :no_stroke
+  if shortest_gap(bols.size, last_stroke, cycle_pulses, start) is some(gap) {
+    return :lands(Tihai { phrase: bols, cycle_pulses, start, gap, last_stroke })
+  }
+
+  before = if start == 0 { cycle_pulses - 1 } else { start - 1 }
+  after = if start == cycle_pulses - 1 { 0 } else { start + 1 }
+  :misses(Miss {
+    start,
+    earlier: neighbor(bols, last_stroke, cycle_pulses, before),
+    later: neighbor(bols, last_stroke, cycle_pulses, after),
+  })
+}
+
+fn neighbor(bols: [Bol], last_stroke: Size, cycle_pulses: CyclePulses, start: Size) -> Tihai {
+  proved require start < cycle_pulses and is_last_stroke(bols, last_stroke)
+  proved require (start + last_stroke) % 2 == 0
+
+  gap = shortest_gap(bols.size, last_stroke, cycle_pulses, start)
+    else panic("every other start works")
+  Tihai { phrase: bols, cycle_pulses, start, gap, last_stroke }
+}
+
+// The two gaps add an even number of pulses. So they can't make up an odd shortfall, unless the
+// cycle is odd too, and then they can reach the sam after.
+fn shortest_gap(size: Size, last_stroke: Size, cycle_pulses: CyclePulses, start: Size) -> Gap? {
+  claim (result is none) == (cycle_pulses % 2 == 0 and (start + last_stroke) % 2 == 1)
+  claim if result is some(gap) { lands(size, last_stroke, cycle_pulses, start, gap) }
+  claim every gap: Int {
+    if gap >= 0 and lands(size, last_stroke, cycle_pulses, start, gap) {
+      result is some(shortest) and shortest <= gap
+    }
+  }
+
+  shortfall = (-(start + 2 * size + last_stroke)).floor_mod(cycle_pulses)
+  if shortfall % 2 == 0 { return shortfall / 2 }
+  if cycle_pulses % 2 == 1 { (shortfall + cycle_pulses) / 2 } else { none }
+}
+
+// The gaps that land from one start are this far apart.
+pub fn Tihai.gap_spacing(self) -> Int {
+  if @cycle_pulses % 2 == 0 { @cycle_pulses / 2 } else { @cycle_pulses }
+}
+
 // The pulse of the last stroke.
 pub fn Tihai.landing(self) -> Int { @start + 2 * (@phrase.size + @gap) + @last_stroke }
 

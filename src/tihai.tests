@@ -61,3 +61,54 @@ test "each pulse belongs to a repetition, a gap or neither" {
     :outside,
   ]
 }
+
+// Tries each gap on paper.
+fn gaps_that_land(bols: [Bol], cycle_pulses: Int, start: Int) -> List<Int> {
+  gaps = List.filled_by(2 * cycle_pulses + 1, gap => gap)
+  gaps.filter(gap => ends_on_sam(write_out(bols, start, gap), cycle_pulses))
+}
+
+fn check_against_paper(bols: [Bol], cycle_pulses: CyclePulses, start: Size) {
+  gaps = gaps_that_land(bols, cycle_pulses, start)
+  match from_start(bols, cycle_pulses, start) {
+    :no_stroke => expect bols.all(bol => bol == :rest)
+    :lands(tihai) => {
+      expect tihai.start == start and tihai.gap == gaps[0]
+      expect gaps[1] == tihai.gap + tihai.gap_spacing()
+    }
+    :misses(miss) => {
+      expect gaps.is_empty()
+      expect (miss.earlier.start + 1) % cycle_pulses == start
+      expect miss.later.start == (start + 1) % cycle_pulses
+      for near in [miss.earlier, miss.later] {
+        expect near.gap == gaps_that_land(bols, cycle_pulses, near.start)[0]
+        expect miss.nearest().gap <= near.gap
+      }
+    }
+  }
+}
+
+test "every start of every small cycle agrees with trying each gap on paper" {
+  phrases: List<List<Bol>> = [
+    [],
+    [:rest, :rest],
+    [:dha],
+    [:dha, :rest],
+    [:rest, :dha],
+    [:ti, :te, :dha],
+    [:ti, :ra, :ki, :ta, :rest, :dha, :rest, :rest],
+  ]
+  for bols in phrases {
+    for cycle_pulses in 1..=17 {
+      for start in 0..cycle_pulses { check_against_paper(bols, cycle_pulses, start) }
+    }
+  }
+}
+
+test "any phrase agrees with trying each gap on paper" (
+  bols: List<Bol>,
+  cycle_pulses: SmallCycle,
+  start: u8,
+) {
+  check_against_paper(bols, cycle_pulses, Int(start) % cycle_pulses)
+}
