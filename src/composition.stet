@@ -1,0 +1,114 @@
+// All that a student has chosen, and the tihai that comes of it.
+import ./cycle { Count, Cycle }
+import ./phrase { Bol }
+import ./tihai { CyclePulses, Gap, Outcome, Tihai }
+
+// A start and a gap depend on each other. So only the one that the student chose last is held, and
+// the other is worked out afresh, which leaves nothing to go stale when the phrase changes.
+pub type Held = start(Size) | gap(Gap)
+
+pub type Composition {
+  pub phrase: List<Bol>,
+  pub readonly cycle: Cycle,
+  // The pulses in a beat.
+  pub readonly subdivision: Count,
+  // The beats in a minute.
+  pub tempo: Count,
+  pub readonly held: Held,
+}
+  claim if @held is :start(start) { start < @cycle.beats() * @subdivision }
+
+pub fn Composition.new() -> Composition {
+  Composition { phrase: [], cycle: Cycle.teental(), subdivision: 2, tempo: 60, held: :gap(0) }
+}
+
+pub fn Composition.cycle_pulses(self) -> CyclePulses {
+  claim result == @cycle.sections.sum(section => section.beats) * @subdivision
+
+  @cycle.beats() * @subdivision
+}
+
+pub spec fn Composition.is_played_by(self, tihai: Tihai) -> Bool {
+  tihai.phrase == @phrase and tihai.cycle_pulses == @cycle.beats() * @subdivision
+}
+
+// The tihai that's offered for this gap, or none if the phrase has no stroke.
+pub fn Composition.offer(self, gap: Gap) -> Tihai? {
+  claim (result is none) == @phrase.all(bol => bol == :rest)
+  claim if result is some(found) { @is_played_by(found) and found.gap == gap }
+
+  Tihai.with_gap(@phrase, @cycle_pulses(), gap)
+}
+
+pub fn Composition.outcome(self) -> Outcome {
+  claim match result {
+    :no_stroke => @phrase.all(bol => bol == :rest)
+    :lands(found) =>
+      @is_played_by(found) and (@held == :start(found.start) or @held == :gap(found.gap))
+    :misses(miss) =>
+      @held == :start(miss.start) and @is_played_by(miss.earlier) and @is_played_by(miss.later)
+  }
+
+  match @held {
+    :start(start) => tihai.from_start(@phrase, @cycle_pulses(), start)
+    :gap(gap) => if @offer(gap) is some(found) { :lands(found) } else { :no_stroke }
+  }
+}
+
+// The tihai on the grid, which is the nearest one if the chosen start can't work.
+pub fn Composition.shown(self) -> Tihai? {
+  claim if result is some(found) { @is_played_by(found) }
+
+  match @outcome() {
+    :no_stroke => none
+    :lands(found) => found
+    :misses(miss) => miss.nearest()
+  }
+}
+
+// A start that moves past either end of the cycle comes round to the other.
+pub fn Composition.move_start(edit self, pulses: Int) {
+  start = match @held {
+    :start(start) => start
+    :gap(gap) => @offer(gap)?.start else 0
+  }
+
+  @held = :start((start + pulses).floor_mod(@cycle_pulses()))
+}
+
+// Does nothing if there's no such gap, as there isn't below 0.
+pub fn Composition.change_gap(edit self, pulses: Int) {
+  current = @shown() else return
+  if Gap.of(current.gap + pulses) is some(gap) { @held = :gap(gap) }
+}
+
+// Goes on to a longer or a shorter gap that lands from the same start.
+pub fn Composition.change_gap_in_place(edit self, steps: Int) {
+  current = @shown() else return
+  @change_gap(steps * current.gap_spacing())
+}
+
+pub fn Composition.take_nearest_start(edit self) {
+  if @outcome() is :misses(miss) { @held = :start(miss.nearest().start) }
+}
+
+// A held start stays as far before sam as it was, since that's how a tihai is counted.
+pub fn Composition.set_cycle(edit self, take cycle: Cycle) {
+  claim @phrase == old @phrase
+  claim @cycle == old cycle and @subdivision == old @subdivision
+
+  if @held is :start(start) {
+    @held = :start((start - @cycle_pulses()).floor_mod(cycle.beats() * @subdivision))
+  }
+
+  @cycle = cycle
+}
+
+// A held start stays in its beat, on the last pulse that isn't later than it was.
+pub fn Composition.set_subdivision(edit self, subdivision: Count) {
+  claim @phrase == old @phrase
+  claim @subdivision == subdivision and @cycle == old @cycle
+
+  if @held is :start(start) { @held = :start(start * subdivision / @subdivision) }
+  @subdivision = subdivision
+}

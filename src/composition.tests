@@ -1,0 +1,75 @@
+// Ti te dha in teental, with one pulse to a beat.
+fn lesson() -> Composition {
+  var piece = Composition.new()
+  piece.phrase = [:ti, :te, :dha]
+  piece.set_subdivision(1)
+  piece
+}
+
+fn start_and_gap(piece: Composition) -> (Int, Int)? {
+  if piece.outcome() is :lands(found) { (found.start, found.gap) } else { none }
+}
+
+test "the start follows a held gap" {
+  var piece = lesson()
+  expect start_and_gap(piece) == (8, 0)
+  piece.change_gap(-1)
+  expect start_and_gap(piece) == (8, 0)
+  piece.change_gap(1)
+  expect start_and_gap(piece) == (6, 1)
+  piece.phrase.push(:dha)
+  expect start_and_gap(piece) == (3, 1)
+}
+
+test "the gap follows a held start" {
+  var piece = lesson()
+  piece.move_start(-8)
+  expect start_and_gap(piece) == (0, 4)
+  piece.phrase = [:ti, :te, :ka, :ta, :dha]
+  expect start_and_gap(piece) == (0, 1)
+  piece.move_start(-2)
+  expect start_and_gap(piece) == (14, 2)
+}
+
+test "a start that can't work is kept until the nearest is taken" {
+  var piece = lesson()
+  piece.move_start(-1)
+  expect piece.outcome() is :misses(miss) and (miss.earlier.start, miss.later.start) == (6, 8)
+  piece.take_nearest_start()
+  expect start_and_gap(piece) == (8, 0)
+}
+
+test "one start has longer gaps too" {
+  var piece = lesson()
+  piece.change_gap_in_place(1)
+  expect start_and_gap(piece) == (8, 8)
+  piece.change_gap_in_place(-1)
+  piece.change_gap_in_place(-1)
+  expect start_and_gap(piece) == (8, 0)
+}
+
+test "a held start keeps its distance from sam in another cycle" {
+  var piece = lesson()
+  piece.move_start(0)
+  piece.set_cycle(Cycle.parse("10"))
+  expect piece.held == :start(2)
+  piece.set_cycle(Cycle.parse("3"))
+  expect piece.held == :start(1)
+}
+
+test "a held start keeps its beat in another subdivision" {
+  var piece = lesson()
+  piece.set_subdivision(4)
+  piece.move_start(-1)
+  expect piece.held == :start(13 * 4 + 3)
+  piece.set_subdivision(3)
+  expect piece.held == :start(13 * 3 + 2)
+}
+
+test "the largest cycle, at the finest subdivision, still lands" {
+  var piece = lesson()
+  piece.set_cycle(Cycle.parse("65535"))
+  piece.set_subdivision(65_535)
+  piece.move_start(1)
+  expect start_and_gap(piece) == (65_535 * 65_535 - 7, (65_535 * 65_535 - 1) / 2)
+}
