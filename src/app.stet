@@ -1,14 +1,15 @@
 // The state of the interface, and what the student can do to it. There are no ports here.
+import ./composition { Composition }
 import ./phrase { Bol }
 
 pub data App {
-  phrase: List<Bol> = [],
+  piece: Composition = Composition.new(),
   // How many of the phrase's bols come before the place where the next one is typed.
   cursor: Size = 0,
 }
 
 pub fn App.type_bol(edit self, bol: Bol) {
-  @phrase.insert(@cursor, bol)
+  @piece.phrase.insert(@cursor, bol)
   @cursor += 1
 }
 
@@ -19,8 +20,8 @@ pub fn App.erase_before_cursor(edit self) {
 }
 
 pub fn App.erase_at_cursor(edit self) {
-  if @cursor < @phrase.size { @phrase.remove(@cursor) }
+  if @cursor < @piece.phrase.size { @piece.phrase.remove(@cursor) }
 }
 
 // The cursor stops at either end of the phrase.
-pub fn App.move_cursor(edit self, to: Int) { @cursor = to.clamp(0, @phrase.size) }
+pub fn App.move_cursor(edit self, to: Int) { @cursor = to.clamp(0, @piece.phrase.size) }

@@ -1,10 +1,12 @@
 // What each key does on the main screen.
 import extra/term_ui as ui
 import ./app { App }
+import ./composition { Composition }
 import ./phrase { Bol }
 
 pub fn handle(edit app: App) {
   phrase_keys(edit app)
+  browsing_keys(edit app.piece)
   if is_typed('q') { ui.quit() }
 }
 
@@ -20,5 +22,21 @@ fn phrase_keys(edit app: App) {
   if is_typed('[') { app.move_cursor(app.cursor - 1) }
   if is_typed(']') { app.move_cursor(app.cursor + 1) }
   if ui.is_pressed(:home) { app.move_cursor(0) }
-  if ui.is_pressed(:end) { app.move_cursor(app.phrase.size) }
+  if ui.is_pressed(:end) { app.move_cursor(app.piece.phrase.size) }
+}
+
+fn browsing_keys(edit piece: Composition) {
+  if ui.is_pressed(:left) { piece.move_start(-1) }
+  if ui.is_pressed(:right) { piece.move_start(1) }
+  if ui.is_pressed(:left, mods: :shift) { piece.move_start(-piece.subdivision) }
+  if ui.is_pressed(:right, mods: :shift) { piece.move_start(piece.subdivision) }
+  if ui.is_pressed(:up) { piece.change_gap(-1) }
+  if ui.is_pressed(:down) { piece.change_gap(1) }
+  if ui.is_pressed(:tab) { piece.change_gap_in_place(1) }
+  if ui.is_pressed(:tab, mods: :shift) { piece.change_gap_in_place(-1) }
+  if ui.is_pressed(:enter) { piece.take_nearest_start() }
+
+  for digit in "123456789".chars {
+    if is_typed(digit) { piece.set_subdivision(Int(digit) - Int('0')) }
+  }
 }

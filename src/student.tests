@@ -6,6 +6,12 @@ import ./view
 
 pub const backspace = "\x7f"
 pub const delete = "\x1b[3~"
+pub const up = "\x1b[A"
+pub const down = "\x1b[B"
+pub const right = "\x1b[C"
+pub const left = "\x1b[D"
+pub const shift_left = "\x1b[1;2D"
+pub const shift_tab = "\x1b[Z"
 pub const home = "\x1b[H"
 pub const end = "\x1b[F"
 

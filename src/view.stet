@@ -1,22 +1,39 @@
 // The main screen.
 import extra/term_ui as ui
-import extra/tui { Frame, Run, Style }
+import extra/tui { Frame, Run }
 import ./app { App }
+import ./composition { Composition }
 import ./keys
 import ./phrase { Bol }
-
-const muted = Style { dim: true }
-const key_style = Style { color: :cyan, bold: true }
+import ./styles
+import ./tihai { Gap }
+import ./words
 
 const bols_per_row = 4
+const offer_rows = 5
 
 // This runs again after every key or timer, so the state changes only inside a handler.
 pub fn show(edit app: App) {
-  ui.label(" Land the Tihai", style: Style { bold: true })
-  ui.canvas(height: :fixed(1), (edit frame) => draw_phrase(edit frame, app.phrase, app.cursor))
+  header(app.piece)
+  ui.canvas(height: :fixed(1), (edit frame) => {
+    draw_phrase(edit frame, app.piece.phrase, app.cursor)
+  })
+
   ui.spacer()
-  bol_keys()
+  ui.column(padding: (1, 0), () => verdict(app.piece))
+  ui.row(() => {
+    offers(app.piece)
+    bol_keys()
+  })
+
   keys.handle(edit app)
+}
+
+fn header(piece: Composition) {
+  ui.row(gap: 2, padding: (1, 0), () => {
+    ui.label("Land the Tihai", style: styles.strong, width: :fill)
+    ui.label(words.settings(piece))
+  })
 }
 
 // A phrase that's too long for the line scrolls sideways, to keep the cursor in view.
@@ -30,21 +47,55 @@ fn draw_phrase(edit frame: Frame, bols: [Bol], cursor: Size) {
   // The cursor may go as far right as still leaves room for a few bols after it.
   cursor_column = min(before.size, max(room - 1 - min(after.size, room / 4), 0))
   first_column = label.size + cursor_column - before.size
-  frame.put(first_column, 0, before + after, Style { bold: true })
-  frame.put(0, 0, label, muted)
-  if before.size > cursor_column { frame.put(label.size - 1, 0, "…", muted) }
-  if cursor_column + after.size > room { frame.put(frame.columns - 1, 0, "…", muted) }
+  frame.put(first_column, 0, before + after, styles.strong)
+  frame.put(0, 0, label, styles.muted)
+  if before.size > cursor_column { frame.put(label.size - 1, 0, "…", styles.muted) }
+  if cursor_column + after.size > room { frame.put(frame.columns - 1, 0, "…", styles.muted) }
 
   under_cursor = if bols.get(cursor) is some(bol) { bol.written() } else { " " }
-  frame.put(label.size + cursor_column, 0, under_cursor, Style { reverse: true })
+  frame.put(label.size + cursor_column, 0, under_cursor, styles.selected)
+}
+
+// Says whether the chosen start works, and what to do next.
+fn verdict(piece: Composition) {
+  match piece.outcome() {
+    :no_stroke => {
+      ui.text("Type a phrase with the syllable keys.", style: styles.strong)
+      ui.text("It needs at least one stroke to land on sam.", style: styles.muted)
+    }
+    :lands(found) => {
+      ui.text("✓ {words.landing(found, piece.subdivision)}", style: styles.good)
+      held = if piece.held is :start(_) { "start" } else { "gap" }
+      longer = words.gaps(found.gap + found.gap_spacing())
+      ui.text("  Your {held} stays as you edit. Tab tries {longer} from here.", style: styles.muted)
+    }
+    :misses(miss) => {
+      ui.text("✗ {words.missing(miss, piece.subdivision)}", style: styles.bad)
+      ui.text("  {words.nearest(miss, piece.subdivision)}")
+    }
+  }
+}
+
+// Every gap has a start that works, so this list has no end, and shows the part around the choice.
+fn offers(piece: Composition) {
+  ui.panel("Tihais that land", width: :fill, padding: (1, 0), border_style: styles.muted, () => {
+    current = piece.shown() else return
+    first_gap = max(current.gap - offer_rows / 2, 0)
+    for row in 0..offer_rows {
+      gap = Gap.of(first_gap + row) else break
+      offer = piece.offer(gap) else panic("the phrase has a stroke")
+      style = if gap == current.gap { styles.selected } else { styles.plain }
+      ui.label(words.offer(offer, piece.subdivision), style: style)
+    }
+  })
 }
 
 fn bol_keys() {
-  ui.panel("Syllables", width: :fixed(32), padding: (1, 0), border_style: muted, () => {
+  ui.panel("Syllables", width: :fixed(32), padding: (1, 0), border_style: styles.muted, () => {
     for row in Bol.all.chunks(bols_per_row) {
       var runs = List<Run>()
       for bol in row {
-        runs.push(Run { text: "{bol.key} ", style: key_style })
+        runs.push(Run { text: "{bol.key} ", style: styles.key })
         runs.push(Run { text: bol.name.pad_end(5) })
       }
 

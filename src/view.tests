@@ -1,4 +1,6 @@
-import ./student { Student, backspace, delete, end, home, screen_after }
+import ./student {
+  Student, backspace, delete, down, end, home, left, right, screen_after, shift_left, shift_tab, up,
+}
 
 fn phrase_after(keys: Str) -> Text { screen_after(keys).lines()[1].trim() }
 
@@ -27,6 +29,47 @@ test "a long phrase scrolls to the cursor" {
   expect phrase_after(keys).contains("…") and phrase_after(keys).ends_with("na tun")
   expect phrase_after(keys + home).starts_with("Phrase (62)  dhin na")
   expect phrase_after(keys + home).ends_with("…")
+}
+
+// Ti te dha, with one pulse to a beat.
+const lesson = "1ied"
+
+test "a phrase with no stroke has no tihai" {
+  screen = screen_after(each("", "--", "{down}{left}\t\r"))
+  expect screen.contains("It needs at least one stroke") and not screen.contains("gap 0")
+}
+
+test "the list of tihais is browsed by gap" {
+  var student = Student.new()
+  screen = student.press(lesson)
+  expect screen.contains("✓ From beat 9, with no gaps, the last dha lands on sam.")
+  expect screen.contains("gap 1   from beat 7") and screen.contains("gap 4   from beat 1 ")
+
+  expect student.press(down.repeat(6) + up).contains("✓ From beat 15, with gaps of 5 pulses")
+  expect ui.highlighted_text(student.frame()).contains("gap 5   from beat 15      crosses 1 sam")
+}
+
+test "the start is moved by a pulse or by a beat" {
+  expect screen_after(lesson + left + left).contains("✓ From beat 7, with gaps of 1 pulse,")
+  expect screen_after("4ied{right}{right}").contains("✓ From beat 15+2/4, with gaps of 31 pulses")
+  expect screen_after("4ied{shift_left}").contains("✓ From beat 14, with gaps of 2 pulses")
+}
+
+test "Tab goes through the gaps of one start" {
+  expect screen_after("{lesson}\t\t{shift_tab}").contains("✓ From beat 9, with gaps of 8 pulses")
+}
+
+test "a start that can't work is said to, and the nearest are shown" {
+  var student = Student.new()
+  screen = student.press(lesson + left)
+  expect screen.contains("✗ A start on beat 8 can't work") and not screen.contains("✓")
+  expect screen.contains("Enter takes the nearest: beat 9, gap 0. As near: beat 7, gap 1.")
+  expect student.press("\r").contains("✓ From beat 9, with no gaps")
+}
+
+test "a digit sets the subdivision, and the phrase stays" {
+  screen = screen_after("{lesson}{left}7")
+  expect screen.contains("7 pulses a beat") and screen.contains("Phrase (3)  ti te dha")
 }
 
 test "a screen of any size can be drawn" (columns: u8, rows: u8) {
