@@ -6,6 +6,8 @@ pub data App {
   piece: Composition = Composition.new(),
   // How many of the phrase's bols come before the place where the next one is typed.
   cursor: Size = 0,
+  // A pulse on the grid's top line, if the student has scrolled it by hand.
+  scrolled_to: Int? = none,
 }
 
 pub fn App.type_bol(edit self, bol: Bol) {
@@ -25,3 +27,6 @@ pub fn App.erase_at_cursor(edit self) {
 
 // The cursor stops at either end of the phrase.
 pub fn App.move_cursor(edit self, to: Int) { @cursor = to.clamp(0, @piece.phrase.size) }
+
+// Call this when the tihai has changed, to bring it back into view.
+pub fn App.look_afresh(edit self) { @scrolled_to = none }

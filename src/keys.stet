@@ -4,9 +4,16 @@ import ./app { App }
 import ./composition { Composition }
 import ./phrase { Bol }
 
+// The two rows at the foot of the screen.
+pub const composing_hints = [("←→", "start"), ("↑↓", "gap"), ("1-9", "pulses")]
+pub const other_hints = [("[ ]", "cursor"), ("Bksp", "erase"), ("q", "quit")]
+
 pub fn handle(edit app: App) {
+  before = app.piece
   phrase_keys(edit app)
   browsing_keys(edit app.piece)
+  if app.piece != before { app.look_afresh() }
+
   if is_typed('q') { ui.quit() }
 }
 

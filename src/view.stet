@@ -3,7 +3,9 @@ import extra/term_ui as ui
 import extra/tui { Frame, Run }
 import ./app { App }
 import ./composition { Composition }
+import ./grid { Scene }
 import ./keys
+import ./layout { Layout }
 import ./phrase { Bol }
 import ./styles
 import ./tihai { Gap }
@@ -19,12 +21,15 @@ pub fn show(edit app: App) {
     draw_phrase(edit frame, app.piece.phrase, app.cursor)
   })
 
-  ui.spacer()
+  ui.with_size((columns, rows) => beat_grid(edit app, columns, rows))
   ui.column(padding: (1, 0), () => verdict(app.piece))
   ui.row(() => {
     offers(app.piece)
     bol_keys()
   })
+
+  hints(keys.composing_hints)
+  hints(keys.other_hints)
 
   keys.handle(edit app)
 }
@@ -54,6 +59,36 @@ fn draw_phrase(edit frame: Frame, bols: [Bol], cursor: Size) {
 
   under_cursor = if bols.get(cursor) is some(bol) { bol.written() } else { " " }
   frame.put(label.size + cursor_column, 0, under_cursor, styles.selected)
+}
+
+// The grid, above a row with its legend. Its keys are here because they depend on its size.
+fn beat_grid(edit app: App, columns: Size, rows: Size) {
+  scene = Scene.new(app.piece)
+  lines = Layout.new(columns, max(rows - 1, 0), app.piece.cycle.beats(), app.piece.subdivision)
+  (first, last) = scene.span()
+  top = if app.scrolled_to is some(at) { lines.line_of(at) } else { lines.top_line(first, last) }
+  ui.canvas((edit frame) => scene.draw(edit frame, lines, top))
+
+  above = max(top - lines.line_of(first), 0)
+  below = max(lines.line_of(last) - (top + lines.visible_lines - 1), 0)
+  ui.row(gap: 2, padding: (1, 0), () => {
+    ui.styled_text(grid.legend(), wraps: false, width: :fill)
+    if above > 0 {
+      ui.label("PgUp ▲ {above.with_noun("line", "lines")}", style: styles.key)
+    }
+
+    if below > 0 {
+      ui.label("PgDn ▼ {below.with_noun("line", "lines")}", style: styles.key)
+    }
+  })
+
+  if ui.is_pressed(:page_up) {
+    app.scrolled_to = lines.first_pulse(top - min(above, lines.visible_lines))
+  }
+
+  if ui.is_pressed(:page_down) {
+    app.scrolled_to = lines.first_pulse(top + min(below, lines.visible_lines))
+  }
 }
 
 // Says whether the chosen start works, and what to do next.
@@ -102,4 +137,14 @@ fn bol_keys() {
       ui.styled_text(runs, wraps: false)
     }
   })
+}
+
+fn hints(pairs: [(Str, Str)]) {
+  var runs = List<Run>()
+  for (key, action) in pairs {
+    runs.push(Run { text: " {key} ", style: styles.key })
+    runs.push(Run { text: "{action} " })
+  }
+
+  ui.styled_text(runs)
 }

@@ -1,0 +1,126 @@
+// Draws the beat grid. Each of its lines is a ruler of beats above a row of cells, one to a pulse.
+import extra/tui { Frame, Run, Style }
+import ./composition { Composition }
+import ./cycle { Count, Cycle }
+import ./layout { Layout }
+import ./styles
+import ./tihai { Tihai }
+
+// What's on the grid.
+pub data Scene {
+  cycle: Cycle,
+  subdivision: Count,
+  tihai: Tihai?,
+  // The pulse of a chosen start that can't work.
+  missed_start: Int?,
+}
+
+pub fn Scene.new(piece: Composition) -> Scene {
+  // The miss is drawn beside the nearest start, even if that's on the other side of a sam.
+  missed_start: Int? = if piece.outcome() is :misses(miss) {
+    drawn = miss.nearest()
+    if drawn == miss.later { drawn.start - 1 } else { drawn.start + 1 }
+  } else {
+    none
+  }
+
+  Scene { cycle: piece.cycle, subdivision: piece.subdivision, tihai: piece.shown(), missed_start }
+}
+
+// The first and the last pulse that the student needs to see.
+pub fn Scene.span(self) -> (Int, Int) {
+  drawn = @tihai else return (0, 0)
+  (min(drawn.start, @missed_start else drawn.start), drawn.landing())
+}
+
+pub fn Scene.draw(self, edit frame: Frame, layout: Layout, top_line: Int) {
+  for visible in 0..layout.visible_lines {
+    first = layout.first_pulse(top_line + visible)
+    for pulse in first..layout.first_pulse(top_line + visible + 1) {
+      column = layout.column_of(pulse - first)
+      cell = Cell {
+        column,
+        row: visible * layout.line_rows,
+        columns: layout.column_of(pulse - first + 1) - column,
+        rows: layout.line_rows,
+      }
+
+      @draw_ruler(edit frame, cell, pulse)
+      @draw_pulse(edit frame, cell, pulse)
+    }
+  }
+}
+
+// A pulse's part of the screen. Its top row is the ruler, and its first column is a bar line.
+data Cell { column: Int, row: Int, columns: Int, rows: Int }
+
+fn Cell.middle_row(self) -> Int { @row + @rows / 2 }
+
+fn Cell.fill(self, edit frame: Frame, text: Str, style: Style) {
+  width = max(@columns - 1, 0)
+  for row in @row + 1..@row + @rows { frame.put(@column + 1, row, " ".repeat(width), style) }
+  indent = max(width - text.char_count(), 0) / 2
+  frame.put(@column + 1 + indent, @middle_row(), text, style)
+}
+
+fn Cell.bar_line(self, edit frame: Frame, top: Str, side: Str, style: Style) {
+  frame.put(@column, @row, top, style)
+  for row in @row + 1..@row + @rows { frame.put(@column, row, side, style) }
+}
+
+fn Scene.draw_ruler(self, edit frame: Frame, cell: Cell, pulse: Int) {
+  frame.put(cell.column, cell.row, "─".repeat(cell.columns), styles.muted)
+  if pulse.floor_mod(@subdivision) != 0 { return }
+
+  beat = pulse.floor_div(@subdivision).floor_mod(@cycle.beats())
+  if @cycle.mark(beat) is some(mark) {
+    style = if beat == 0 { styles.good } else { styles.strong }
+    cell.bar_line(edit frame, "╥", "║", style)
+    frame.put_row(cell.column + 1, cell.row, [
+      Run { text: "{beat + 1} ", style },
+      Run { text: if beat == 0 and cell.columns > 7 { "X sam" } else { mark }, style: styles.mark },
+    ])
+  } else {
+    cell.bar_line(edit frame, "┬", "│", styles.muted)
+    frame.put(cell.column + 1, cell.row, "{beat + 1}", styles.plain)
+  }
+}
+
+fn Scene.draw_pulse(self, edit frame: Frame, cell: Cell, pulse: Int) {
+  (text, style) = @content(pulse)
+  cell.fill(edit frame, text, style)
+  if @missed_start == pulse { frame.put(cell.column, cell.middle_row(), "✗", styles.miss) }
+}
+
+// Capitals mark each repetition and the last stroke, so that they show without color too.
+fn Scene.content(self, pulse: Int) -> (Text, Style) {
+  drawn = @tihai else return ("·", styles.muted)
+  match drawn.part_at(pulse) {
+    :outside if @missed_start == pulse => ("no", styles.miss)
+    :outside => ("·", styles.muted)
+    :gap => ("~", styles.plain)
+    :phrase(repetition, index) => {
+      bol = drawn.phrase[index].written()
+      style = styles.repetitions[repetition]
+      if pulse == drawn.landing() { return (bol.upper_ascii(), Style { ..style, bold: true }) }
+      (if index == 0 { bol[..1].upper_ascii() + bol[1..] } else { bol }, style)
+    }
+  }
+}
+
+// The key to the colors.
+pub fn legend() -> List<Run> {
+  var runs = List<Run>()
+  for repetition, name in ["1st", "2nd", "3rd"] {
+    runs.push(Run { text: " {name} ", style: styles.repetitions[repetition] })
+    runs.push(Run { text: " " })
+  }
+
+  runs.push(Run { text: " ~ gap", style: styles.muted })
+  for (mark, meaning) in [("X", "sam"), ("2", "clap"), ("0", "khali")] {
+    runs.push(Run { text: "  {mark} ", style: styles.mark })
+    runs.push(Run { text: meaning, style: styles.muted })
+  }
+
+  runs
+}

@@ -1,0 +1,84 @@
+import ./phrase { Bol }
+import ./student { Student, down, left, page_down, page_up, screen_after }
+
+type Few = Int where 1 <= it <= 9
+type ShortPhrase = List<Bol> where it.size <= 12
+
+// Ti te dha, with one pulse to a beat.
+const lesson = "1ied"
+
+test "the lesson's tihai is drawn under its beats" {
+  expect screen_after(lesson + down).lines()[2..6].map(line => line.trim_end()) == [
+    "╥1 X─┬2───┬3───┬4───╥5 2─┬6───┬7───┬8───╥9 0─┬10──┬11──┬12──╥13 3┬14──┬15──┬16──",
+    "║ ·  │ ·  │ ·  │ ·  ║ ·  │ ·  │ Ti │ te ║dha │ ~  │ Ti │ te ║dha │ ~  │ Ti │ te",
+    "╥1 X─┬2───┬3───┬4───╥5 2─┬6───┬7───┬8───╥9 0─┬10──┬11──┬12──╥13 3┬14──┬15──┬16──",
+    "║DHA │ ·  │ ·  │ ·  ║ ·  │ ·  │ ·  │ ·  ║ ·  │ ·  │ ·  │ ·  ║ ·  │ ·  │ ·  │ ·",
+  ]
+}
+
+test "each repetition has a color of its own" {
+  var student = Student.new()
+  _ = student.press(lesson + down)
+  rows = student.frame().runs()
+  cells = (rows[3] + rows[5]).filter(run => run.style.background != :usual)
+  expect cells.map(run => run.style.background)
+    == [:cyan, :cyan, :cyan, :yellow, :yellow, :yellow, :green, :green, :green]
+}
+
+test "a start that can't work is marked beside the nearest that can" {
+  expect screen_after(lesson + left).contains("│ ·  ✗ no ║ Ti │ te │dha")
+
+  // The chosen start is the last beat of the cycle, and the nearest is the sam after it.
+  lines = screen_after(lesson + left.repeat(9)).lines()
+  expect lines[3].trim_end().ends_with("✗ no") and lines[5].starts_with("║ Ti │ te │dha")
+}
+
+test "a long tihai is scrolled by pages, and an edit goes back to its start" {
+  var student = Student.new()
+  opening = student.press("4u" + "n".repeat(60) + "h")
+  expect opening.contains("Tun") and opening.contains("PgDn ▼ 8 lines")
+  expect student.press(page_down).contains("PgUp ▲ 5 lines  PgDn ▼ 3 lines")
+  ending = student.press(page_down + page_down)
+  expect ending.contains("║DHIN") and not ending.contains("PgDn")
+  expect student.press(page_up.repeat(3)) == opening
+  expect not student.press(page_down + down).contains("PgUp")
+}
+
+// Reads the screen as a student would, knowing only that a cell is five columns wide.
+test "the grid has the phrase three times, with equal gaps, and its last stroke under X" (
+  bols: ShortPhrase,
+  beats: Few,
+  subdivision: Few,
+  gap: Few?,
+) {
+  if bols.all(bol => bol == :rest) { return }
+  var piece = Composition.new()
+  piece.phrase = bols
+  piece.set_cycle(Cycle.parse("{beats}"))
+  piece.set_subdivision(subdivision)
+  piece.change_gap(gap else 0)
+
+  // Each line is one cycle.
+  columns = 5 * beats * subdivision
+  line_count = 3 + 54 / (beats * subdivision)
+  var frame = Frame.new((columns, 2 * line_count))
+  lines = Layout { ..Layout.new(columns, 2, beats, subdivision), visible_lines: line_count }
+  Scene.new(piece).draw(edit frame, lines, 0)
+
+  var heard = List<Text>(), last_ruler = ""
+  rows = frame.text().lines().map(row => row.pad_end(columns).char_list())
+  for line in rows.chunks(2) {
+    for column in 0..columns by 5 {
+      text = line[1][column + 1..column + 5].map(char => "{char}").join("").trim().lower_ascii()
+      if text != "·" { heard.push(text) }
+      if text is not "·" | "~" | "-" {
+        last_ruler = line[0][column..column + 4].map(char => "{char}").join("")
+      }
+    }
+  }
+
+  once = bols.map(bol => if bol == :rest { "-" } else { "{bol.name}" })
+  pause = List.filled(gap else 0, "~").map(mark => "{mark}")
+  expect heard == once + pause + once + pause + once
+  expect last_ruler == "╥1 X"
+}
