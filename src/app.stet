@@ -1,6 +1,9 @@
 // The state of the interface, and what the student can do to it. There are no ports here.
 import ./composition { Composition }
+import ./cycle { Count, Cycle }
 import ./phrase { Bol }
+
+pub type Dialog = cycle | subdivision
 
 pub data App {
   piece: Composition = Composition.new(),
@@ -8,6 +11,10 @@ pub data App {
   cursor: Size = 0,
   // A pulse on the grid's top line, if the student has scrolled it by hand.
   scrolled_to: Int? = none,
+  dialog: Dialog? = none,
+  // What's in the open dialog's input, and why it was last refused.
+  typed: Text = "",
+  problem: Text = "",
 }
 
 pub fn App.type_bol(edit self, bol: Bol) {
@@ -30,3 +37,35 @@ pub fn App.move_cursor(edit self, to: Int) { @cursor = to.clamp(0, @piece.phrase
 
 // Call this when the tihai has changed, to bring it back into view.
 pub fn App.look_afresh(edit self) { @scrolled_to = none }
+
+pub fn App.open_dialog(edit self, take dialog: Dialog) {
+  (@dialog, @typed, @problem) = (dialog, "", "")
+}
+
+pub fn App.close_dialog(edit self) { @dialog = none }
+
+pub fn App.use_cycle(edit self, take chosen: Cycle) {
+  @piece.set_cycle(chosen)
+  @close_dialog()
+}
+
+// Enter with nothing typed keeps what there is, which the input shows as its placeholder.
+pub fn App.enter_cycle(edit self) {
+  if @typed.is_blank() { return @close_dialog() }
+  chosen = Cycle.parse(@typed) catch problem {
+    @problem = problem.message
+    return
+  }
+
+  @use_cycle(chosen)
+}
+
+pub fn App.enter_subdivision(edit self) {
+  if @typed.is_blank() { return @close_dialog() }
+  if @typed.trim().to_int() is some(number) and Count.of(number) is some(pulses) {
+    @piece.set_subdivision(pulses)
+    @close_dialog()
+  } else {
+    @problem = "Type a whole number from 1 to {cycle.max_count.with_commas()}."
+  }
+}

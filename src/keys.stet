@@ -5,15 +5,14 @@ import ./composition { Composition }
 import ./phrase { Bol }
 
 // The two rows at the foot of the screen.
-pub const composing_hints = [("←→", "start"), ("↑↓", "gap"), ("1-9", "pulses")]
+pub const composing_hints = [("←→", "start"), ("↑↓", "gap"), ("1-9 /", "pulses"), ("c", "cycle")]
 pub const other_hints = [("[ ]", "cursor"), ("Bksp", "erase"), ("q", "quit")]
 
 pub fn handle(edit app: App) {
-  before = app.piece
   phrase_keys(edit app)
   browsing_keys(edit app.piece)
-  if app.piece != before { app.look_afresh() }
-
+  if is_typed('c') { app.open_dialog(:cycle) }
+  if is_typed('/') { app.open_dialog(:subdivision) }
   if is_typed('q') { ui.quit() }
 }
 

@@ -14,6 +14,7 @@ pub const shift_left = "\x1b[1;2D"
 pub const shift_tab = "\x1b[Z"
 pub const page_up = "\x1b[5~"
 pub const page_down = "\x1b[6~"
+pub const escape = "\x1b"
 pub const home = "\x1b[H"
 pub const end = "\x1b[F"
 

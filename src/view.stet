@@ -3,6 +3,7 @@ import extra/term_ui as ui
 import extra/tui { Frame, Run }
 import ./app { App }
 import ./composition { Composition }
+import ./dialogs
 import ./grid { Scene }
 import ./keys
 import ./layout { Layout }
@@ -31,7 +32,10 @@ pub fn show(edit app: App) {
   hints(keys.composing_hints)
   hints(keys.other_hints)
 
+  before = app.piece
   keys.handle(edit app)
+  dialogs.show(edit app)
+  if app.piece != before { app.look_afresh() }
 }
 
 fn header(piece: Composition) {

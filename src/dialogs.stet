@@ -1,0 +1,52 @@
+// The boxes that open over the main screen. Esc closes any of them.
+import extra/term_ui as ui
+import ./app { App }
+import ./cycle { Cycle }
+import ./styles
+
+pub fn show(edit app: App) {
+  match app.dialog else return {
+    :cycle => choose_cycle(edit app)
+    :subdivision => choose_subdivision(edit app)
+  }
+}
+
+fn dialog(edit app: App, title: Str, content: fn(edit App)) {
+  ui.dialog(title, title, width: :fixed(66), () => ui.column(padding: (1, 0), () => {
+    content(edit app)
+    if not app.problem.is_empty() { ui.text(app.problem, style: styles.bad) }
+    if ui.is_pressed(:escape, help: "back") { app.close_dialog() }
+    ui.label("")
+    ui.key_help()
+  }))
+}
+
+fn choose_cycle(edit app: App) {
+  dialog(edit app, "Cycle", (edit open) => {
+    ui.text("Press t for teental, or type a cycle of your own and press Enter.")
+    ui.text(
+      "Give its beats, as in 10, or its sections, as in 2+3+(2)+3, with khali in parentheses.",
+      style: styles.muted,
+    )
+    ui.label("")
+    ui.intercept_keys(event => {
+      is_teental = event is :key(:char('t'), :plain)
+      if is_teental { open.use_cycle(Cycle.teental()) }
+      is_teental
+    })
+
+    if ui.text_input("cycle", edit open.typed, placeholder: open.piece.cycle.written()) {
+      open.enter_cycle()
+    }
+  })
+}
+
+fn choose_subdivision(edit app: App) {
+  dialog(edit app, "Subdivision", (edit open) => {
+    ui.text("Type how many pulses each beat divides into, and press Enter.")
+    ui.label("")
+    if ui.text_input("pulses", edit open.typed, placeholder: "{open.piece.subdivision}") {
+      open.enter_subdivision()
+    }
+  })
+}

@@ -1,0 +1,46 @@
+import ./phrase { Bol }
+import ./student { Student, backspace, escape, left, screen_after }
+
+test "a cycle of one's own is marked on the grid, and teental is one key away" {
+  var student = Student.new()
+  screen = student.press("1iedc2+3+(2)+3\r")
+  expect screen.contains("10 beats") and screen.contains("✓ From beat 3, with no gaps")
+  expect screen.contains("╥3 2") and screen.contains("╥6 0") and screen.contains("╥8 3")
+  expect student.press("ct").contains("Teental") and student.app.piece.phrase.size == 3
+}
+
+test "a cycle that's refused stays to be corrected" {
+  var student = Student.new()
+  expect student.press("c7+0\r").contains("Each section needs at least one beat.")
+  expect student.press("{backspace}2\r").contains("9 beats")
+}
+
+test "any subdivision can be typed" {
+  expect screen_after("ied/12\r").contains("12 pulses a beat")
+  expect screen_after("/{each("0", "-1", "65536", "two")}\r").contains("Type a whole number")
+}
+
+test "a dialog that's left changes nothing" {
+  keys = each("c7d{escape}", "c\r", "/7{escape}", "/\r")
+  expect screen_after("ied" + keys) == screen_after("ied")
+}
+
+type Change = cycle(cycle.Count) | subdivision(cycle.Count) | teental | start
+
+test "no change of cycle or subdivision touches the phrase" (
+  bols: List<Bol>,
+  changes: List<Change>,
+) {
+  var student = Student.new()
+  student.app.piece.phrase = bols
+  for change in changes.first_items(8) {
+    _ = student.press(match change {
+      :cycle(beats) => "c{beats}\r"
+      :subdivision(pulses) => "/{pulses}\r"
+      :teental => "ct"
+      :start => left
+    })
+
+    expect student.app.piece.phrase == bols and student.app.dialog is none
+  }
+}
