@@ -2,6 +2,9 @@
 import ./composition { Composition }
 import ./cycle { Count, Cycle }
 import ./phrase { Bol }
+import ./playhead { Playhead }
+
+const lead_in_beats = 4
 
 pub type Dialog = cycle | subdivision
 
@@ -11,6 +14,7 @@ pub data App {
   cursor: Size = 0,
   // A pulse on the grid's top line, if the student has scrolled it by hand.
   scrolled_to: Int? = none,
+  playhead: Playhead? = none,
   dialog: Dialog? = none,
   // What's in the open dialog's input, and why it was last refused.
   typed: Text = "",
@@ -35,8 +39,40 @@ pub fn App.erase_at_cursor(edit self) {
 // The cursor stops at either end of the phrase.
 pub fn App.move_cursor(edit self, to: Int) { @cursor = to.clamp(0, @piece.phrase.size) }
 
-// Call this when the tihai has changed, to bring it back into view.
-pub fn App.look_afresh(edit self) { @scrolled_to = none }
+// Call this after each event. If the tihai has changed, it comes back into view and the playhead
+// stops. If only the tempo has, the playhead carries on.
+pub fn App.follow_change(edit self, take before: Composition, now: Duration) {
+  if before.tempo != @piece.tempo and edit @playhead is some(running) {
+    running.set_tempo(@piece.tempo, now)
+  }
+
+  before.tempo = @piece.tempo
+  if before != @piece { (@scrolled_to, @playhead) = (none, none) }
+}
+
+pub fn App.play_or_stop(edit self, now: Duration) {
+  @scrolled_to = none
+  if @playhead is not none {
+    @playhead = none
+  } else if @piece.shown() is some(shown) {
+    first_beat = shown.start / @piece.subdivision - lead_in_beats
+    @playhead = Playhead.new(first_beat, @piece.tempo, now)
+  }
+}
+
+// The playhead rests on the last stroke until it's stopped.
+pub fn App.playing_pulse(self, now: Duration) -> Int? {
+  pulse = (try @playhead).pulse_at(now, @piece.subdivision)
+  min(pulse, (try @piece.shown()).landing())
+}
+
+pub fn App.stop_a_beat_after_sam(edit self, now: Duration) {
+  running = @playhead else return
+  shown = @piece.shown() else return
+  if running.pulse_at(now, @piece.subdivision) >= shown.landing() + @piece.subdivision {
+    @playhead = none
+  }
+}
 
 pub fn App.open_dialog(edit self, take dialog: Dialog) {
   (@dialog, @typed, @problem) = (dialog, "", "")

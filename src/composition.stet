@@ -92,6 +92,11 @@ pub fn Composition.take_nearest_start(edit self) {
   if @outcome() is :misses(miss) { @held = :start(miss.nearest().start) }
 }
 
+// Does nothing if there's no such tempo, as there isn't at 0.
+pub fn Composition.change_tempo(edit self, change: Int) {
+  if Count.of(@tempo + change) is some(tempo) { @tempo = tempo }
+}
+
 // A held start stays as far before sam as it was, since that's how a tihai is counted.
 pub fn Composition.set_cycle(edit self, take cycle: Cycle) {
   claim @phrase == old @phrase

@@ -5,6 +5,7 @@ import ./cycle { Count, Cycle }
 import ./layout { Layout }
 import ./styles
 import ./tihai { Tihai }
+import ./words
 
 // What's on the grid.
 pub data Scene {
@@ -13,9 +14,10 @@ pub data Scene {
   tihai: Tihai?,
   // The pulse of a chosen start that can't work.
   missed_start: Int?,
+  playhead: Int?,
 }
 
-pub fn Scene.new(piece: Composition) -> Scene {
+pub fn Scene.new(piece: Composition, playhead: Int? = none) -> Scene {
   // The miss is drawn beside the nearest start, even if that's on the other side of a sam.
   missed_start: Int? = if piece.outcome() is :misses(miss) {
     drawn = miss.nearest()
@@ -24,7 +26,13 @@ pub fn Scene.new(piece: Composition) -> Scene {
     none
   }
 
-  Scene { cycle: piece.cycle, subdivision: piece.subdivision, tihai: piece.shown(), missed_start }
+  Scene {
+    cycle: piece.cycle,
+    subdivision: piece.subdivision,
+    tihai: piece.shown(),
+    missed_start,
+    playhead,
+  }
 }
 
 // The first and the last pulse that the student needs to see.
@@ -88,8 +96,13 @@ fn Scene.draw_ruler(self, edit frame: Frame, cell: Cell, pulse: Int) {
 
 fn Scene.draw_pulse(self, edit frame: Frame, cell: Cell, pulse: Int) {
   (text, style) = @content(pulse)
-  cell.fill(edit frame, text, style)
-  if @missed_start == pulse { frame.put(cell.column, cell.middle_row(), "✗", styles.miss) }
+  if @playhead == pulse {
+    cell.fill(edit frame, text, styles.playhead)
+    frame.put(cell.column, cell.middle_row(), "▶", styles.strong)
+  } else {
+    cell.fill(edit frame, text, style)
+    if @missed_start == pulse { frame.put(cell.column, cell.middle_row(), "✗", styles.miss) }
+  }
 }
 
 // Capitals mark each repetition and the last stroke, so that they show without color too.
@@ -111,7 +124,7 @@ fn Scene.content(self, pulse: Int) -> (Text, Style) {
 // The key to the colors.
 pub fn legend() -> List<Run> {
   var runs = List<Run>()
-  for repetition, name in ["1st", "2nd", "3rd"] {
+  for repetition, name in words.ordinals {
     runs.push(Run { text: " {name} ", style: styles.repetitions[repetition] })
     runs.push(Run { text: " " })
   }

@@ -4,13 +4,26 @@ import ./app { App }
 import ./composition { Composition }
 import ./phrase { Bol }
 
+const tempo_step = 5
+
 // The two rows at the foot of the screen.
-pub const composing_hints = [("←→", "start"), ("↑↓", "gap"), ("1-9 /", "pulses"), ("c", "cycle")]
+pub const composing_hints = [
+  ("←→", "start"),
+  ("↑↓", "gap"),
+  ("1-9 /", "pulses"),
+  ("c", "cycle"),
+  ("Space", "recite"),
+  ("< >", "tempo"),
+]
+
 pub const other_hints = [("[ ]", "cursor"), ("Bksp", "erase"), ("q", "quit")]
 
 pub fn handle(edit app: App) {
   phrase_keys(edit app)
   browsing_keys(edit app.piece)
+  if is_typed(' ') { app.play_or_stop(ui.elapsed()) }
+  if is_typed('<') { app.piece.change_tempo(-tempo_step) }
+  if is_typed('>') { app.piece.change_tempo(tempo_step) }
   if is_typed('c') { app.open_dialog(:cycle) }
   if is_typed('/') { app.open_dialog(:subdivision) }
   if is_typed('q') { ui.quit() }

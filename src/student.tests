@@ -35,6 +35,12 @@ pub fn Student.press(edit self, keys: Str) -> Text {
   @frame().text()
 }
 
+// Lets time pass, and returns the text on the screen.
+pub fn Student.wait(edit self, time: Duration) -> Text {
+  @session.advance(time)
+  @frame().text()
+}
+
 pub fn screen_after(keys: Str) -> Text {
   var student = Student.new()
   student.press(keys)

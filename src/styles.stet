@@ -11,6 +11,7 @@ pub const bad = Style { color: :red, bold: true }
 
 // The marks for sam, the claps and khali.
 pub const mark = Style { color: :yellow, bold: true }
+pub const playhead = Style { bold: true, reverse: true }
 pub const miss = Style { color: :white, background: :red, bold: true }
 
 // These are among the eight colors that every terminal has, so that they never merge.

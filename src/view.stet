@@ -14,16 +14,22 @@ import ./words
 
 const bols_per_row = 4
 const offer_rows = 5
+const frame_time = 16ms
 
 // This runs again after every key or timer, so the state changes only inside a handler.
 pub fn show(edit app: App) {
+  now = ui.elapsed()
+  playing = app.playing_pulse(now)
   header(app.piece)
   ui.canvas(height: :fixed(1), (edit frame) => {
     draw_phrase(edit frame, app.piece.phrase, app.cursor)
   })
 
-  ui.with_size((columns, rows) => beat_grid(edit app, columns, rows))
-  ui.column(padding: (1, 0), () => verdict(app.piece))
+  ui.with_size((columns, rows) => beat_grid(edit app, playing, columns, rows))
+  ui.column(padding: (1, 0), () => {
+    if playing is some(pulse) { progress(app.piece, pulse) } else { verdict(app.piece) }
+  })
+
   ui.row(() => {
     offers(app.piece)
     bol_keys()
@@ -35,7 +41,10 @@ pub fn show(edit app: App) {
   before = app.piece
   keys.handle(edit app)
   dialogs.show(edit app)
-  if app.piece != before { app.look_afresh() }
+  app.follow_change(before, now)
+  if app.playhead is not none and ui.every("playhead", frame_time) {
+    app.stop_a_beat_after_sam(now)
+  }
 }
 
 fn header(piece: Composition) {
@@ -66,15 +75,25 @@ fn draw_phrase(edit frame: Frame, bols: [Bol], cursor: Size) {
 }
 
 // The grid, above a row with its legend. Its keys are here because they depend on its size.
-fn beat_grid(edit app: App, columns: Size, rows: Size) {
-  scene = Scene.new(app.piece)
+fn beat_grid(edit app: App, playing: Int?, columns: Size, rows: Size) {
+  scene = Scene.new(app.piece, playing)
   lines = Layout.new(columns, max(rows - 1, 0), app.piece.cycle.beats(), app.piece.subdivision)
   (first, last) = scene.span()
-  top = if app.scrolled_to is some(at) { lines.line_of(at) } else { lines.top_line(first, last) }
+  top = if playing is some(pulse) {
+    // Someone who's reciting reads ahead.
+    lines.top_line(pulse, min(lines.first_pulse(lines.line_of(pulse) + 2), last))
+  } else if app.scrolled_to is some(pulse) {
+    lines.line_of(pulse)
+  } else {
+    lines.top_line(first, last)
+  }
+
   ui.canvas((edit frame) => scene.draw(edit frame, lines, top))
 
-  above = max(top - lines.line_of(first), 0)
-  below = max(lines.line_of(last) - (top + lines.visible_lines - 1), 0)
+  // The grid follows the playhead, and can't be scrolled by hand meanwhile.
+  bottom = top + lines.visible_lines - 1
+  above = if playing is none { max(top - lines.line_of(first), 0) } else { 0 }
+  below = if playing is none { max(lines.line_of(last) - bottom, 0) } else { 0 }
   ui.row(gap: 2, padding: (1, 0), () => {
     ui.styled_text(grid.legend(), wraps: false, width: :fill)
     if above > 0 {
@@ -86,11 +105,11 @@ fn beat_grid(edit app: App, columns: Size, rows: Size) {
     }
   })
 
-  if ui.is_pressed(:page_up) {
+  if above > 0 and ui.is_pressed(:page_up) {
     app.scrolled_to = lines.first_pulse(top - min(above, lines.visible_lines))
   }
 
-  if ui.is_pressed(:page_down) {
+  if below > 0 and ui.is_pressed(:page_down) {
     app.scrolled_to = lines.first_pulse(top + min(below, lines.visible_lines))
   }
 }
@@ -113,6 +132,12 @@ fn verdict(piece: Composition) {
       ui.text("  {words.nearest(miss, piece.subdivision)}")
     }
   }
+}
+
+fn progress(piece: Composition, pulse: Int) {
+  shown = piece.shown() else panic("only a tihai is played")
+  ui.label("▶ {words.progress(shown, piece.subdivision, pulse)}", style: styles.strong)
+  ui.label("  Space stops.", style: styles.muted)
 }
 
 // Every gap has a start that works, so this list has no end, and shows the part around the choice.

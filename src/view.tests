@@ -72,6 +72,45 @@ test "a digit sets the subdivision, and the phrase stays" {
   expect screen.contains("7 pulses a beat") and screen.contains("Phrase (3)  ti te dha")
 }
 
+test "the playhead counts in, sweeps the tihai in tempo, and stops after sam" {
+  var student = Student.new()
+  expect student.press("{lesson}{down} ").contains("▶ Come in on beat 7: 4")
+  expect student.wait(3999ms).contains("▶ Come in on beat 7: 1")
+  expect student.wait(1ms).contains("▶ Ti │ te ║dha │ ~  │ Ti")
+  expect student.wait(3s).contains("▶ Gap")
+  expect student.wait(2s).contains("▶ 2nd time: te")
+  screen = student.wait(5s)
+  expect screen.contains("▶DHA") and screen.contains("▶ Sam!")
+  expect not student.wait(1s).contains("▶")
+}
+
+test "the playhead takes a new tempo in its stride" {
+  var student = Student.new()
+  _ = student.press("{lesson} ")
+  _ = student.wait(4s)
+  screen = student.press(">".repeat(12))
+  expect screen.contains("120 bpm") and screen.contains("▶ 1st time: ti")
+  expect student.wait(1s).contains("▶ 1st time: dha")
+}
+
+test "the tempo stays above 0" { expect screen_after("<".repeat(20)).contains(" 5 bpm") }
+
+test "Space or an edit stops the playhead" {
+  expect not screen_after("{lesson} {each(" ", "n", "3", "c7\r", "{down}")}").contains("▶")
+  expect not screen_after("-- ").contains("▶")
+}
+
+test "the grid follows the playhead from before the first sam to the last" {
+  var student = Student.new()
+  var screen = student.press("4" + "n".repeat(64) + " ")
+  for _ in 0..4 * 4 + 3 * 64 {
+    expect screen.lines()[2..12].any(line => line.contains("▶"))
+    screen = student.wait(250ms)
+  }
+
+  expect screen.contains("▶ Sam!")
+}
+
 test "a screen of any size can be drawn" (columns: u8, rows: u8) {
   var student = Student.new((Int(columns), Int(rows)))
   _ = student.press("dtn-dhhh[[")

@@ -3,6 +3,8 @@ import ./composition { Composition }
 import ./cycle { Count }
 import ./tihai { Miss, Tihai }
 
+pub const ordinals = ["1st", "2nd", "3rd"]
+
 // Musicians count beats from 1. A pulse between beats is a fraction, as in "beat 9+1/4".
 pub fn place(pulse: Size, subdivision: Count) -> Text {
   beat = pulse / subdivision + 1
@@ -39,6 +41,20 @@ pub fn nearest(miss: Miss, subdivision: Count) -> Text {
 
 fn start_and_gap(tihai: Tihai, subdivision: Count) -> Text {
   "{place(tihai.start, subdivision)}, gap {tihai.gap}"
+}
+
+// What's happening at the playhead.
+pub fn progress(tihai: Tihai, subdivision: Count, pulse: Int) -> Text {
+  if pulse == tihai.landing() { return "Sam!" }
+  match tihai.part_at(pulse) {
+    :outside => {
+      beats_left = tihai.start / subdivision - pulse.floor_div(subdivision)
+      count = if beats_left > 0 { "{beats_left}" } else { "and…" }
+      "Come in on {place(tihai.start, subdivision)}: {count}"
+    }
+    :gap => "Gap"
+    :phrase(repetition, index) => "{ordinals[repetition]} time: {tihai.phrase[index].written()}"
+  }
 }
 
 // One row of the list of tihais that land.
