@@ -6,12 +6,14 @@ import ./playhead { Playhead }
 
 const lead_in_beats = 4
 
-pub type Dialog = cycle | subdivision
+pub type Dialog = cycle | subdivision | starters
 
 pub data App {
   piece: Composition = Composition.new(),
   // How many of the phrase's bols come before the place where the next one is typed.
   cursor: Size = 0,
+  // The phrase that was last cleared or replaced, in case that was a slip.
+  set_aside: List<Bol>? = none,
   // A pulse on the grid's top line, if the student has scrolled it by hand.
   scrolled_to: Int? = none,
   playhead: Playhead? = none,
@@ -19,6 +21,26 @@ pub data App {
   // What's in the open dialog's input, and why it was last refused.
   typed: Text = "",
   problem: Text = "",
+  // The selected row of the open dialog's list.
+  selected: Size = 0,
+}
+
+// The program opens on a tihai, so that there's something to try at once.
+pub fn App.new() -> App {
+  var app = App {}
+  app.replace_phrase(phrase.starters[2])
+  app.piece.change_gap(3)
+  app
+}
+
+pub fn App.replace_phrase(edit self, take bols: List<Bol>) {
+  @cursor = bols.size
+  replaced = replace(edit @piece.phrase, bols)
+  if not replaced.is_empty() { @set_aside = replaced }
+}
+
+pub fn App.bring_back_phrase(edit self) {
+  if @set_aside.take() is some(bols) { @replace_phrase(bols) }
 }
 
 pub fn App.type_bol(edit self, bol: Bol) {
@@ -75,7 +97,7 @@ pub fn App.stop_a_beat_after_sam(edit self, now: Duration) {
 }
 
 pub fn App.open_dialog(edit self, take dialog: Dialog) {
-  (@dialog, @typed, @problem) = (dialog, "", "")
+  (@dialog, @typed, @problem, @selected) = (dialog, "", "", 0)
 }
 
 pub fn App.close_dialog(edit self) { @dialog = none }

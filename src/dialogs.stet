@@ -2,12 +2,14 @@
 import extra/term_ui as ui
 import ./app { App }
 import ./cycle { Cycle }
+import ./phrase
 import ./styles
 
 pub fn show(edit app: App) {
   match app.dialog else return {
     :cycle => choose_cycle(edit app)
     :subdivision => choose_subdivision(edit app)
+    :starters => choose_starter(edit app)
   }
 }
 
@@ -47,6 +49,20 @@ fn choose_subdivision(edit app: App) {
     ui.label("")
     if ui.text_input("pulses", edit open.typed, placeholder: "{open.piece.subdivision}") {
       open.enter_subdivision()
+    }
+  })
+}
+
+fn choose_starter(edit app: App) {
+  dialog(edit app, "Starter phrases", (edit open) => {
+    count = phrase.starters.size
+    open.selected = ui.list("starters", count, open.selected, height: :fixed(count), row => {
+      ui.label(phrase.written(phrase.starters[row]))
+    })
+
+    if ui.is_pressed(:enter, help: "use it (z brings yours back)") {
+      open.replace_phrase(phrase.starters[open.selected])
+      open.close_dialog()
     }
   })
 }

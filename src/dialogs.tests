@@ -1,5 +1,5 @@
 import ./phrase { Bol }
-import ./student { Student, backspace, escape, left, screen_after }
+import ./student { Student, backspace, down, escape, left, screen_after }
 
 test "a cycle of one's own is marked on the grid, and teental is one key away" {
   var student = Student.new()
@@ -23,6 +23,19 @@ test "any subdivision can be typed" {
 test "a dialog that's left changes nothing" {
   keys = each("c7d{escape}", "c\r", "/7{escape}", "/\r")
   expect screen_after("ied" + keys) == screen_after("ied")
+}
+
+test "each starter phrase can be chosen, and lands" {
+  row = each(0..phrase.starters.size)
+  var student = Student.new()
+  expect student.press("p{down.repeat(row)}\r").contains("lands on sam.")
+  expect student.app.piece.phrase == phrase.starters[row]
+}
+
+test "a phrase that's replaced or cleared can be brought back" {
+  expect screen_after("hh{each("p\r", "\x15", "\x15\x15")}zn").contains("(3)  dhin dhin na")
+  expect screen_after("hhp\rzz").contains("(3)  ti te dha")
+  expect screen_after("hhz").contains("(2)  dhin dhin")
 }
 
 type Change = cycle(cycle.Count) | subdivision(cycle.Count) | teental | start

@@ -16,7 +16,13 @@ pub const composing_hints = [
   ("< >", "tempo"),
 ]
 
-pub const other_hints = [("[ ]", "cursor"), ("Bksp", "erase"), ("q", "quit")]
+pub const other_hints = [
+  ("[ ]", "cursor"),
+  ("Bksp", "erase"),
+  ("^U", "clear"),
+  ("p", "phrases"),
+  ("q", "quit"),
+]
 
 pub fn handle(edit app: App) {
   phrase_keys(edit app)
@@ -38,6 +44,9 @@ fn phrase_keys(edit app: App) {
 
   if ui.is_pressed(:backspace) { app.erase_before_cursor() }
   if ui.is_pressed(:delete) { app.erase_at_cursor() }
+  if ui.is_pressed(:char('u'), mods: :ctrl) { app.replace_phrase([]) }
+  if is_typed('z') { app.bring_back_phrase() }
+  if is_typed('p') { app.open_dialog(:starters) }
   if is_typed('[') { app.move_cursor(app.cursor - 1) }
   if is_typed(']') { app.move_cursor(app.cursor + 1) }
   if ui.is_pressed(:home) { app.move_cursor(0) }

@@ -21,7 +21,7 @@ test "q quits, and the terminal is put back" {
   // Only what changes is sent to the terminal, so it takes an emulator to read the screen.
   var pane = tui.Pane.new(80, 24, 0)
   _ = pane.push(Stdout.out.cut_bytes("\x1b[?1049l").0)
-  expect pane.frame(0).text().contains("Phrase (1)  tin")
+  expect pane.frame(0).text().contains("ti ra ki ta dha tin")
 }
 
 test "Ctrl-C isn't a success" {

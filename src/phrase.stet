@@ -31,6 +31,20 @@ pub fn Bol.written(self) -> Str {
 
 pub fn written(phrase: [Bol]) -> Text { phrase.map(bol => bol.written()).join(" ") }
 
+// Phrases for a student to begin from, the easiest first.
+pub const starters: List<List<Bol>> = [
+  [:ti, :te, :dha],
+  [:dha, :tin, :na, :dha],
+  [:ti, :ra, :ki, :ta, :dha],
+  [:dha, :ge, :tin, :na, :dha],
+  [:kat, :rest, :ti, :te, :dha],
+  [:dha, :rest, :dha, :rest, :dha],
+  [:dha, :ti, :dha, :ge, :tun, :na, :dha],
+  [:ti, :te, :ka, :ta, :ga, :di, :ge, :ne, :dha],
+  [:dhe, :re, :dhe, :re, :ki, :ta, :ta, :ka, :dha],
+  [:dha, :rest, :ti, :ra, :ki, :ta, :ta, :ka, :ta, :rest, :ti, :ra, :ki, :ta, :dha],
+]
+
 test "each bol has a key of its own" {
   bol = each(Bol.all)
   expect Bol.all.count(other => other.key == bol.key) == 1

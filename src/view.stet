@@ -118,7 +118,10 @@ fn beat_grid(edit app: App, playing: Int?, columns: Size, rows: Size) {
 fn verdict(piece: Composition) {
   match piece.outcome() {
     :no_stroke => {
-      ui.text("Type a phrase with the syllable keys.", style: styles.strong)
+      ui.text(
+        "Type a phrase with the syllable keys, or press p for a starter.",
+        style: styles.strong,
+      )
       ui.text("It needs at least one stroke to land on sam.", style: styles.muted)
     }
     :lands(found) => {

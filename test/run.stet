@@ -28,9 +28,9 @@ fn main() {
   :started(child) = exec.start(program, options) else panic("it didn't start")
   terminal = Exec.stream(child, :input) else panic("it has no terminal")
   var screen = tui.Pane.new(80, 24, 0)
-  wait_for(terminal, edit screen, "Phrase (0)")
-  terminal.add("dtn".bytes)
-  wait_for(terminal, edit screen, "dha tin na")
+  wait_for(terminal, edit screen, "lands on sam")
+  terminal.add("\x15dtn".bytes)
+  wait_for(terminal, edit screen, "(3)  dha tin na")
   terminal.add("q".bytes)
 
   // Read to the end, since it can't end while the terminal's buffer is full.
