@@ -1,4 +1,5 @@
 // All that a student has chosen, and the tihai that comes of it.
+import json { Json }
 import ./cycle { Count, Cycle }
 import ./phrase { Bol }
 import ./tihai { CyclePulses, Gap, Outcome, Tihai }
@@ -17,6 +18,8 @@ pub type Composition {
   pub readonly held: Held,
 }
   claim if @held is :start(start) { start < @cycle.beats() * @subdivision }
+
+pub Composition is Json { is_saved = true }
 
 pub fn Composition.new() -> Composition {
   Composition { phrase: [], cycle: Cycle.teental(), subdivision: 2, tempo: 60, held: :gap(0) }

@@ -1,4 +1,5 @@
 // A rhythmic cycle, or taal, and how a student writes one.
+import json { Json }
 
 // This isn't a musical limit. It only keeps the arithmetic from overflowing.
 pub const max_count = 65_535
@@ -11,6 +12,8 @@ pub data Section { beats: Count, is_khali: Bool = false }
 
 pub type Cycle { pub readonly sections: List<Section> }
   claim 1 <= @sections.sum(section => section.beats) <= max_count
+
+pub Cycle is Json
 
 pub table Problem | message: Str {
   not_a_number    | "Write a number of beats, or sections such as 2+3+(2)+3."

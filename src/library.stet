@@ -1,0 +1,56 @@
+// The folder of saved compositions, which has a JSON file for each.
+import io
+import json
+import ./composition { Composition }
+
+const extension = ".json"
+
+// The name of a composition is that of its file, which mustn't be hidden or in another folder.
+pub type Name = Text where is_name(it)
+
+fn is_name(text: Str) -> Bool {
+  not text.is_blank()
+    and not text.starts_with(".")
+    and not text.chars.any(char => char == '/' or char.is_unsafe_to_print())
+}
+
+// The name is in use for something that the student hasn't agreed to replace.
+pub data NameTaken {}
+
+// What a save may replace.
+pub type Replacing = nothing | only(Composition) | anything
+
+fn encode(piece: Composition) -> Text { json.pretty(json.encode(piece)) }
+
+fn decode(saved: [u8]) -> Composition { json.decode_saved<Composition>(saved) }
+
+pub proof fn reads_back(piece: Composition) {
+  claim (decode(encode(piece)) catch _ { none }) == piece
+}
+
+// The file is checked and written in one turn, since another window may be saving under this name.
+pub fn save(folder: Path, name: Name, piece: Composition, replacing: Replacing) {
+  io.make_folders(folder)
+  io.update("{folder}/{name}{extension}", wait: 2s, contents => {
+    if contents is some(saved) and not may_replace(saved, replacing) { fail NameTaken {} }
+    encode(piece).into_bytes()
+  })
+}
+
+fn may_replace(saved: [u8], replacing: Replacing) -> Bool {
+  match replacing {
+    :nothing => false
+    :only(known) => (decode(saved) catch _ { return false }) == known
+    :anything => true
+  }
+}
+
+pub fn open(folder: Path, name: Name) -> Composition {
+  decode(io.read("{folder}/{name}{extension}"))
+}
+
+// The folder isn't there until the first save.
+pub fn names(folder: Path) -> List<Name> {
+  files = io.list_names(folder) catch io.Error { reason: :missing, .. } { return [] }
+  files.filter_map(file => Name.of(try file.strip_suffix(extension)))
+}

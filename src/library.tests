@@ -1,0 +1,92 @@
+import sim
+import system { FakeDisk, FakeLog }
+import tasks
+import ./cycle
+
+with Fs, Disk, FileInfo, FileControl = FakeDisk.new(), Log = FakeLog.new()
+
+// A file as this version writes it, with every part of the format.
+const jhaptal: Str = embed "../test/jhaptal.json"
+
+fn at_tempo(tempo: cycle.Count) -> Composition {
+  var piece = Composition.new()
+  piece.tempo = tempo
+  piece
+}
+
+test "any composition reopens as it was saved" (piece: Composition) {
+  save("songs", "first one", piece, :nothing)
+  expect open("songs", "first one") == piece
+}
+
+test "a file is read" {
+  io.save("./old.json", jhaptal)
+  piece = open(".", "old")
+  expect piece.phrase == [:ti, :rest, :dha] and piece.cycle.written() == "2+3+(2)+3"
+  expect (piece.subdivision, piece.tempo) == (2, 75) and piece.held == :start(19)
+}
+
+test "a file that's been edited out of range is refused" {
+  (good, bad) = each(
+    ("19", "20"),
+    ("19", "-1"),
+    (`"start": 19`, `"gap": -1`),
+    (`"subdivision": 2`, `"subdivision": 0`),
+    ("75", "0"),
+    (`"beats": 3`, `"beats": 65535`),
+    (`"dha"`, `"boom"`),
+    (`"tempo"`, `"swing": 1, "tempo"`),
+  )
+  io.save("./old.json", jhaptal.replace(good, bad))
+  expect open(".", "old") fails json.Error { .. }
+}
+
+test "a save replaces only what it's allowed to" {
+  save("songs", "a", at_tempo(1), :nothing)
+  expect save("songs", "a", at_tempo(2), :nothing) fails NameTaken {}
+  expect save("songs", "a", at_tempo(2), :only(at_tempo(9))) fails NameTaken {}
+  expect open("songs", "a").tempo == 1
+
+  save("songs", "a", at_tempo(2), :only(at_tempo(1)))
+  expect open("songs", "a").tempo == 2
+  save("songs", "a", at_tempo(3), :anything)
+  expect open("songs", "a").tempo == 3
+
+  io.save("songs/list.json", "milk")
+  expect save("songs", "list", at_tempo(2), :only(at_tempo(1))) fails NameTaken {}
+}
+
+test "of three windows that save over one composition at once, just one succeeds" {
+  save("songs", "a", at_tempo(1), :nothing)
+  simulate(only: [], () => {
+    saved = tasks.map([2, 3, 4], tempo => {
+      save("songs", "a", at_tempo(tempo), :only(at_tempo(1))) catch NameTaken(_) { return 0 }
+      tempo
+    })
+
+    expect saved.filter(tempo => tempo > 0) == [open("songs", "a").tempo]
+  })
+}
+
+test "a power cut leaves the old composition or the new one" {
+  save("songs", "a", at_tempo(1), :nothing)
+  Disk.power_loss_after = each(0..10)
+  var is_saved = true
+  save("songs", "a", at_tempo(2), :anything) catch _ { is_saved = false }
+  Disk.restart(each(0..10))
+  tempo = open("songs", "a").tempo
+  expect tempo == 2 or (tempo == 1 and not is_saved)
+}
+
+test "only compositions are listed" {
+  expect names("songs").is_empty()
+  save("songs", "b", at_tempo(1), :nothing)
+  save("songs", "तिहाई", at_tempo(1), :nothing)
+  io.save("songs/notes.txt", "")
+  io.save("songs/.hidden.json", "")
+  expect names("songs") == ["b", "तिहाई"]
+}
+
+test "a name can't leave the folder or hide" {
+  expect Name.of(each("", " ", "../a", "a/b", ".a", "a\nb")) is none
+}
