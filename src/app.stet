@@ -1,15 +1,20 @@
 // The state of the interface, and what the student can do to it. There are no ports here.
 import ./composition { Composition }
 import ./cycle { Count, Cycle }
+import ./library { Name }
 import ./phrase { Bol }
 import ./playhead { Playhead }
 
 const lead_in_beats = 4
 
-pub type Dialog = cycle | subdivision | starters
+pub type Dialog = cycle | subdivision | starters | save | replace(Name) | open(List<Name>)
+
+// A composition as it was when it was last opened or saved.
+pub data Saved { name: Name, piece: Composition }
 
 pub data App {
   piece: Composition = Composition.new(),
+  saved: Saved? = none,
   // How many of the phrase's bols come before the place where the next one is typed.
   cursor: Size = 0,
   // The phrase that was last cleared or replaced, in case that was a slip.
@@ -17,6 +22,8 @@ pub data App {
   // A pulse on the grid's top line, if the student has scrolled it by hand.
   scrolled_to: Int? = none,
   playhead: Playhead? = none,
+  // Shown for a moment at the foot of the screen.
+  notice: Text = "",
   dialog: Dialog? = none,
   // What's in the open dialog's input, and why it was last refused.
   typed: Text = "",
@@ -98,6 +105,11 @@ pub fn App.stop_a_beat_after_sam(edit self, now: Duration) {
 
 pub fn App.open_dialog(edit self, take dialog: Dialog) {
   (@dialog, @typed, @problem, @selected) = (dialog, "", "", 0)
+}
+
+pub fn App.ask_for_name(edit self) {
+  @open_dialog(:save)
+  if @saved is some(saved) { @typed = saved.name }
 }
 
 pub fn App.close_dialog(edit self) { @dialog = none }

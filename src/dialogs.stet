@@ -2,14 +2,21 @@
 import extra/term_ui as ui
 import ./app { App }
 import ./cycle { Cycle }
+import ./library { Name }
 import ./phrase
+import ./saving
 import ./styles
 
-pub fn show(edit app: App) {
+const max_list_rows = 10
+
+pub fn show(edit app: App, folder: Path) {
   match app.dialog else return {
     :cycle => choose_cycle(edit app)
     :subdivision => choose_subdivision(edit app)
     :starters => choose_starter(edit app)
+    :save => ask_for_name(edit app, folder)
+    :replace(name) => confirm_replacing(edit app, folder, name)
+    :open(names) => choose_saved(edit app, folder, names)
   }
 }
 
@@ -64,5 +71,37 @@ fn choose_starter(edit app: App) {
       open.replace_phrase(phrase.starters[open.selected])
       open.close_dialog()
     }
+  })
+}
+
+fn ask_for_name(edit app: App, folder: Path) {
+  dialog(edit app, "Save", (edit open) => {
+    ui.text("Name this composition, and press Enter.")
+    ui.label("")
+    if ui.text_input("name", edit open.typed) { saving.save_as_typed(edit open, folder) }
+  })
+}
+
+// The key is a capital, so that a syllable that's typed ahead can't answer.
+fn confirm_replacing(edit app: App, folder: Path, name: Name) {
+  dialog(edit app, "Replace?", (edit open) => {
+    ui.text("Something else is already saved as {name}.")
+    if ui.is_pressed(:char('R'), help: "replace it") {
+      saving.save(edit open, folder, name, :anything)
+    }
+  })
+}
+
+fn choose_saved(edit app: App, folder: Path, names: [Name]) {
+  dialog(edit app, "Open", (edit open) => {
+    if names.is_empty() {
+      if open.problem.is_empty() { ui.text("Nothing has been saved yet.") }
+      return
+    }
+
+    height = ui.Length.fixed(min(names.size, max_list_rows))
+    open.selected =
+      ui.list("saved", names.size, open.selected, height: height, row => { ui.label(names[row]) })
+    if ui.is_pressed(:enter, help: "open") { saving.open(edit open, folder, names[open.selected]) }
   })
 }

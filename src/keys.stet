@@ -3,6 +3,7 @@ import extra/term_ui as ui
 import ./app { App }
 import ./composition { Composition }
 import ./phrase { Bol }
+import ./saving
 
 const tempo_step = 5
 
@@ -21,10 +22,12 @@ pub const other_hints = [
   ("Bksp", "erase"),
   ("^U", "clear"),
   ("p", "phrases"),
+  ("s", "save"),
+  ("o", "open"),
   ("q", "quit"),
 ]
 
-pub fn handle(edit app: App) {
+pub fn handle(edit app: App, folder: Path) {
   phrase_keys(edit app)
   browsing_keys(edit app.piece)
   if is_typed(' ') { app.play_or_stop(ui.elapsed()) }
@@ -32,6 +35,8 @@ pub fn handle(edit app: App) {
   if is_typed('>') { app.piece.change_tempo(tempo_step) }
   if is_typed('c') { app.open_dialog(:cycle) }
   if is_typed('/') { app.open_dialog(:subdivision) }
+  if is_typed('s') { app.ask_for_name() }
+  if is_typed('o') { saving.list(edit app, folder) }
   if is_typed('q') { ui.quit() }
 }
 

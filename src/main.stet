@@ -1,25 +1,37 @@
-// tihai
+// tihai [FOLDER]
 //
 // A composer of tihais that fills the terminal.
 import cli
 import io
 import screen_io { ScreenIo }
+import settings
 import terminal
 import extra/term_ui as ui
 import ./app { App }
 import ./view
 
 // Finds the starts and gaps that land a thrice-repeated tabla phrase on sam.
-data Options is cli.Cli {}
+data Options {
+  folder: cli.File?,  // where compositions are saved (default: ~/.local/share/tihai)
+}
+
+Options is cli.Cli { folder as "FOLDER" }
 
 // How long the program has to finish after a signal such as SIGTERM.
 const time_to_stop = 5s
 
+fn library_folder(options: Options) -> Path {
+  if options.folder is some(chosen) { return chosen.path() }
+  settings.path("XDG_DATA_HOME/tihai")
+    else settings.path("HOME/.local/share/tihai")
+    else fail settings.invalid("HOME", "it isn't set, so name a folder for your compositions")
+}
+
 // Takes over the terminal, runs the view until it ends, and then puts the terminal back.
-fn run_on_screen(edit app: App) -> ui.Ending {
+fn run_on_screen(edit app: App, folder: Path) -> ui.Ending {
   (ending, received) = terminal.full_screen(time_to_stop, screen => with ScreenIo = screen.io() {
     ui.run(edit app, (edit draft, edit provider) => with ui.View = edit provider {
-      view.show(edit draft)
+      view.show(edit draft, folder)
     })
   })
 
@@ -29,9 +41,10 @@ fn run_on_screen(edit app: App) -> ui.Ending {
 }
 
 fn main() -> u8 {
-  _ = cli.read<Options>("tihai") catch e { return cli.report(e) }
+  options = cli.read<Options>("tihai") catch e { return cli.report(e) }
+  folder = library_folder(options) catch e { return io.report(2, "tihai: {e}") }
   var app = App.new()
-  ending = run_on_screen(edit app) catch e {
+  ending = run_on_screen(edit app, folder) catch e {
     return io.report(1, "tihai: can't use the terminal: {e}")
   }
 

@@ -26,7 +26,7 @@ pub fn Student.new(size: (Int, Int) = (80, 24)) -> Student {
 }
 
 pub fn Student.frame(edit self) -> Frame {
-  @session.render((edit provider) => with ui.View = edit provider { view.show(edit @app) })
+  @session.render((edit provider) => with ui.View = edit provider { view.show(edit @app, "songs") })
 }
 
 // Presses the keys, and returns the text on the screen.

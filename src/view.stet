@@ -15,12 +15,13 @@ import ./words
 const bols_per_row = 4
 const offer_rows = 5
 const frame_time = 16ms
+const notice_time = 3s
 
 // This runs again after every key or timer, so the state changes only inside a handler.
-pub fn show(edit app: App) {
+pub fn show(edit app: App, folder: Path) {
   now = ui.elapsed()
   playing = app.playing_pulse(now)
-  header(app.piece)
+  header(app)
   ui.canvas(height: :fixed(1), (edit frame) => {
     draw_phrase(edit frame, app.piece.phrase, app.cursor)
   })
@@ -36,21 +37,27 @@ pub fn show(edit app: App) {
   })
 
   hints(keys.composing_hints)
-  hints(keys.other_hints)
+  if app.notice.is_empty() { hints(keys.other_hints) } else { notice(edit app) }
 
   before = app.piece
-  keys.handle(edit app)
-  dialogs.show(edit app)
+  keys.handle(edit app, folder)
+  dialogs.show(edit app, folder)
   app.follow_change(before, now)
   if app.playhead is not none and ui.every("playhead", frame_time) {
     app.stop_a_beat_after_sam(now)
   }
 }
 
-fn header(piece: Composition) {
+fn header(app: App) {
+  title = match app.saved {
+    none => "Land the Tihai"
+    some(saved) if saved.piece == app.piece => saved.name
+    some(saved) => "{saved.name} (edited)"
+  }
+
   ui.row(gap: 2, padding: (1, 0), () => {
-    ui.label("Land the Tihai", style: styles.strong, width: :fill)
-    ui.label(words.settings(piece))
+    ui.label(title, style: styles.strong, width: :fill)
+    ui.label(words.settings(app.piece))
   })
 }
 
@@ -169,6 +176,11 @@ fn bol_keys() {
       ui.styled_text(runs, wraps: false)
     }
   })
+}
+
+fn notice(edit app: App) {
+  ui.label(" {app.notice}", style: styles.good)
+  if ui.after(app.notice, notice_time) { app.notice.clear() }
 }
 
 fn hints(pairs: [(Str, Str)]) {

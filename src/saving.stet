@@ -1,0 +1,61 @@
+// Saving and reopening, as the student asks for them. A failure is shown in the dialog, which stays
+// open, so nothing on the screen is lost.
+import io
+import json
+import ./app { App, Saved }
+import ./library { Name, NameTaken, Replacing }
+
+// Saves under the name that was typed. If that would replace anything but the version that this
+// window last opened or saved, it asks first.
+pub fn save_as_typed(edit app: App, folder: Path) {
+  name = Name.of(app.typed.trim()) else {
+    app.problem = "A name can't be blank, begin with a dot or have a slash."
+    return
+  }
+
+  replacing: Replacing = if app.saved is some(saved) and saved.name == name {
+    :only(saved.piece)
+  } else {
+    :nothing
+  }
+
+  save(edit app, folder, name, replacing)
+}
+
+pub fn save(edit app: App, folder: Path, name: Name, replacing: Replacing) {
+  library.save(folder, name, app.piece, replacing) catch e {
+    match e {
+      NameTaken(_) => app.open_dialog(:replace(name))
+      io.Error(failure) => app.problem = "Not saved: {failure}"
+    }
+
+    return
+  }
+
+  app.saved = Saved { name, piece: app.piece }
+  app.notice = "Saved as {name}."
+  app.close_dialog()
+}
+
+pub fn list(edit app: App, folder: Path) {
+  names = library.names(folder) catch e {
+    app.open_dialog(:open([]))
+    app.problem = "Can't list the compositions: {e}"
+    return
+  }
+
+  app.open_dialog(:open(names))
+}
+
+pub fn open(edit app: App, folder: Path, name: Name) {
+  piece = library.open(folder, name) catch e {
+    app.problem = match e {
+      io.Error(failure) => "Can't open {name}: {failure}"
+      json.Error(failure) => "{name} isn't a valid composition: {failure}"
+    }
+
+    return
+  }
+
+  app = App { piece, cursor: piece.phrase.size, saved: Saved { name, piece } }
+}

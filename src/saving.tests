@@ -1,0 +1,72 @@
+import system { FakeDisk, FakeLog }
+import ./student { Student, down, escape, left, screen_after }
+
+with Fs, Disk, FileInfo, FileControl = FakeDisk.new(), Log = FakeLog.new()
+
+const clear_input = "\x15"
+
+test "a composition reopens in a later sitting just as it was" {
+  var student = Student.new()
+  expect student.press("3ie-dc2+3+(2)+3\r>{left}slesson one\r").contains("Saved as lesson one.")
+  screen = student.wait(3s)
+  expect screen.starts_with(" lesson one ") and screen.contains("can't work")
+  expect screen_after("o\r") == screen
+}
+
+test "saving again under one's own name doesn't ask" {
+  var student = Student.new()
+  expect student.press("dsa\rn").starts_with(" a (edited)")
+  expect not student.press("s\r").contains("(edited)")
+  expect library.open("songs", "a").phrase == [:dha, :na]
+}
+
+test "another composition is replaced only after R" {
+  _ = screen_after("dsa\r")
+  var student = Student.new()
+  expect student.press("nsb\rs{clear_input}a\r").contains("already saved as a.")
+  _ = student.press("ry\r{escape}")
+  expect library.open("songs", "a").phrase == [:dha]
+  _ = student.press("s{clear_input}a\rR")
+  expect library.open("songs", "a").phrase == [:na]
+}
+
+test "what another window has saved meanwhile isn't replaced without asking" {
+  var first = Student.new(), second = Student.new()
+  _ = first.press("dsa\r")
+  _ = second.press("o\rns\r")
+  expect first.press("ts\r").contains("already saved as a.")
+  expect library.open("songs", "a").phrase == [:dha, :na]
+}
+
+test "the composition to open is chosen from a list" {
+  expect screen_after("o\r").contains("Nothing has been saved yet.")
+  _ = screen_after("dsa\r")
+  _ = screen_after("hsb\r")
+  expect screen_after("o{down}\rn").contains("(2)  dhin na")
+}
+
+test "a bad name is refused" {
+  expect screen_after("ds{each("", "  ", "../a", ".a")}\r").contains("A name can't be")
+  expect Fs.files.is_empty()
+}
+
+test "a save that fails says so, and can be tried again" {
+  var student = Student.new()
+  Fs.free_bytes = 0
+  expect student.press("dsa\r").contains("Not saved") and student.app.saved is none
+  Fs.free_bytes = 1 << 20
+  expect student.press("\r").contains("Saved as a.")
+}
+
+test "a file that isn't a composition is reported, and changes nothing" {
+  io.make_folders("songs")
+  io.save("songs/list.json", "milk")
+  var student = Student.new()
+  expect student.press("o\r").contains("list isn't a valid composition")
+  expect student.press(escape) == screen_after("")
+}
+
+test "a folder that can't be listed is reported" {
+  io.save("songs", "")
+  expect screen_after("o").contains("Can't list the compositions")
+}
