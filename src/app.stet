@@ -7,7 +7,17 @@ import ./playhead { Playhead }
 
 const lead_in_beats = 4
 
-pub type Dialog = cycle | subdivision | starters | save | replace(Name) | open(List<Name>)
+pub type Dialog =
+  | cycle
+  | subdivision
+  | starters
+  | save
+  | replace(Name)
+  | open(List<Name>)
+  | unsaved(Leaving)
+
+// The ways to leave the composition that's on the screen.
+pub type Leaving = quit | open
 
 // A composition as it was when it was last opened or saved.
 pub data Saved { name: Name, piece: Composition }
@@ -25,6 +35,8 @@ pub data App {
   // Shown for a moment at the foot of the screen.
   notice: Text = "",
   dialog: Dialog? = none,
+  // What the student was about to do before stopping to save.
+  after_saving: Leaving? = none,
   // What's in the open dialog's input, and why it was last refused.
   typed: Text = "",
   problem: Text = "",
@@ -38,6 +50,11 @@ pub fn App.new() -> App {
   app.replace_phrase(phrase.starters[2])
   app.piece.change_gap(3)
   app
+}
+
+pub fn App.has_unsaved_work(self) -> Bool {
+  if @saved is some(saved) { return @piece != saved.piece }
+  not @piece.phrase.is_empty() and @piece != App.new().piece
 }
 
 pub fn App.replace_phrase(edit self, take bols: List<Bol>) {
@@ -112,7 +129,7 @@ pub fn App.ask_for_name(edit self) {
   if @saved is some(saved) { @typed = saved.name }
 }
 
-pub fn App.close_dialog(edit self) { @dialog = none }
+pub fn App.close_dialog(edit self) { (@dialog, @after_saving) = (none, none) }
 
 pub fn App.use_cycle(edit self, take chosen: Cycle) {
   @piece.set_cycle(chosen)

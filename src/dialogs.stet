@@ -1,6 +1,6 @@
 // The boxes that open over the main screen. Esc closes any of them.
 import extra/term_ui as ui
-import ./app { App }
+import ./app { App, Leaving }
 import ./cycle { Cycle }
 import ./library { Name }
 import ./phrase
@@ -16,6 +16,7 @@ pub fn show(edit app: App, folder: Path) {
     :starters => choose_starter(edit app)
     :save => ask_for_name(edit app, folder)
     :replace(name) => confirm_replacing(edit app, folder, name)
+    :unsaved(leaving) => confirm_leaving(edit app, folder, leaving)
     :open(names) => choose_saved(edit app, folder, names)
   }
 }
@@ -89,6 +90,19 @@ fn confirm_replacing(edit app: App, folder: Path, name: Name) {
     if ui.is_pressed(:char('R'), help: "replace it") {
       saving.save(edit open, folder, name, :anything)
     }
+  })
+}
+
+// This key is a capital for the same reason.
+fn confirm_leaving(edit app: App, folder: Path, leaving: Leaving) {
+  dialog(edit app, "Not saved", (edit open) => {
+    ui.text("This composition has changes that aren't saved.")
+    if ui.is_pressed(:char('s'), help: "save first") {
+      open.ask_for_name()
+      open.after_saving = leaving
+    }
+
+    if ui.is_pressed(:char('D'), help: "discard them") { saving.leave(edit open, folder, leaving) }
   })
 }
 

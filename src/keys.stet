@@ -36,8 +36,8 @@ pub fn handle(edit app: App, folder: Path) {
   if is_typed('c') { app.open_dialog(:cycle) }
   if is_typed('/') { app.open_dialog(:subdivision) }
   if is_typed('s') { app.ask_for_name() }
-  if is_typed('o') { saving.list(edit app, folder) }
-  if is_typed('q') { ui.quit() }
+  if is_typed('o') { saving.ask_to_leave(edit app, folder, :open) }
+  if is_typed('q') { saving.ask_to_leave(edit app, folder, :quit) }
 }
 
 fn is_typed(char: Char) -> Bool { ui.is_pressed(:char(char)) }

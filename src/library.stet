@@ -20,7 +20,7 @@ pub data NameTaken {}
 // What a save may replace.
 pub type Replacing = nothing | only(Composition) | anything
 
-fn encode(piece: Composition) -> Text { json.pretty(json.encode(piece)) }
+pub fn encode(piece: Composition) -> Text { json.pretty(json.encode(piece)) }
 
 fn decode(saved: [u8]) -> Composition { json.decode_saved<Composition>(saved) }
 
@@ -35,6 +35,17 @@ pub fn save(folder: Path, name: Name, piece: Composition, replacing: Replacing) 
     if contents is some(saved) and not may_replace(saved, replacing) { fail NameTaken {} }
     encode(piece).into_bytes()
   })
+}
+
+// Saves work that would otherwise be lost, under the first name of its kind that's free.
+pub fn rescue(folder: Path, piece: Composition) -> Name {
+  var number = 0
+  loop {
+    number += 1
+    name: Name = "unsaved {number}"
+    save(folder, name, piece, :nothing) catch NameTaken(_) { continue }
+    return name
+  }
 }
 
 fn may_replace(saved: [u8], replacing: Replacing) -> Bool {

@@ -8,6 +8,7 @@ import settings
 import terminal
 import extra/term_ui as ui
 import ./app { App }
+import ./library
 import ./view
 
 // Finds the starts and gaps that land a thrice-repeated tabla phrase on sam.
@@ -40,16 +41,31 @@ fn run_on_screen(edit app: App, folder: Path) -> ui.Ending {
   ending
 }
 
+// For an ending that gave no chance to ask, such as Ctrl-C or a window that was closed.
+fn keep_unsaved_work(app: App, folder: Path) {
+  if not app.has_unsaved_work() { return }
+  name = library.rescue(folder, app.piece) catch e {
+    Console.print(library.encode(app.piece))
+    return Log.line("tihai: can't save your composition, so it's printed above: {e}")
+  }
+
+  Log.line("tihai: your composition was saved as {name}")
+}
+
 fn main() -> u8 {
   options = cli.read<Options>("tihai") catch e { return cli.report(e) }
   folder = library_folder(options) catch e { return io.report(2, "tihai: {e}") }
   var app = App.new()
   ending = run_on_screen(edit app, folder) catch e {
+    keep_unsaved_work(app, folder)
     return io.report(1, "tihai: can't use the terminal: {e}")
   }
 
   match ending {
     :quit => 0
-    :interrupted => 130  // as a shell reports Ctrl-C
+    :interrupted => {
+      keep_unsaved_work(app, folder)
+      130  // as a shell reports Ctrl-C
+    }
   }
 }

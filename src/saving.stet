@@ -2,7 +2,8 @@
 // open, so nothing on the screen is lost.
 import io
 import json
-import ./app { App, Saved }
+import extra/term_ui as ui
+import ./app { App, Leaving, Saved }
 import ./library { Name, NameTaken, Replacing }
 
 // Saves under the name that was typed. If that would replace anything but the version that this
@@ -34,10 +35,27 @@ pub fn save(edit app: App, folder: Path, name: Name, replacing: Replacing) {
 
   app.saved = Saved { name, piece: app.piece }
   app.notice = "Saved as {name}."
+  next = app.after_saving
   app.close_dialog()
+  if next is some(leaving) { leave(edit app, folder, leaving) }
 }
 
-pub fn list(edit app: App, folder: Path) {
+pub fn ask_to_leave(edit app: App, folder: Path, leaving: Leaving) {
+  if app.has_unsaved_work() {
+    app.open_dialog(:unsaved(leaving))
+  } else {
+    leave(edit app, folder, leaving)
+  }
+}
+
+pub fn leave(edit app: App, folder: Path, leaving: Leaving) {
+  match leaving {
+    :quit => ui.quit()
+    :open => list(edit app, folder)
+  }
+}
+
+fn list(edit app: App, folder: Path) {
   names = library.names(folder) catch e {
     app.open_dialog(:open([]))
     app.problem = "Can't list the compositions: {e}"

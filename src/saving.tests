@@ -70,3 +70,40 @@ test "a folder that can't be listed is reported" {
   io.save("songs", "")
   expect screen_after("o").contains("Can't list the compositions")
 }
+
+test "with nothing to lose, q quits at once" {
+  var student = Student.new()
+  student.app = App.new()
+  _ = student.press(each("q", " q", "dsa\rq"))
+  expect student.session.has_quit()
+}
+
+test "unsaved work is left only after D" {
+  var student = Student.new()
+  expect student.press("hqdq\r").contains("aren't saved") and not student.session.has_quit()
+  expect student.press("{escape}").contains("(1)  dhin")
+  _ = student.press("qD")
+  expect student.session.has_quit() and Fs.files.is_empty()
+}
+
+test "work can be saved on the way out" {
+  var student = Student.new()
+  _ = student.press("hqsa\r")
+  expect student.session.has_quit() and library.open("songs", "a").phrase == [:dhin]
+}
+
+test "a save on the way out that fails or is called off doesn't quit" {
+  var student = Student.new()
+  Fs.free_bytes = 0
+  _ = student.press("hqsa\r{escape}")
+  Fs.free_bytes = 1 << 20
+  expect student.press("sa\r").contains("Saved as a.") and not student.session.has_quit()
+}
+
+test "opening another composition asks about unsaved work too" {
+  var student = Student.new()
+  expect student.press("dsa\rno").contains("aren't saved")
+  expect student.press("D\r").contains("(1)  dha")
+  expect student.press("hos{clear_input}b\r\r").contains("(1)  dha")
+  expect library.open("songs", "b").phrase == [:dha, :dhin]
+}

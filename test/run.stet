@@ -31,7 +31,7 @@ fn main() {
   wait_for(terminal, edit screen, "lands on sam")
   terminal.add("\x15dtn".bytes)
   wait_for(terminal, edit screen, "(3)  dha tin na")
-  terminal.add("q".bytes)
+  terminal.add("qD".bytes)
 
   // Read to the end, since it can't end while the terminal's buffer is full.
   while tasks.limit_waits(10s, () => terminal.next()) is not none {}
