@@ -11,6 +11,7 @@ pub type Dialog =
   | cycle
   | subdivision
   | starters
+  | help
   | save
   | replace(Name)
   | open(List<Name>)

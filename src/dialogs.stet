@@ -2,6 +2,7 @@
 import extra/term_ui as ui
 import ./app { App, Leaving }
 import ./cycle { Cycle }
+import ./help
 import ./library { Name }
 import ./phrase
 import ./saving
@@ -14,6 +15,7 @@ pub fn show(edit app: App, folder: Path) {
     :cycle => choose_cycle(edit app)
     :subdivision => choose_subdivision(edit app)
     :starters => choose_starter(edit app)
+    :help => dialog(edit app, "Keys", (edit _open) => help.page())
     :save => ask_for_name(edit app, folder)
     :replace(name) => confirm_replacing(edit app, folder, name)
     :unsaved(leaving) => confirm_leaving(edit app, folder, leaving)
@@ -33,7 +35,7 @@ fn dialog(edit app: App, title: Str, content: fn(edit App)) {
 
 fn choose_cycle(edit app: App) {
   dialog(edit app, "Cycle", (edit open) => {
-    ui.text("Press t for teental, or type a cycle of your own and press Enter.")
+    ui.text("Press t for teental, or type your own and press Enter.")
     ui.text(
       "Give its beats, as in 10, or its sections, as in 2+3+(2)+3, with khali in parentheses.",
       style: styles.muted,

@@ -101,7 +101,11 @@ fn Scene.draw_pulse(self, edit frame: Frame, cell: Cell, pulse: Int) {
     frame.put(cell.column, cell.middle_row(), "▶", styles.strong)
   } else {
     cell.fill(edit frame, text, style)
-    if @missed_start == pulse { frame.put(cell.column, cell.middle_row(), "✗", styles.miss) }
+
+    // If the nearest tihai covers the missed start, the cross goes beside its syllable.
+    if @missed_start == pulse and style != styles.miss {
+      frame.put(cell.column, cell.middle_row(), "✗", styles.miss)
+    }
   }
 }
 
@@ -109,7 +113,7 @@ fn Scene.draw_pulse(self, edit frame: Frame, cell: Cell, pulse: Int) {
 fn Scene.content(self, pulse: Int) -> (Text, Style) {
   drawn = @tihai else return ("·", styles.muted)
   match drawn.part_at(pulse) {
-    :outside if @missed_start == pulse => ("no", styles.miss)
+    :outside if @missed_start == pulse => ("✗", styles.miss)
     :outside => ("·", styles.muted)
     :gap => ("~", styles.plain)
     :phrase(repetition, index) => {

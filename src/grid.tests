@@ -1,5 +1,5 @@
 import ./phrase { Bol }
-import ./student { Student, down, left, page_down, page_up, screen_after }
+import ./student { Student, down, left, page_down, page_up, right, screen_after }
 
 type Few = Int where 1 <= it <= 9
 type ShortPhrase = List<Bol> where it.size <= 12
@@ -26,11 +26,12 @@ test "each repetition has a color of its own" {
 }
 
 test "a start that can't work is marked beside the nearest that can" {
-  expect screen_after(lesson + left).contains("│ ·  ✗ no ║ Ti │ te │dha")
+  expect screen_after(lesson + left).contains("│ ·  │ ✗  ║ Ti │ te │dha")
+  expect screen_after(lesson + right).contains("║ Ti ✗ te │dha")
 
   // The chosen start is the last beat of the cycle, and the nearest is the sam after it.
   lines = screen_after(lesson + left.repeat(9)).lines()
-  expect lines[3].trim_end().ends_with("✗ no") and lines[5].starts_with("║ Ti │ te │dha")
+  expect lines[3].trim_end().ends_with("│ ✗") and lines[5].starts_with("║ Ti │ te │dha")
 }
 
 test "a long tihai is scrolled by pages, and an edit goes back to its start" {

@@ -7,26 +7,6 @@ import ./saving
 
 const tempo_step = 5
 
-// The two rows at the foot of the screen.
-pub const composing_hints = [
-  ("←→", "start"),
-  ("↑↓", "gap"),
-  ("1-9 /", "pulses"),
-  ("c", "cycle"),
-  ("Space", "recite"),
-  ("< >", "tempo"),
-]
-
-pub const other_hints = [
-  ("[ ]", "cursor"),
-  ("Bksp", "erase"),
-  ("^U", "clear"),
-  ("p", "phrases"),
-  ("s", "save"),
-  ("o", "open"),
-  ("q", "quit"),
-]
-
 pub fn handle(edit app: App, folder: Path) {
   phrase_keys(edit app)
   browsing_keys(edit app.piece)
@@ -35,6 +15,7 @@ pub fn handle(edit app: App, folder: Path) {
   if is_typed('>') { app.piece.change_tempo(tempo_step) }
   if is_typed('c') { app.open_dialog(:cycle) }
   if is_typed('/') { app.open_dialog(:subdivision) }
+  if is_typed('?') { app.open_dialog(:help) }
   if is_typed('s') { app.ask_for_name() }
   if is_typed('o') { saving.ask_to_leave(edit app, folder, :open) }
   if is_typed('q') { saving.ask_to_leave(edit app, folder, :quit) }

@@ -1,10 +1,11 @@
 // The main screen.
 import extra/term_ui as ui
-import extra/tui { Frame, Run }
+import extra/tui { Frame }
 import ./app { App }
 import ./composition { Composition }
 import ./dialogs
 import ./grid { Scene }
+import ./help
 import ./keys
 import ./layout { Layout }
 import ./phrase { Bol }
@@ -12,7 +13,6 @@ import ./styles
 import ./tihai { Gap }
 import ./words
 
-const bols_per_row = 4
 const offer_rows = 5
 const frame_time = 16ms
 const notice_time = 3s
@@ -20,8 +20,22 @@ const notice_time = 3s
 // This runs again after every key or timer, so the state changes only inside a handler.
 pub fn show(edit app: App, folder: Path) {
   now = ui.elapsed()
-  playing = app.playing_pulse(now)
-  header(app)
+  ui.with_size((columns, rows) => {
+    screen(edit app, app.playing_pulse(now), is_roomy: columns >= 72 and rows >= 20)
+  })
+
+  before = app.piece
+  keys.handle(edit app, folder)
+  dialogs.show(edit app, folder)
+  app.follow_change(before, now)
+  if app.playhead is not none and ui.every("playhead", frame_time) {
+    app.stop_a_beat_after_sam(now)
+  }
+}
+
+// A small terminal keeps its room for the grid, and leaves the rest to the page of keys.
+fn screen(edit app: App, playing: Int?, is_roomy: Bool) {
+  if is_roomy { header(app) } else { ui.label(" {words.settings(app.piece)}") }
   ui.canvas(height: :fixed(1), (edit frame) => {
     draw_phrase(edit frame, app.piece.phrase, app.cursor)
   })
@@ -31,21 +45,18 @@ pub fn show(edit app: App, folder: Path) {
     if playing is some(pulse) { progress(app.piece, pulse) } else { verdict(app.piece) }
   })
 
-  ui.row(() => {
-    offers(app.piece)
-    bol_keys()
-  })
+  if is_roomy {
+    ui.row(() => {
+      offers(app.piece)
+      ui.panel("Syllables", width: :fixed(32), padding: (1, 0), border_style: styles.muted, () => {
+        help.syllables(per_row: 4)
+      })
+    })
 
-  hints(keys.composing_hints)
-  if app.notice.is_empty() { hints(keys.other_hints) } else { notice(edit app) }
-
-  before = app.piece
-  keys.handle(edit app, folder)
-  dialogs.show(edit app, folder)
-  app.follow_change(before, now)
-  if app.playhead is not none and ui.every("playhead", frame_time) {
-    app.stop_a_beat_after_sam(now)
+    help.hints(help.composing)
   }
+
+  if app.notice.is_empty() { help.hints(help.others) } else { notice(edit app) }
 }
 
 fn header(app: App) {
@@ -152,43 +163,25 @@ fn progress(piece: Composition, pulse: Int) {
 
 // Every gap has a start that works, so this list has no end, and shows the part around the choice.
 fn offers(piece: Composition) {
-  ui.panel("Tihais that land", width: :fill, padding: (1, 0), border_style: styles.muted, () => {
-    current = piece.shown() else return
-    first_gap = max(current.gap - offer_rows / 2, 0)
-    for row in 0..offer_rows {
-      gap = Gap.of(first_gap + row) else break
-      offer = piece.offer(gap) else panic("the phrase has a stroke")
-      style = if gap == current.gap { styles.selected } else { styles.plain }
-      ui.label(words.offer(offer, piece.subdivision), style: style)
-    }
-  })
-}
-
-fn bol_keys() {
-  ui.panel("Syllables", width: :fixed(32), padding: (1, 0), border_style: styles.muted, () => {
-    for row in Bol.all.chunks(bols_per_row) {
-      var runs = List<Run>()
-      for bol in row {
-        runs.push(Run { text: "{bol.key} ", style: styles.key })
-        runs.push(Run { text: bol.name.pad_end(5) })
+  ui.panel(
+    "Tihais that land (gaps in pulses)",
+    width: :fill,
+    padding: (1, 0),
+    border_style: styles.muted,
+    () => {
+      current = piece.shown() else return
+      first_gap = max(current.gap - offer_rows / 2, 0)
+      for row in 0..offer_rows {
+        gap = Gap.of(first_gap + row) else break
+        offer = piece.offer(gap) else panic("the phrase has a stroke")
+        style = if gap == current.gap { styles.selected } else { styles.plain }
+        ui.label(words.offer(offer, piece.subdivision), style: style)
       }
-
-      ui.styled_text(runs, wraps: false)
-    }
-  })
+    },
+  )
 }
 
 fn notice(edit app: App) {
   ui.label(" {app.notice}", style: styles.good)
   if ui.after(app.notice, notice_time) { app.notice.clear() }
-}
-
-fn hints(pairs: [(Str, Str)]) {
-  var runs = List<Run>()
-  for (key, action) in pairs {
-    runs.push(Run { text: " {key} ", style: styles.key })
-    runs.push(Run { text: "{action} " })
-  }
-
-  ui.styled_text(runs)
 }

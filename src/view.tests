@@ -111,6 +111,18 @@ test "the grid follows the playhead from before the first sam to the last" {
   expect screen.contains("▶ Sam!")
 }
 
+test "a small terminal still has the grid, and the keys are a page away" {
+  var student = Student.new((50, 16))
+  screen = student.press(lesson)
+  expect screen.contains("║ DHA") and screen.contains("? keys")
+  expect student.press("?").contains("d dha")
+}
+
+test "the page of keys fits an ordinary terminal" {
+  screen = screen_after("?")
+  expect screen.contains("- rest") and screen.contains("Shift-Tab") and screen.contains("back")
+}
+
 test "a screen of any size can be drawn" (columns: u8, rows: u8) {
   var student = Student.new((Int(columns), Int(rows)))
   _ = student.press("dtn-dhhh[[")
