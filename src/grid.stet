@@ -44,16 +44,22 @@ pub fn Scene.span(self) -> (Int, Int) {
 pub fn Scene.draw(self, edit frame: Frame, layout: Layout, top_line: Int) {
   for visible in 0..layout.visible_lines {
     first = layout.first_pulse(top_line + visible)
-    for pulse in first..layout.first_pulse(top_line + visible + 1) {
+    end = layout.first_pulse(top_line + visible + 1)
+    row = visible * layout.line_rows
+    frame.put(0, row, "─".repeat(layout.column_of(end - first)), styles.muted)
+    for pulse in first..end {
       column = layout.column_of(pulse - first)
       cell = Cell {
         column,
-        row: visible * layout.line_rows,
+        row,
         columns: layout.column_of(pulse - first + 1) - column,
         rows: layout.line_rows,
       }
 
-      @draw_ruler(edit frame, cell, pulse)
+      if pulse.floor_mod(@subdivision) == 0 {
+        @draw_beat(edit frame, cell, pulse.floor_div(@subdivision).floor_mod(@cycle.beats()))
+      }
+
       @draw_pulse(edit frame, cell, pulse)
     }
   }
@@ -76,21 +82,23 @@ fn Cell.bar_line(self, edit frame: Frame, top: Str, side: Str, style: Style) {
   for row in @row + 1..@row + @rows { frame.put(@column, row, side, style) }
 }
 
-fn Scene.draw_ruler(self, edit frame: Frame, cell: Cell, pulse: Int) {
-  frame.put(cell.column, cell.row, "─".repeat(cell.columns), styles.muted)
-  if pulse.floor_mod(@subdivision) != 0 { return }
-
-  beat = pulse.floor_div(@subdivision).floor_mod(@cycle.beats())
-  if @cycle.mark(beat) is some(mark) {
-    style = if beat == 0 { styles.good } else { styles.strong }
-    cell.bar_line(edit frame, "╥", "║", style)
-    frame.put_row(cell.column + 1, cell.row, [
-      Run { text: "{beat + 1} ", style },
-      Run { text: if beat == 0 and cell.columns > 7 { "X sam" } else { mark }, style: styles.mark },
-    ])
-  } else {
+// A beat's label may run on over all of its pulses, but the next beat mustn't cut it short, or it
+// would read as another number.
+fn Scene.draw_beat(self, edit frame: Frame, cell: Cell, beat: Int) {
+  room = max(min(cell.columns * @subdivision, frame.columns - cell.column) - 1, 0)
+  number = tui.truncate("{beat + 1}", room)
+  mark = @cycle.mark(beat) else {
     cell.bar_line(edit frame, "┬", "│", styles.muted)
-    frame.put(cell.column + 1, cell.row, "{beat + 1}", styles.plain)
+    return frame.put(cell.column + 1, cell.row, number, styles.plain)
+  }
+
+  style = if beat == 0 { styles.good } else { styles.strong }
+  cell.bar_line(edit frame, "╥", "║", style)
+  frame.put(cell.column + 1, cell.row, number, style)
+
+  label = if beat == 0 and cell.columns > 7 { " X sam" } else { " {mark}" }
+  if number.size + label.size <= room {
+    frame.put(cell.column + 1 + number.size, cell.row, label, styles.mark)
   }
 }
 

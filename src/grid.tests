@@ -45,6 +45,12 @@ test "a long tihai is scrolled by pages, and an edit goes back to its start" {
   expect not student.press(page_down + down).contains("PgUp")
 }
 
+test "a long cycle's numbers aren't cut into other numbers" {
+  expect screen_after("1iedc1+1+1+1+1+1+1+1+1+1+1+1\r/2\r").contains("╥12 12─")
+  expect screen_after("1iedc100+3\r").contains("╥101─┬102")
+  expect screen_after("1iedc20000\r").contains("┬199…┬199…")
+}
+
 // Reads the screen as a student would, knowing only that a cell is five columns wide.
 test "the grid has the phrase three times, with equal gaps, and its last stroke under X" (
   bols: ShortPhrase,
