@@ -49,7 +49,7 @@ pub fn Composition.outcome(self) -> Outcome {
     :lands(found) =>
       @is_played_by(found) and (@held == :start(found.start) or @held == :gap(found.gap))
     :misses(miss) =>
-      @held == :start(miss.start) and @is_played_by(miss.earlier) and @is_played_by(miss.later)
+      @held == :start(miss.start) and miss.is_right(@phrase, @cycle.beats() * @subdivision)
   }
 
   match @held {
@@ -60,6 +60,7 @@ pub fn Composition.outcome(self) -> Outcome {
 
 // The tihai on the grid, which is the nearest one if the chosen start can't work.
 pub fn Composition.shown(self) -> Tihai? {
+  claim (result is none) == @phrase.all(bol => bol == :rest)
   claim if result is some(found) { @is_played_by(found) }
 
   match @outcome() {

@@ -55,14 +55,20 @@ pub fn Miss.nearest(self) -> Tihai {
   if @earlier.gap < @later.gap { @earlier } else { @later }
 }
 
-pub spec fn can_work(bols: [Bol], last_stroke: Int, cycle_pulses: Int, start: Int) -> Bool {
-  any gap: Int {
-    gap >= 0 and lands(bols.size, last_stroke, cycle_pulses, start, gap)
-  }
-}
-
 pub spec fn Tihai.is_from(self, bols: [Bol], cycle_pulses: Int, start: Int) -> Bool {
   @phrase == bols and @cycle_pulses == cycle_pulses and @start == start
+}
+
+// No gap of any length lands from the start, and the two tihais are from the pulses next to it.
+pub spec fn Miss.is_right(self, bols: [Bol], cycle_pulses: Int) -> Bool {
+  cycle_pulses > 0
+    and @earlier.is_from(bols, cycle_pulses, (@start + cycle_pulses - 1) % cycle_pulses)
+    and @later.is_from(bols, cycle_pulses, (@start + 1) % cycle_pulses)
+    and every gap: Int {
+      if gap >= 0 {
+        not lands(bols.size, @later.last_stroke, cycle_pulses, @start, gap)
+      }
+    }
 }
 
 // Returns the tihai that lands from this start with the shortest gap, or else the nearest that do.
@@ -75,12 +81,7 @@ pub fn from_start(bols: [Bol], cycle_pulses: CyclePulses, start: Size) -> Outcom
     }
   }
 
-  claim if result is :misses(miss) {
-    miss.start == start
-      and not can_work(bols, miss.later.last_stroke, cycle_pulses, start)
-      and miss.earlier.is_from(bols, cycle_pulses, (start + cycle_pulses - 1) % cycle_pulses)
-      and miss.later.is_from(bols, cycle_pulses, (start + 1) % cycle_pulses)
-  }
+  claim if result is :misses(miss) { miss.start == start and miss.is_right(bols, cycle_pulses) }
 
   last_stroke = bols.find_last_where(bol => bol != :rest) else return :no_stroke
   if shortest_gap(bols.size, last_stroke, cycle_pulses, start) is some(gap) {
