@@ -4,3 +4,9 @@ stet 55 sha384:26ddffcae810c9e652173bd82c143449b901fbec22662ef3d37be99e9c436ea6b
 limits src/main.stet
   may edit $1, $HOME/.local/share/tihai, $XDG_DATA_HOME/tihai
   only src/library may use files
+
+// The script writes a very large composition for the program to open.
+limits test/run.stet
+  may edit songs
+  may run $PROGRAM songs *
+  only test/run may use files

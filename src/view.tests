@@ -1,3 +1,4 @@
+import system { FakeDisk, FakeLog }
 import ./student {
   Student, backspace, delete, down, end, home, left, right, screen_after, shift_left, shift_tab, up,
 }
@@ -126,4 +127,29 @@ test "the page of keys fits an ordinary terminal" {
 test "a screen of any size can be drawn" (columns: u8, rows: u8) {
   var student = Student.new((Int(columns), Int(rows)))
   _ = student.press("dtn-dhhh[[")
+}
+
+test "any composition that a file can hold is drawn and played" (piece: Composition, wait: u16) {
+  var student = Student.new()
+  student.app.piece = piece
+  screen = student.press("")
+  has_stroke = piece.phrase.any(bol => bol != :rest)
+  expect (screen.contains("✓") or screen.contains("can't work")) == has_stroke
+  expect student.press("\t{left} ").contains("▶") == has_stroke
+  _ = student.wait(1ms * wait)
+}
+
+test "whatever is pressed, the cursor stays in the phrase and only a tihai is played" (
+  choices: List<u8>,
+) with Fs, Disk, FileInfo, FileControl = FakeDisk.new(), Log = FakeLog.new() {
+  var student = Student.new()
+  student.app = App.new()
+  _ = student.frame()
+  for choice in choices.first_items(40) {
+    events = student.session.active_events()
+    student.session.send_event(events[choice % events.size])
+    _ = student.wait(700ms)
+    expect student.app.cursor <= student.app.piece.phrase.size
+    expect student.app.playhead is none or student.app.piece.shown() is not none
+  }
 }

@@ -1,21 +1,15 @@
-// Types into the built program, PROGRAM, on a terminal of its own, and checks what it draws.
-//
-// Keep this to starting, a key or two and quitting. Test whole screens with a ui.Session.
+// Types into the built program, PROGRAM, on a terminal of its own, and checks what it draws. This
+// covers what the fakes can't: the real clock, real files and a very large composition.
 import exec
-import net
+import io
 import settings
 import tasks
 import extra/tui
 
-// Plays the program's output on `screen`, which is a terminal emulator, until that shows `text`.
-fn wait_for(terminal: net.Conn, edit screen: tui.Pane, text: Str) {
-  while not screen.frame(0).text().contains(text) {
-    output = tasks.limit_waits(10s, () => terminal.next()) catch _ { none }
-    _ = screen.push(output else panic("it didn't show {text}, but {screen.frame(0).text()}"))
-  }
-}
+// The program, and an emulator of the terminal that it draws on.
+type Window { child: exec.Child, screen: tui.Pane }
 
-fn main() {
+fn Window.open() -> Window {
   program = settings.program("PROGRAM") else panic("PROGRAM isn't set")
   options = exec.Start {
     input: :terminal,
@@ -26,14 +20,68 @@ fn main() {
   }
 
   :started(child) = exec.start("{program} songs", options) else panic("it didn't start")
-  terminal = Exec.stream(child, :input) else panic("it has no terminal")
-  var screen = tui.Pane.new(80, 24, 0)
-  wait_for(terminal, edit screen, "lands on sam")
-  terminal.add("\x15dtn".bytes)
-  wait_for(terminal, edit screen, "(3)  dha tin na")
-  terminal.add("qD".bytes)
+  var window = Window { child, screen: tui.Pane.new(80, 24, 0) }
+  window.press("", until: "lands on sam")
+  window
+}
+
+fn Window.press(edit self, keys: Str, until: Str) {
+  terminal = Exec.stream(@child, :input) else panic("it has no terminal")
+  terminal.add(keys.bytes)
+  while not @screen.frame(0).text().contains(until) {
+    output = tasks.limit_waits(20s, () => terminal.next()) catch _ { none }
+    _ = @screen.push(output else panic("it didn't show {until}, but {@screen.frame(0).text()}"))
+  }
+}
+
+fn Window.quit(edit self, keys: Str) {
+  terminal = Exec.stream(@child, :input) else panic("it has no terminal")
+  terminal.add(keys.bytes)
 
   // Read to the end, since it can't end while the terminal's buffer is full.
-  while tasks.limit_waits(10s, () => terminal.next()) is not none {}
-  if not exec.wait_for_end(child) is :exited(0) { panic("it didn't end cleanly") }
+  while tasks.limit_waits(20s, () => terminal.next()) is not none {}
+  if not exec.wait_for_end(@child) is :exited(0) { panic("it didn't end cleanly") }
+}
+
+fn compose_recite_and_reopen() {
+  var first = Window.open()
+  first.press("\x15dtn", until: "(3)  dha tin na")
+  first.press("1{">".repeat(36)}", until: "240 bpm")
+
+  // That's four beats to count in and eight more to sam. A busy machine can only make it later.
+  began = Clock.monotonic()
+  first.press(" ", until: "Sam!")
+  if Clock.monotonic() - began < 3s { panic("the playhead ran ahead of the tempo") }
+
+  first.press("slesson\r", until: "Saved as lesson.")
+  first.quit("q")
+
+  var second = Window.open()
+  second.press("o\r", until: "(3)  dha tin na")
+  second.press("", until: "1 pulse a beat · 240 bpm")
+  second.quit("q")
+}
+
+// A million syllables, with every number at the top of its range.
+fn edit_the_largest() {
+  bols = List.filled(1_000_000, `"dhin"`).join(",")
+  sections = List.filled(65_535, `{"beats":1}`).join(",")
+  numbers = `"subdivision":65535,"tempo":65535,"held":{"gap":4294967295}`
+  io.save(
+    "songs/huge.json",
+    "\{\"phrase\":[{bols}],\"cycle\":\{\"sections\":[{sections}]},{numbers}}",
+  )
+
+  var window = Window.open()
+  window.press("o\r", until: "gaps of 4,294,967,295 pulses")
+  window.press("d", until: "Phrase (1000001)")
+  window.press(" ", until: "Space stops.")
+  window.press("1ct", until: "Teental, 16 beats · 1 pulse a beat")
+  window.press("s\r", until: "Saved as huge.")
+  window.quit("q")
+}
+
+fn main() {
+  compose_recite_and_reopen()
+  edit_the_largest()
 }
