@@ -10,7 +10,7 @@ const ticks_per_beat = 60_000_000
 pub type Playhead { ticks: Int, since: Duration, tempo: Count }
 
 pub fn Playhead.new(beat: Int, tempo: Count, now: Duration) -> Playhead {
-  claim result.ticks_at(now) == beat * ticks_per_beat
+  claim result.ticks_at(now) == beat * ticks_per_beat and result.tempo == tempo
 
   Playhead { ticks: beat * ticks_per_beat, since: now, tempo }
 }
