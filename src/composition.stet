@@ -62,11 +62,28 @@ pub fn Composition.outcome(self) -> Outcome {
 pub fn Composition.shown(self) -> Tihai? {
   claim (result is none) == @phrase.all(bol => bol == :rest)
   claim if result is some(found) { @is_played_by(found) }
+  claim if result is some(found) {
+    match @held {
+      :gap(gap) => found.gap == gap
+      :start(start) => found.is_best_for(start)
+    }
+  }
+
+  // It's the one that the words under the grid are about.
+  claim if @outcome() is :lands(found) { result == found }
+  claim if @outcome() is :misses(miss) { result == miss.nearest() }
 
   match @outcome() {
     :no_stroke => none
     :lands(found) => found
     :misses(miss) => miss.nearest()
+  }
+}
+
+// A student is never told that a start can't work while the list offers a tihai from it.
+pub proof fn no_offer_is_refused(piece: Composition, gap: Gap) {
+  claim if piece.outcome() is :misses(miss) and piece.offer(gap) is some(offered) {
+    offered.start != miss.start
   }
 }
 
@@ -93,6 +110,15 @@ pub fn Composition.change_gap_in_place(edit self, steps: Int) {
 }
 
 pub fn Composition.take_nearest_start(edit self) {
+  // The tihai that was drawn stays, and is now the student's own choice.
+  claim @shown() == (old self).shown()
+  claim @outcome() is not :misses(_)
+  claim if (old self).outcome() is :misses(miss) {
+    self == Composition { ..old self, held: :start(miss.nearest().start) }
+  } else {
+    self == old self
+  }
+
   if @outcome() is :misses(miss) { @held = :start(miss.nearest().start) }
 }
 

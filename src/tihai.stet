@@ -52,6 +52,9 @@ pub data Miss { start: Size, earlier: Tihai, later: Tihai }
 
 // Both are equally near, so this prefers the one with the shorter gap.
 pub fn Miss.nearest(self) -> Tihai {
+  claim result == @earlier or result == @later
+  claim result.gap <= @earlier.gap and result.gap <= @later.gap
+
   if @earlier.gap < @later.gap { @earlier } else { @later }
 }
 
@@ -59,16 +62,40 @@ pub spec fn Tihai.is_from(self, bols: [Bol], cycle_pulses: Int, start: Int) -> B
   @phrase == bols and @cycle_pulses == cycle_pulses and @start == start
 }
 
-// No gap of any length lands from the start, and the two tihais are from the pulses next to it.
+// Whether the same phrase, in the same cycle, would land with another start and gap.
+spec fn Tihai.would_land(self, start: Int, gap: Int) -> Bool {
+  gap >= 0 and lands(@phrase.size, @last_stroke, @cycle_pulses, start, gap)
+}
+
+spec fn Tihai.no_shorter_gap_from(self, start: Int) -> Bool {
+  every gap in 0..@gap { not @would_land(start, gap) }
+}
+
+spec fn Tihai.no_gap_from(self, start: Int) -> Bool {
+  every gap: Int { not @would_land(start, gap) }
+}
+
+// No gap of any length lands from the start, and the two tihais are from the pulses next to it,
+// each with its shortest gap.
 pub spec fn Miss.is_right(self, bols: [Bol], cycle_pulses: Int) -> Bool {
   cycle_pulses > 0
     and @earlier.is_from(bols, cycle_pulses, (@start + cycle_pulses - 1) % cycle_pulses)
     and @later.is_from(bols, cycle_pulses, (@start + 1) % cycle_pulses)
-    and every gap: Int {
-      if gap >= 0 {
-        not lands(bols.size, @later.last_stroke, cycle_pulses, @start, gap)
-      }
-    }
+    and @earlier.no_shorter_gap_from(@earlier.start)
+    and @later.no_shorter_gap_from(@later.start)
+    and @later.no_gap_from(@start)
+}
+
+// This is the tihai to show for a chosen start. It begins there, or else nothing can and it begins
+// a pulse away. Of those that are as near, none has a shorter gap.
+pub spec fn Tihai.is_best_for(self, chosen: Int) -> Bool {
+  if @start == chosen { return @no_shorter_gap_from(chosen) }
+  before = (chosen + @cycle_pulses - 1) % @cycle_pulses
+  after = (chosen + 1) % @cycle_pulses
+  @no_gap_from(chosen)
+    and (@start == before or @start == after)
+    and @no_shorter_gap_from(before)
+    and @no_shorter_gap_from(after)
 }
 
 // Returns the tihai that lands from this start with the shortest gap, or else the nearest that do.
@@ -76,9 +103,7 @@ pub fn from_start(bols: [Bol], cycle_pulses: CyclePulses, start: Size) -> Outcom
   require start < cycle_pulses
   claim (result is :no_stroke) == bols.all(bol => bol == :rest)
   claim if result is :lands(found) {
-    found.is_from(bols, cycle_pulses, start) and every gap in 0..found.gap {
-      not lands(bols.size, found.last_stroke, cycle_pulses, start, gap)
-    }
+    found.is_from(bols, cycle_pulses, start) and found.no_shorter_gap_from(start)
   }
 
   claim if result is :misses(miss) { miss.start == start and miss.is_right(bols, cycle_pulses) }

@@ -68,6 +68,14 @@ test "a start that can't work is said to, and the nearest are shown" {
   expect student.press("\r").contains("✓ From beat 9, with no gaps")
 }
 
+test "Enter takes the earlier start, if that's the one that's named and drawn" {
+  var student = Student.new()
+  screen = student.press(lesson + right)
+  expect screen.contains("✗ A start on beat 10 can't work")
+  expect screen.contains("Enter takes the nearest: beat 9, gap 0. As near: beat 11, gap 7.")
+  expect student.press("\r").contains("✓ From beat 9, with no gaps")
+}
+
 test "a digit sets the subdivision, and the phrase stays" {
   screen = screen_after("{lesson}{left}7")
   expect screen.contains("7 pulses a beat") and screen.contains("Phrase (3)  ti te dha")
