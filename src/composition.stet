@@ -37,6 +37,7 @@ pub spec fn Composition.is_played_by(self, tihai: Tihai) -> Bool {
 
 // The tihai that's offered for this gap, or none if the phrase has no stroke.
 pub fn Composition.offer(self, gap: Gap) -> Tihai? {
+  claim never panics
   claim (result is none) == @phrase.all(bol => bol == :rest)
   claim if result is some(found) { @is_played_by(found) and found.gap == gap }
 
@@ -44,6 +45,7 @@ pub fn Composition.offer(self, gap: Gap) -> Tihai? {
 }
 
 pub fn Composition.outcome(self) -> Outcome {
+  claim never panics
   claim match result {
     :no_stroke => @phrase.all(bol => bol == :rest)
     :lands(found) =>
@@ -60,6 +62,7 @@ pub fn Composition.outcome(self) -> Outcome {
 
 // The tihai on the grid, which is the nearest one if the chosen start can't work.
 pub fn Composition.shown(self) -> Tihai? {
+  claim never panics
   claim (result is none) == @phrase.all(bol => bol == :rest)
   claim if result is some(found) { @is_played_by(found) }
   claim if result is some(found) {
@@ -87,8 +90,20 @@ pub proof fn no_offer_is_refused(piece: Composition, gap: Gap) {
   }
 }
 
+// The student has chosen to start on this pulse, give or take whole cycles.
+spec fn Composition.holds_start(self, pulse: Int) -> Bool {
+  @held is :start(start) and start == pulse.floor_mod(@cycle.beats() * @subdivision)
+}
+
 // A start that moves past either end of the cycle comes round to the other.
 pub fn Composition.move_start(edit self, pulses: Int) {
+  claim self == Composition { ..old self, held: @held }
+  claim match (old self).outcome() {
+    :no_stroke => @held is :start(_)
+    :lands(found) => @holds_start(found.start + pulses)
+    :misses(miss) => @holds_start(miss.start + pulses)
+  }
+
   start = match @held {
     :start(start) => start
     :gap(gap) => @offer(gap)?.start else 0
@@ -99,14 +114,27 @@ pub fn Composition.move_start(edit self, pulses: Int) {
 
 // Does nothing if there's no such gap, as there isn't below 0.
 pub fn Composition.change_gap(edit self, pulses: Int) {
+  claim self == Composition { ..old self, held: @held }
+  claim if (old self).shown() is some(before) and 0 <= before.gap + pulses <= 4_294_967_295 {
+    @held is :gap(gap) and gap == before.gap + pulses
+  } else {
+    @held == old @held
+  }
+
   current = @shown() else return
   if Gap.of(current.gap + pulses) is some(gap) { @held = :gap(gap) }
 }
 
 // Goes on to a longer or a shorter gap that lands from the same start.
 pub fn Composition.change_gap_in_place(edit self, steps: Int) {
+  claim self == Composition { ..old self, held: @held }
+  claim @shown()?.start == (old self).shown()?.start
+
   current = @shown() else return
   @change_gap(steps * current.gap_spacing())
+  proof if @held != old @held and @shown() is some(next) {
+    tihai.spacing_keeps_start(current, next, steps)
+  }
 }
 
 pub fn Composition.take_nearest_start(edit self) {
@@ -124,13 +152,19 @@ pub fn Composition.take_nearest_start(edit self) {
 
 // Does nothing if there's no such tempo, as there isn't at 0.
 pub fn Composition.change_tempo(edit self, change: Int) {
+  claim self == Composition { ..old self, tempo: @tempo }
+
   if Count.of(@tempo + change) is some(tempo) { @tempo = tempo }
 }
 
 // A held start stays as far before sam as it was, since that's how a tihai is counted.
 pub fn Composition.set_cycle(edit self, take cycle: Cycle) {
   claim @phrase == old @phrase
-  claim @cycle == old cycle and @subdivision == old @subdivision
+  claim @cycle == old cycle and @subdivision == old @subdivision and @tempo == old @tempo
+  claim match old @held {
+    :gap(_) => @held == old @held
+    :start(start) => @holds_start(start - (old self).cycle_pulses())
+  }
 
   if @held is :start(start) {
     @held = :start((start - @cycle_pulses()).floor_mod(cycle.beats() * @subdivision))
@@ -142,7 +176,12 @@ pub fn Composition.set_cycle(edit self, take cycle: Cycle) {
 // A held start stays in its beat, on the last pulse that isn't later than it was.
 pub fn Composition.set_subdivision(edit self, subdivision: Count) {
   claim @phrase == old @phrase
-  claim @subdivision == subdivision and @cycle == old @cycle
+  claim @subdivision == subdivision and @cycle == old @cycle and @tempo == old @tempo
+  claim match old @held {
+    :gap(_) => @held == old @held
+    :start(before) => @held is :start(start)
+      and start * (old @subdivision) <= before * subdivision < (start + 1) * (old @subdivision)
+  }
 
   if @held is :start(start) { @held = :start(start * subdivision / @subdivision) }
   @subdivision = subdivision

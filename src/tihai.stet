@@ -152,6 +152,21 @@ pub fn Tihai.gap_spacing(self) -> Int {
   if @cycle_pulses % 2 == 0 { @cycle_pulses / 2 } else { @cycle_pulses }
 }
 
+// Tihais whose gaps are that far apart, or a multiple of it, have the same start.
+pub proof fn spacing_keeps_start(one: Tihai, other: Tihai, steps: Int) {
+  require other.phrase == one.phrase, other.cycle_pulses == one.cycle_pulses
+  require other.gap == one.gap + steps * one.gap_spacing()
+  claim other.start == one.start
+
+  // The two gaps together add whole cycles, so the starts are whole cycles apart.
+  spec length = one.cycle_pulses
+  spec added = if length % 2 == 0 { steps } else { 2 * steps }
+  prove other.last_stroke == one.last_stroke
+  prove 2 * (other.gap - one.gap) == added * length
+  spec apart = other.landing() / length - one.landing() / length - added
+  prove other.start - one.start == apart * length
+}
+
 // The pulse of the last stroke.
 pub fn Tihai.landing(self) -> Int { @start + 2 * (@phrase.size + @gap) + @last_stroke }
 
@@ -199,5 +214,17 @@ pub proof fn the_rest_is_silent(tihai: Tihai, pulse: Int) {
       or 2 * size + tihai.gap <= at < 2 * (size + tihai.gap)
       or at >= 3 * size + 2 * tihai.gap {
     tihai.bol_at(pulse) == :rest
+  }
+}
+
+// Each repetition's color covers just that repetition, and only the two gaps are drawn as gaps.
+pub proof fn parts_are_in_order(tihai: Tihai, pulse: Int) {
+  spec size = tihai.phrase.size
+  spec at = pulse - tihai.start
+  claim match tihai.part_at(pulse) {
+    :outside => at < 0 or at >= 3 * size + 2 * tihai.gap
+    :gap => size <= at < size + tihai.gap or 2 * size + tihai.gap <= at < 2 * (size + tihai.gap)
+    :phrase(repetition, index) =>
+      0 <= repetition < 3 and index < size and at == repetition * (size + tihai.gap) + index
   }
 }
