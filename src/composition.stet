@@ -35,6 +35,10 @@ pub spec fn Composition.is_played_by(self, tihai: Tihai) -> Bool {
   tihai.phrase == @phrase and tihai.cycle_pulses == @cycle.beats() * @subdivision
 }
 
+pub spec fn Composition.is_same_but_for_tempo(self, other: Composition) -> Bool {
+  self == Composition { ..other, tempo: @tempo }
+}
+
 // The tihai that's offered for this gap, or none if the phrase has no stroke.
 pub fn Composition.offer(self, gap: Gap) -> Tihai? {
   claim never panics
@@ -152,7 +156,7 @@ pub fn Composition.take_nearest_start(edit self) {
 
 // Does nothing if there's no such tempo, as there isn't at 0.
 pub fn Composition.change_tempo(edit self, change: Int) {
-  claim self == Composition { ..old self, tempo: @tempo }
+  claim @is_same_but_for_tempo(old self)
 
   if Count.of(@tempo + change) is some(tempo) { @tempo = tempo }
 }

@@ -4,10 +4,10 @@ import ./cycle { Count }
 
 // Positions are in ticks. There are as many to a beat as there are microseconds in a minute, so
 // each microsecond adds exactly `tempo` of them, and nothing is rounded.
-const ticks_per_beat = 60_000_000
+pub const ticks_per_beat = 60_000_000
 
 // At the time `since`, it was `ticks` past the sam of the tihai's first cycle.
-pub type Playhead { ticks: Int, since: Duration, tempo: Count }
+pub type Playhead { ticks: Int, since: Duration, pub readonly tempo: Count }
 
 pub fn Playhead.new(beat: Int, tempo: Count, now: Duration) -> Playhead {
   claim result.ticks_at(now) == beat * ticks_per_beat and result.tempo == tempo
@@ -15,7 +15,7 @@ pub fn Playhead.new(beat: Int, tempo: Count, now: Duration) -> Playhead {
   Playhead { ticks: beat * ticks_per_beat, since: now, tempo }
 }
 
-fn Playhead.ticks_at(self, now: Duration) -> Int {
+pub fn Playhead.ticks_at(self, now: Duration) -> Int {
   @ticks + (now.micros() - @since.micros()) * @tempo
 }
 
@@ -40,6 +40,12 @@ pub proof fn never_drifts(playhead: Playhead, now: Duration, later: Duration, su
   require later.micros() == now.micros() + 60 * 1_000_000
   claim playhead.pulse_at(later, subdivision)
     == playhead.pulse_at(now, subdivision) + playhead.tempo * subdivision
+}
+
+// It moves evenly within a minute too.
+pub proof fn moves_evenly(playhead: Playhead, now: Duration, later: Duration) {
+  claim (playhead.ticks_at(later) - playhead.ticks_at(now)) * 60 * 1_000_000
+    == (later.micros() - now.micros()) * playhead.tempo * ticks_per_beat
 }
 
 test "a pulse begins on time, even after an hour" {

@@ -93,6 +93,54 @@ test "the playhead counts in, sweeps the tihai in tempo, and stops after sam" {
   expect not student.wait(1s).contains("▶")
 }
 
+test "the playhead keeps the tempo that was set before it, and rests on sam for a whole beat" {
+  (tempo_keys, pulse) = each(("<<<<<<", 500ms), (">".repeat(18), 100ms))
+  var student = Student.new()
+  _ = student.press("4ied{down}{tempo_keys}")
+  _ = student.wait(1h)
+  expect student.press(" ").contains("▶ Come in on beat 14+2/4: 4")
+
+  // Each of these is seen until the last millisecond of its pulses.
+  script = [
+    (": 4", 4),
+    (": 3", 4),
+    (": 2", 4),
+    (": 1", 4),
+    (": and…", 2),
+    ("1st time: ti", 1),
+    ("1st time: te", 1),
+    ("1st time: dha", 1),
+    ("▶ Gap", 1),
+    ("2nd time", 3),
+    ("▶ Gap", 1),
+    ("3rd time", 2),
+    ("▶ Sam!", 4),
+  ]
+  for (words, pulses) in script {
+    expect student.wait(0s).contains(words)
+    expect student.wait(pulse * pulses - 1ms).contains(words)
+    _ = student.wait(1ms)
+  }
+
+  expect not student.wait(16ms).contains("▶")
+}
+
+test "the screen is drawn often while the playhead runs, even under a dialog, and not after" {
+  var student = Student.new()
+  _ = student.press("{lesson} {each("", "?")}")
+  expect student.session.next_timeout() is some(wait) and wait <= 20ms
+  _ = student.wait(1m)
+  expect student.app.playhead is none and student.session.next_timeout() is none
+}
+
+test "if the start can't work, the nearest tihai is the one that's played" {
+  var student = Student.new()
+  expect student.press("{lesson}{each(left, right)} ").contains("▶ Come in on beat 9: 4")
+  expect student.wait(11_999ms).contains("▶ 3rd time: te")
+  expect student.wait(1ms).contains("▶ Sam!")
+  expect student.wait(1s).contains("can't work")
+}
+
 test "the playhead takes a new tempo in its stride" {
   var student = Student.new()
   _ = student.press("{lesson} ")
