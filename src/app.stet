@@ -59,6 +59,9 @@ pub fn App.has_unsaved_work(self) -> Bool {
 }
 
 pub fn App.replace_phrase(edit self, take bols: List<Bol>) {
+  claim @piece.phrase == old bols and @cursor == @piece.phrase.size
+  claim if not (old @piece.phrase).is_empty() { @set_aside == old @piece.phrase }
+
   @cursor = bols.size
   replaced = replace(edit @piece.phrase, bols)
   if not replaced.is_empty() { @set_aside = replaced }
@@ -163,12 +166,16 @@ pub fn App.ask_for_name(edit self) {
 pub fn App.close_dialog(edit self) { (@dialog, @after_saving) = (none, none) }
 
 pub fn App.use_cycle(edit self, take chosen: Cycle) {
+  claim @piece.phrase == old @piece.phrase and @piece.cycle == old chosen
+
   @piece.set_cycle(chosen)
   @close_dialog()
 }
 
 // Enter with nothing typed keeps what there is, which the input shows as its placeholder.
 pub fn App.enter_cycle(edit self) {
+  claim @piece.phrase == old @piece.phrase
+
   if @typed.is_blank() { return @close_dialog() }
   chosen = Cycle.parse(@typed) catch problem {
     @problem = problem.message
@@ -179,6 +186,8 @@ pub fn App.enter_cycle(edit self) {
 }
 
 pub fn App.enter_subdivision(edit self) {
+  claim @piece.phrase == old @piece.phrase
+
   if @typed.is_blank() { return @close_dialog() }
   if @typed.trim().to_int() is some(number) and Count.of(number) is some(pulses) {
     @piece.set_subdivision(pulses)

@@ -40,6 +40,8 @@ fn phrase_keys(edit app: App) {
 }
 
 fn browsing_keys(edit piece: Composition) {
+  claim piece.phrase == old piece.phrase
+
   if ui.is_pressed(:left) { piece.move_start(-1) }
   if ui.is_pressed(:right) { piece.move_start(1) }
   if ui.is_pressed(:left, mods: :shift) { piece.move_start(-piece.subdivision) }
