@@ -18,6 +18,16 @@ pub data Scene {
 }
 
 pub fn Scene.new(piece: Composition, playhead: Int? = none) -> Scene {
+  claim result.tihai == piece.shown() and result.playhead == playhead
+  claim result.cycle == piece.cycle and result.subdivision == piece.subdivision
+  claim if piece.outcome() is :misses(miss) {
+    result.missed_start is some(marked)
+      and marked.floor_mod(piece.cycle_pulses()) == miss.start
+      and (marked - miss.nearest().start).abs() == 1
+  } else {
+    result.missed_start is none
+  }
+
   // The miss is drawn beside the nearest start, even if that's on the other side of a sam.
   missed_start: Int? = if piece.outcome() is :misses(miss) {
     drawn = miss.nearest()
@@ -37,8 +47,14 @@ pub fn Scene.new(piece: Composition, playhead: Int? = none) -> Scene {
 
 // The first and the last pulse that the student needs to see.
 pub fn Scene.span(self) -> (Int, Int) {
+  claim if @tihai is some(drawn) {
+    every pulse: Int {
+      drawn.part_at(pulse) is :outside or result.0 <= pulse <= result.1
+    } and if @missed_start is some(marked) { result.0 <= marked }
+  }
+
   drawn = @tihai else return (0, 0)
-  (min(drawn.start, @missed_start else drawn.start), drawn.landing())
+  (min(drawn.start, @missed_start else drawn.start), drawn.last_pulse())
 }
 
 pub fn Scene.draw(self, edit frame: Frame, layout: Layout, top_line: Int) {
@@ -68,7 +84,16 @@ pub fn Scene.draw(self, edit frame: Frame, layout: Layout, top_line: Int) {
 // A pulse's part of the screen. Its top row is the ruler, and its first column is a bar line.
 data Cell { column: Int, row: Int, columns: Int, rows: Int }
 
-fn Cell.middle_row(self) -> Int { @row + @rows / 2 }
+fn Cell.middle_row(self) -> Int {
+  // It's under the ruler, with as many of the cell's rows above it as below, or one fewer.
+  claim if @rows >= 2 {
+    above = result - @row - 1
+    below = @row + @rows - 1 - result
+    0 <= above <= below <= above + 1
+  }
+
+  @row + @rows / 2
+}
 
 fn Cell.fill(self, edit frame: Frame, text: Str, style: Style) {
   width = max(@columns - 1, 0)

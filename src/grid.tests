@@ -1,4 +1,5 @@
 import ./phrase { Bol }
+import ./reading { Seen }
 import ./student { Student, down, left, page_down, page_up, right, screen_after }
 
 type Few = Int where 1 <= it <= 9
@@ -88,4 +89,82 @@ test "the grid has the phrase three times, with equal gaps, and its last stroke 
   pause = List.filled(gap else 0, "~").map(mark => "{mark}")
   expect heard == once + pause + once + pause + once
   expect last_ruler == "╥1 X"
+}
+
+type Columns = Int where 40 <= it <= 200
+type Rows = Int where 14 <= it <= 60
+
+// What the grid should have from the tihai's start to the end of its third repetition.
+fn written_out(bols: [Bol], gap: Int) -> List<Seen> {
+  var page = List<Seen>()
+  for repetition, color in [tui.Color.cyan, :yellow, :green] {
+    if repetition > 0 { page.grow_by(gap, Seen { text: "~" }) }
+    for index, bol in bols {
+      text = if bol == :rest {
+        "-"
+      } else if repetition == 2 and bols[index + 1..].all(later => later == :rest) {
+        bol.name.upper_ascii()
+      } else if index == 0 {
+        bol.name[..1].upper_ascii() + bol.name[1..]
+      } else {
+        bol.name
+      }
+
+      page.push(Seen { text, color })
+    }
+  }
+
+  page
+}
+
+// The beats are counted back and on from the last stroke, which has to be under beat 1.
+fn check_whole_grid(size: (Int, Int), bols: [Bol], beats: Int, subdivision: Int, gap: Int) {
+  var student = Student.new(size)
+  keys = bols.map(bol => "{bol.key}").join("")
+  _ = student.press("{keys}c{beats}\r/{subdivision}\r{down.repeat(gap)}")
+  seen = reading.whole_grid(edit student)
+
+  first = seen.find_where(pulse => pulse.text != "·") else panic("the grid is empty")
+  var expected = List.filled(first, Seen { text: "·" }) + written_out(bols, gap)
+  expected.grow_to(seen.size, Seen { text: "·" })
+  sam = expected.find_last_where(pulse => pulse.text is not "·" | "-") else panic("no stroke")
+  for at, edit pulse in expected {
+    if (at - sam) % subdivision == 0 {
+      pulse.beat = ((at - sam) / subdivision).floor_mod(beats) + 1
+    }
+  }
+
+  expect seen == expected
+}
+
+test "the whole tihai can be read on a terminal of any shape" (
+  columns: Columns,
+  rows: Rows,
+  bols: ShortPhrase,
+  beats: Few,
+  subdivision: Few,
+  gap: Few?,
+) {
+  if bols.all(bol => bol == :rest) { return }
+  check_whole_grid((columns, rows), bols, beats, subdivision, gap else 0)
+}
+
+test "the whole tihai can be read on small, tall and wide terminals" {
+  size = each((40, 14), (80, 24), (80, 50), (131, 40), (200, 60))
+  (beats, subdivision) = each((16, 1), (16, 4), (7, 3), (3, 37))
+  check_whole_grid(size, [:dhin, :rest, :ti, :ra, :ki, :ta, :dhin], beats, subdivision, 5)
+}
+
+test "rests after sam can be scrolled to" {
+  check_whole_grid((80, 24), [:ti, :te, :dha, :rest, :rest, :rest], 3, 1, 0)
+}
+
+test "the playhead lights the one pulse that's due, on a tall terminal too" {
+  var student = Student.new(each((40, 14), (80, 24), (140, 50)))
+  _ = student.press("2ie-dc5\r{down} ")
+  for text in "· · · · · · · · · Ti te - dha ~ Ti te - dha ~ Ti te - DHA DHA".words() {
+    lit = reading.visible_lines(student.frame()).join([]).filter(pulse => pulse.is_lit)
+    expect lit.map(pulse => pulse.text) == [text]
+    _ = student.wait(500ms)
+  }
 }

@@ -19,6 +19,12 @@ const wide_cell = 8
 
 // The layout doesn't depend on the phrase, so that the grid holds still while it's typed.
 pub fn Layout.new(columns: Size, rows: Size, beats: Count, subdivision: Count) -> Layout {
+  claim result.cycle_pulses == beats * subdivision and result.columns == columns
+
+  // The lines fit, and each cell has room for a syllable, unless not even one would.
+  claim result.line_rows >= 2 and result.visible_lines * result.line_rows <= max(rows, 2)
+  claim result.pulses_per_line * 5 <= max(columns, 5)
+
   is_tall = rows >= 20
   cell = if is_tall and columns >= 16 * wide_cell { wide_cell } else { narrow_cell }
   room = max(columns / cell, 1)
@@ -68,5 +74,17 @@ pub fn Layout.column_of(self, cell: Int) -> Int { cell * @columns / @pulses_per_
 // Returns the top line for showing the pulses from `first` to `last`. It's line 0 if that shows
 // them all, and `first` is in view even if `last` can't be.
 pub fn Layout.top_line(self, first: Int, last: Int) -> Int {
+  claim if first <= last { result <= @line_of(first) < result + @visible_lines }
+
   min(@line_of(first), max(@line_of(last) - @visible_lines + 1, 0))
+}
+
+// No pulse falls between two lines or off the end of one, and every sam begins a line.
+pub proof fn every_pulse_has_a_cell(layout: Layout, pulse: Int) {
+  require -(1 << 60) <= pulse <= 1 << 60  // No tihai is so long.
+
+  spec line = layout.line_of(pulse)
+  claim layout.first_pulse(line) <= pulse < layout.first_pulse(line + 1)
+  claim pulse - layout.first_pulse(line) < layout.pulses_per_line
+  claim if pulse % layout.cycle_pulses == 0 { layout.first_pulse(line) == pulse }
 }

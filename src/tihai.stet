@@ -170,6 +170,9 @@ pub proof fn spacing_keeps_start(one: Tihai, other: Tihai, steps: Int) {
 // The pulse of the last stroke.
 pub fn Tihai.landing(self) -> Int { @start + 2 * (@phrase.size + @gap) + @last_stroke }
 
+// This is after the landing if the phrase ends in rests.
+pub fn Tihai.last_pulse(self) -> Int { @start + 3 * @phrase.size + 2 * @gap - 1 }
+
 pub fn Tihai.part_at(self, pulse: Int) -> Part {
   claim if result is :phrase(_, index) { index < @phrase.size }
 

@@ -1,0 +1,72 @@
+// Reads the grid off the screen as a student would, knowing nothing of how it's laid out.
+import extra/tui { Color, Frame, Style }
+import ./student { Student, page_down }
+
+// What's seen of one pulse. `beat` is the ruler's number, if there's a bar line just before it.
+pub data Seen { text: Text, color: Color = :usual, beat: Int? = none, is_lit: Bool = false }
+
+type Row { chars: List<Char> = [], styles: List<Style> = [] }
+
+fn Row.text(self, from: Size, to: Size) -> Text { @chars[from..to].map(char => "{char}").join("") }
+
+fn Row.is_ruler(self) -> Bool { @chars.any(char => char is '─' | '┬' | '╥') }
+
+fn rows_of(frame: Frame) -> List<Row> {
+  frame.runs().map(runs => {
+    var row = Row {}
+    for run in runs {
+      row.chars.append(run.text.char_list())
+      row.styles.grow_to(row.chars.size, run.style)
+    }
+
+    row.chars.grow_to(frame.columns + 1, ' ')
+    row.styles.grow_to(frame.columns + 1, Style {})
+    row
+  })
+}
+
+// Each word is in the middle of the rows under its ruler, and its color fills them all.
+fn read_line(ruler: Row, body: [Row]) -> List<Seen> {
+  middle = body[body.size / 2]
+  var line = List<Seen>(), from = 0, beat: Int? = none
+  for column, char in middle.chars {
+    if char is not ' ' | '│' | '║' | '▶' { continue }
+    if from < column {
+      style = middle.styles[from]
+      expect body.all(row => row.styles[from..column].all(other => other == style))
+      text = middle.text(from, column)
+      line.push(Seen { text, color: style.background, beat: beat.take(), is_lit: style.reverse })
+    }
+
+    from = column + 1
+    if ruler.chars[column] is '┬' | '╥' {
+      digits = ruler.chars[from..].find_where(next => not next.is_digit()) else 0
+      beat = ruler.text(from, from + digits).to_int() else panic("a beat has no number")
+    }
+  }
+
+  line
+}
+
+// The lines that are in view. They end at the legend, which is just above the verdict.
+pub fn visible_lines(frame: Frame) -> List<List<Seen>> {
+  rows = rows_of(frame)
+  verdict = rows.find_where(row => row.text(0, 3) is " ✓ " | " ▶ ") else panic("no tihai lands")
+  grid = rows[2..verdict - 1]
+  height = 1 + (grid[1..].find_where(row => row.is_ruler()) else panic("there's just one line"))
+  List.filled_by(grid.size / height, line => {
+    read_line(grid[line * height], grid[line * height + 1..(line + 1) * height])
+  })
+}
+
+// Reads on to the end, pressing PgDn for as long as the screen says that there's more.
+pub fn whole_grid(edit student: Student) -> List<Seen> {
+  var lines = visible_lines(student.frame())
+  while student.press("").cut_text("PgDn ▼ ").1 is some(rest) {
+    below = rest.cut(' ').0.to_int() else panic("it doesn't say how many lines")
+    _ = student.press(page_down)
+    lines.extend(visible_lines(student.frame()).last_items(below))
+  }
+
+  lines.join([])
+}
