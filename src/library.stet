@@ -39,10 +39,14 @@ pub fn save(folder: Path, name: Name, piece: Composition, replacing: Replacing) 
 
 // Saves work that would otherwise be lost, under the first name of its kind that's free.
 pub fn rescue(folder: Path, piece: Composition) -> Name {
+  // A save would fail at a file that it can't read. The list only helps to go past those, so the
+  // work is worth trying to save without it.
+  taken = names(folder) catch _ { [] }
   var number = 0
   loop {
     number += 1
     name: Name = "unsaved {number}"
+    if taken.has(name) { continue }
     save(folder, name, piece, :nothing) catch NameTaken(_) { continue }
     return name
   }

@@ -41,6 +41,24 @@ test "a file that's been edited out of range is refused" {
   expect open(".", "old") fails json.Error { .. }
 }
 
+test "a file that has a part missing, or one too many, is refused" {
+  (good, bad) = each(
+    (`"phrase": ["ti", "rest", "dha"],`, ""),
+    (`"tempo": 75,`, ""),
+    (`"tempo": 75,`, `"tempo": 75, "tempo": 80,`),
+    (`"is_khali"`, `"accent": 1, "is_khali"`),
+    (`"sections"`, `"name": "jhaptal", "sections"`),
+    (`"start": 19`, `"start": 19, "gap": 1`),
+  )
+  io.save("./old.json", jhaptal.replace(good, bad))
+  expect open(".", "old") fails json.Error { .. }
+}
+
+test "a file that's been cut short is refused" {
+  io.save("./old.json", jhaptal[..each(0..jhaptal.trim_end().size)])
+  expect open(".", "old") fails json.Error { .. }
+}
+
 test "a save replaces only what it's allowed to" {
   save("songs", "a", at_tempo(1), :nothing)
   expect save("songs", "a", at_tempo(2), :nothing) fails NameTaken {}
@@ -66,6 +84,21 @@ test "of three windows that save over one composition at once, just one succeeds
 
     expect saved.filter(tempo => tempo > 0) == [open("songs", "a").tempo]
   })
+}
+
+test "three windows that are closed at once each keep their work" {
+  simulate(only: [], () => {
+    kept = tasks.map([2, 3, 4], tempo => rescue("songs", at_tempo(tempo)))
+    expect kept.map(name => open("songs", name).tempo) == [2, 3, 4]
+  })
+}
+
+test "a rescue goes past a name whose file can't be read" {
+  save("songs", "unsaved 1", at_tempo(1), :nothing)
+  Fs.denied = ["songs/unsaved 1.json"]
+  io.make_folders("songs/unsaved 2.json")
+  expect rescue("songs", at_tempo(3)) == "unsaved 3"
+  expect open("songs", "unsaved 3").tempo == 3
 }
 
 test "a power cut leaves the old composition or the new one" {
