@@ -54,6 +54,12 @@ pub fn App.new() -> App {
 }
 
 pub fn App.has_unsaved_work(self) -> Bool {
+  // Nothing is let go unasked but what was saved, an empty phrase or the opening example.
+  claim result or match @saved {
+    some(saved) => @piece == saved.piece
+    none => @piece.phrase.size == 0 or @piece == App.new().piece
+  }
+
   if @saved is some(saved) { return @piece != saved.piece }
   not @piece.phrase.is_empty() and @piece != App.new().piece
 }

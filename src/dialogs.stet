@@ -97,6 +97,8 @@ fn confirm_replacing(edit app: App, folder: Path, name: Name) {
 
 // This key is a capital for the same reason.
 fn confirm_leaving(edit app: App, folder: Path, leaving: Leaving) {
+  claim before saving.leave(_, _, _) { last ui.is_pressed(key) returned true and key == :char('D') }
+
   dialog(edit app, "Not saved", (edit open) => {
     ui.text("This composition has changes that aren't saved.")
     if ui.is_pressed(:char('s'), help: "save first") {

@@ -32,6 +32,9 @@ pub proof fn reads_back(piece: Composition) {
 pub fn save(folder: Path, name: Name, piece: Composition, replacing: Replacing) {
   io.make_folders(folder)
   io.update("{folder}/{name}{extension}", wait: 2s, contents => {
+    claim succeeds == (if contents is some(saved) { may_replace(saved, replacing) } else { true })
+    claim if succeeds { result == encode(piece).bytes }
+
     if contents is some(saved) and not may_replace(saved, replacing) { fail NameTaken {} }
     encode(piece).into_bytes()
   })
@@ -39,6 +42,9 @@ pub fn save(folder: Path, name: Name, piece: Composition, replacing: Replacing) 
 
 // Saves work that would otherwise be lost, under the first name of its kind that's free.
 pub fn rescue(folder: Path, piece: Composition) -> Name {
+  claim before save(_, _, kept, replacing) { kept == piece and replacing is :nothing }
+  claim if succeeds { save(name: result) returned _ }
+
   // A save would fail at a file that it can't read. The list only helps to go past those, so the
   // work is worth trying to save without it.
   taken = names(folder) catch _ { [] }
@@ -53,6 +59,10 @@ pub fn rescue(folder: Path, piece: Composition) -> Name {
 }
 
 fn may_replace(saved: [u8], replacing: Replacing) -> Bool {
+  claim result
+    == (replacing is :anything
+      or (replacing is :only(known) and (decode(saved) catch _ { none }) == known))
+
   match replacing {
     :nothing => false
     :only(known) => (decode(saved) catch _ { return false }) == known

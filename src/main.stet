@@ -8,7 +8,9 @@ import settings
 import terminal
 import extra/term_ui as ui
 import ./app { App }
+import ./dialogs
 import ./library
+import ./saving
 import ./view
 
 // Finds the starts and gaps that land a thrice-repeated tabla phrase on sam.
@@ -20,6 +22,13 @@ Options is cli.Cli { folder as "FOLDER" }
 
 // How long the program has to finish after a signal such as SIGTERM.
 const time_to_stop = 5s
+
+// The rules on replacing a file and on leaving unsaved work are claimed of these functions, so
+// there mustn't be another way to do either.
+claim never uses files except [files.read, library.save]
+claim never uses library.save except [view.show, library.rescue]
+claim never uses ui.quit except [saving.leave]
+claim never uses saving.leave except [saving.ask_to_leave, saving.save, dialogs.confirm_leaving]
 
 fn library_folder(options: Options) -> Path {
   if options.folder is some(chosen) { return chosen.path() }
@@ -43,6 +52,8 @@ fn run_on_screen(edit app: App, folder: Path) -> ui.Ending {
 
 // For an ending that gave no chance to ask, such as Ctrl-C or a window that was closed.
 fn keep_unsaved_work(app: App, folder: Path) {
+  claim if app.has_unsaved_work() { library.rescue(piece: app.piece) called }
+
   if not app.has_unsaved_work() { return }
   name = library.rescue(folder, app.piece) catch e {
     Console.print(library.encode(app.piece))
@@ -53,6 +64,9 @@ fn keep_unsaved_work(app: App, folder: Path) {
 }
 
 fn main() -> u8 {
+  claim after run_on_screen(left, _) returned :interrupted { keep_unsaved_work(left) called }
+  claim after run_on_screen failed _ { keep_unsaved_work called }
+
   options = cli.read<Options>("tihai") catch e { return cli.report(e) }
   folder = library_folder(options) catch e { return io.report(2, "tihai: {e}") }
   var app = App.new()

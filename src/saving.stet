@@ -9,6 +9,11 @@ import ./library { Name, NameTaken, Replacing }
 // Saves under the name that was typed. If that would replace anything but the version that this
 // window last opened or saved, it asks first.
 pub fn save_as_typed(edit app: App, folder: Path) {
+  claim before library.save(_, name, _, replacing) {
+    replacing is :nothing
+      or (old app.saved is some(saved) and saved.name == name and replacing == :only(saved.piece))
+  }
+
   name = Name.of(app.typed.trim()) else {
     app.problem = "A name can't be blank, begin with a dot or have a slash."
     return
@@ -24,6 +29,16 @@ pub fn save_as_typed(edit app: App, folder: Path) {
 }
 
 pub fn save(edit app: App, folder: Path, name: Name, replacing: Replacing) {
+  claim app.piece == old app.piece
+  claim before library.save(_, saved_name, piece, allowed) {
+    saved_name == name and piece == old app.piece and allowed == replacing
+  }
+
+  // Work isn't left, or counted as saved, until it has been.
+  claim before leave(_, _, _) { library.save returned _ }
+  claim app.saved
+    == if library.save returned _ { Saved { name, piece: app.piece } } else { old app.saved }
+
   library.save(folder, name, app.piece, replacing) catch e {
     match e {
       NameTaken(_) => app.open_dialog(:replace(name))
@@ -41,6 +56,9 @@ pub fn save(edit app: App, folder: Path, name: Name, replacing: Replacing) {
 }
 
 pub fn ask_to_leave(edit app: App, folder: Path, leaving: Leaving) {
+  claim app.piece == old app.piece
+  claim if (old app).has_unsaved_work() { leave never called and app.dialog == :unsaved(leaving) }
+
   if app.has_unsaved_work() {
     app.open_dialog(:unsaved(leaving))
   } else {
@@ -66,6 +84,13 @@ fn list(edit app: App, folder: Path) {
 }
 
 pub fn open(edit app: App, folder: Path, name: Name) {
+  claim library.open.calls.size == 1
+  claim every library.open(_, opened) returned piece {
+    opened == name and app.piece == piece and app.saved == Saved { name, piece }
+  }
+
+  claim if library.open failed _ { app.piece == old app.piece and app.saved == old app.saved }
+
   piece = library.open(folder, name) catch e {
     app.problem = match e {
       io.Error(failure) => "Can't open {name}: {failure}"

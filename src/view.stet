@@ -8,6 +8,7 @@ import ./grid { Scene }
 import ./help
 import ./keys
 import ./layout { Layout }
+import ./library
 import ./phrase { Bol }
 import ./styles
 import ./tihai { Gap }
@@ -19,6 +20,10 @@ const notice_time = 3s
 
 // This runs again after every key or timer, so the state changes only inside a handler.
 pub fn show(edit app: App, folder: Path) {
+  claim before library.save(_, _, _, replacing) {
+    replacing is not :anything or (last ui.is_pressed(key) returned true and key == :char('R'))
+  }
+
   now = ui.elapsed()
   ui.with_size((columns, rows) => {
     screen(edit app, app.playing_pulse(now), is_roomy: columns >= 72 and rows >= 20)
