@@ -11,6 +11,7 @@ pub const down = "\x1b[B"
 pub const right = "\x1b[C"
 pub const left = "\x1b[D"
 pub const shift_left = "\x1b[1;2D"
+pub const shift_right = "\x1b[1;2C"
 pub const shift_tab = "\x1b[Z"
 pub const page_up = "\x1b[5~"
 pub const page_down = "\x1b[6~"

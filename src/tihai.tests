@@ -1,20 +1,7 @@
+import ./paper { ends_on_sam, gaps_that_land, write_out }
+
 type SmallCycle = Int where 1 <= it <= 40
 type SmallGap = Int where 0 <= it <= 90
-
-// Writes a tihai out pulse by pulse from sam, as a student would on paper.
-fn write_out(bols: [Bol], start: Int, gap: Int) -> List<Bol> {
-  var page = List.filled(start, Bol.rest)
-  for repetition in 0..3 {
-    if repetition > 0 { page.grow_by(gap, :rest) }
-    page.extend(bols)
-  }
-
-  page
-}
-
-fn ends_on_sam(page: [Bol], cycle_pulses: Int) -> Bool {
-  page.find_last_where(bol => bol != :rest) is some(last) and last % cycle_pulses == 0
-}
 
 fn start_for(bols: [Bol], cycle_pulses: CyclePulses, gap: Gap) -> Int? {
   Tihai.with_gap(bols, cycle_pulses, gap)?.start
@@ -60,12 +47,6 @@ test "each pulse belongs to a repetition, a gap or neither" {
     :phrase(2, 1),
     :outside,
   ]
-}
-
-// Tries each gap on paper.
-fn gaps_that_land(bols: [Bol], cycle_pulses: Int, start: Int) -> List<Int> {
-  gaps = List.filled_by(2 * cycle_pulses + 1, gap => gap)
-  gaps.filter(gap => ends_on_sam(write_out(bols, start, gap), cycle_pulses))
 }
 
 fn check_against_paper(bols: [Bol], cycle_pulses: CyclePulses, start: Size) {
