@@ -1,7 +1,7 @@
 // These tests run the real main on a fake terminal. Time is simulated, so waiting takes no time.
 import sockets { FakeSignals }
 import system { FakeDisk, FakeEnv, FakeLog, FakeStdin, FakeStdout }
-import unix { FakeTerminal }
+import unix { FakeTerminal, SignalKind }
 import extra/tui
 
 with Env = FakeEnv { vars: Map(), arguments: ["songs"] },
@@ -12,17 +12,20 @@ with Env = FakeEnv { vars: Map(), arguments: ["songs"] },
   Stdout, Console = FakeStdout.new(),
   Terminal = FakeTerminal.new()
 
+// Only what changes is sent to the terminal, so it takes an emulator to read the screen.
+fn last_screen() -> Text {
+  var pane = tui.Pane.new(80, 24, 0)
+  _ = pane.push(Stdout.out.cut_bytes("\x1b[?1049l").0)
+  pane.frame(0).text()
+}
+
 test "q quits, and the terminal is put back" {
   // If the q were lost, the program would rightly keep running.
   run_as_written()
   Stdin.after(1s, "t")
   Stdin.after(2s, "qsa\r")
   expect main() == 0 and Terminal.mode is :normal
-
-  // Only what changes is sent to the terminal, so it takes an emulator to read the screen.
-  var pane = tui.Pane.new(80, 24, 0)
-  _ = pane.push(Stdout.out.cut_bytes("\x1b[?1049l").0)
-  expect pane.frame(0).text().contains("ti ra ki ta dha tin")
+  expect last_screen().contains("ti ra ki ta dha tin")
 }
 
 test "Ctrl-C isn't a success" {
@@ -51,16 +54,64 @@ test "unsaved work that can't be kept is printed" {
   expect Log.lines.any(line => line.contains("printed above"))
 }
 
-test "after SIGTERM the terminal is put back, and unsaved work is kept" {
+test "after SIGTERM or SIGHUP the terminal is put back, and unsaved work is kept" {
   run_as_written()  // If the signal were lost, the program would rightly keep running.
   Stdin.after(500ms, "\x15h")
-  Signals.after(1s, :term)
+  signal = each(SignalKind.term, :hup)
+  Signals.after(1s, signal)
   _ = main()
-  expect Terminal.mode is :normal and Signals.exit_signal == :term
+  expect Terminal.mode is :normal and Signals.exit_signal == signal
   expect library.open("songs", "unsaved 1").phrase == [:dhin]
 }
 
 test "it says so if there's no terminal" {
   Terminal.attached = false
   expect main() == 1 and Log.lines.any(line => line.contains("can't use the terminal"))
+}
+
+test "Ctrl-C keeps unsaved work from under any dialog" {
+  run_as_written()
+  Stdin.after(1s, "\x15h{each("q", "o", "sa", "c7", "/", "p", "?", " ")}\x03")
+  expect main() == 130 and library.open("songs", "unsaved 1").phrase == [:dhin]
+}
+
+test "unsaved work is kept if the input ends" {
+  run_as_written()
+  (Stdin.input, Stdin.stays_open) = ("\x15h", false)
+  expect main() == 130 and library.open("songs", "unsaved 1").phrase == [:dhin]
+}
+
+test "work that the student discards isn't kept" {
+  run_as_written()
+  Stdin.after(1s, "hqD")
+  expect main() == 0 and library.names("songs").is_empty()
+}
+
+test "the playhead moves by the clock, from the moment that Space is pressed" {
+  run_as_written()
+  Stdin.after(1s, "\x151ied{">".repeat(12)}")
+  Stdin.after(1m, " ")
+
+  // Four beats to count in, three of the phrase, three of the opening gap, and one and a half more.
+  Stdin.after(1m + 5750ms, "\x03")
+  _ = main()
+  expect last_screen().contains("▶ 2nd time: te")
+}
+
+test "compositions are kept under XDG_DATA_HOME, or else under HOME" {
+  run_as_written()
+  Env.arguments = []
+  for (name, value) in [("HOME", "/home/asha"), ("XDG_DATA_HOME", "/data")] {
+    Env.vars[name] = value
+    Stdin.after(1s, "s{name}\rq")
+    expect main() == 0
+  }
+
+  expect library.names("/home/asha/.local/share/tihai") == ["HOME"]
+  expect library.names("/data/tihai") == ["XDG_DATA_HOME"]
+}
+
+test "it doesn't start with nowhere to keep compositions" {
+  Env.arguments = []
+  expect main() == 2 and Log.lines.any(line => line.contains("name a folder"))
 }

@@ -66,6 +66,15 @@ test "a file that isn't a composition is reported, and changes nothing" {
   expect student.press(escape) == screen_after("")
 }
 
+test "a file that has gone since it was listed is reported, and the work on the screen stays" {
+  var student = Student.new()
+  _ = student.press("dsa\rnoD")
+  io.remove("songs/a.json")
+  expect student.press("\r").contains("Can't open a")
+  expect student.press(escape).contains("(2)  dha na")
+  expect student.press("q").contains("aren't saved")
+}
+
 test "a folder that can't be listed is reported" {
   io.save("songs", "")
   expect screen_after("o").contains("Can't list the compositions")
@@ -84,6 +93,13 @@ test "unsaved work is left only after D" {
   expect student.press("{escape}").contains("(1)  dhin")
   _ = student.press("qD")
   expect student.session.has_quit() and Fs.files.is_empty()
+}
+
+test "every kind of change counts as unsaved work" {
+  var student = Student.new()
+  student.app = App.new()
+  _ = student.press(each("", "sa\r"))
+  expect student.press("{each("d", "3", "c7\r", ">", left, down)}q").contains("aren't saved")
 }
 
 test "work can be saved on the way out" {
