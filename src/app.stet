@@ -95,6 +95,10 @@ pub fn App.erase_at_cursor(edit self) {
 // The cursor stops at either end of the phrase.
 pub fn App.move_cursor(edit self, to: Int) { @cursor = to.clamp(0, @piece.phrase.size) }
 
+pub spec fn App.plays_in_tempo(self) -> Bool {
+  if @playhead is some(running) { running.tempo == @piece.tempo } else { true }
+}
+
 // Call this after each event. If the tihai has changed, it comes back into view and the playhead
 // stops. If only the tempo has, the playhead carries on.
 pub fn App.follow_change(edit self, take before: Composition, now: Duration) {

@@ -157,6 +157,7 @@ pub fn Composition.take_nearest_start(edit self) {
 // Does nothing if there's no such tempo, as there isn't at 0.
 pub fn Composition.change_tempo(edit self, change: Int) {
   claim @is_same_but_for_tempo(old self)
+  claim @tempo == if 1 <= old @tempo + change <= 65_535 { old @tempo + change } else { old @tempo }
 
   if Count.of(@tempo + change) is some(tempo) { @tempo = tempo }
 }

@@ -34,6 +34,8 @@ fn dialog(edit app: App, title: Str, content: fn(edit App)) {
 }
 
 fn choose_cycle(edit app: App) {
+  claim app.piece.phrase == old app.piece.phrase
+
   dialog(edit app, "Cycle", (edit open) => {
     ui.text("Press t for teental, or type your own and press Enter.")
     ui.text(
@@ -54,6 +56,8 @@ fn choose_cycle(edit app: App) {
 }
 
 fn choose_subdivision(edit app: App) {
+  claim app.piece.phrase == old app.piece.phrase
+
   dialog(edit app, "Subdivision", (edit open) => {
     ui.text("Type how many pulses each beat divides into, and press Enter.")
     ui.label("")

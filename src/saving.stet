@@ -86,7 +86,7 @@ fn list(edit app: App, folder: Path) {
 pub fn open(edit app: App, folder: Path, name: Name) {
   claim library.open.calls.size == 1
   claim every library.open(_, opened) returned piece {
-    opened == name and app.piece == piece and app.saved == Saved { name, piece }
+    opened == name and app == App { piece, cursor: piece.phrase.size, saved: Saved { name, piece } }
   }
 
   claim if library.open failed _ { app.piece == old app.piece and app.saved == old app.saved }
