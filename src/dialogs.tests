@@ -15,6 +15,12 @@ test "a cycle that's refused stays to be corrected" {
   expect student.press("{backspace}2\r").contains("9 beats")
 }
 
+test "a refusal isn't carried into the next dialog" {
+  var student = Student.new()
+  _ = student.press("c0\r{escape}")
+  expect student.press("/") == screen_after("/")
+}
+
 test "any subdivision can be typed" {
   expect screen_after("ied/12\r").contains("12 pulses a beat")
   expect screen_after("/{each("0", "-1", "65536", "two")}\r").contains("Type a whole number")
@@ -55,5 +61,7 @@ test "no change of cycle or subdivision touches the phrase" (
     })
 
     expect student.app.piece.phrase == bols and student.app.dialog is none
+    if change is :cycle(beats) { expect student.app.piece.cycle.beats() == beats }
+    if change is :subdivision(pulses) { expect student.app.piece.subdivision == pulses }
   }
 }

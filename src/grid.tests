@@ -24,6 +24,7 @@ test "each repetition has a color of its own" {
   cells = (rows[3] + rows[5]).filter(run => run.style.background != :usual)
   expect cells.map(run => run.style.background)
     == [:cyan, :cyan, :cyan, :yellow, :yellow, :yellow, :green, :green, :green]
+  expect cells.all(run => run.style.color == :black)
 }
 
 test "a start that can't work is marked beside the nearest that can" {

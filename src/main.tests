@@ -52,6 +52,10 @@ test "unsaved work that can't be kept is printed" {
   Stdin.after(1s, "u\x03")
   expect main() == 130 and Stdout.out.contains(`"tun"`)
   expect Log.lines.any(line => line.contains("printed above"))
+
+  // What's printed can be put in a file and opened.
+  Fs.files["songs/pasted.json"] = Stdout.out[Stdout.out.find_or_end('{')..]
+  expect library.open("songs", "pasted").phrase == [:ti, :ra, :ki, :ta, :dha, :tun]
 }
 
 test "after SIGTERM or SIGHUP the terminal is put back, and unsaved work is kept" {

@@ -50,6 +50,11 @@ test "a bad name is refused" {
   expect Fs.files.is_empty()
 }
 
+test "spaces around a name aren't part of it" {
+  _ = screen_after("ds a \r")
+  expect library.names("songs") == ["a"]
+}
+
 test "a save that fails says so, and can be tried again" {
   var student = Student.new()
   Fs.free_bytes = 0

@@ -1,4 +1,5 @@
 import system { FakeDisk, FakeLog }
+import ./reading
 import ./student {
   Student, backspace, delete, down, end, home, left, right, screen_after, shift_left, shift_tab, up,
 }
@@ -18,6 +19,12 @@ test "the phrase is edited at the cursor" {
   expect phrase_after("dn[t") == "Phrase (3)  dha tin na"
   expect phrase_after("dtn[{backspace}") == "Phrase (2)  dha na"
   expect phrase_after("dtn{home}{delete}]d{end}h") == "Phrase (4)  tin dha na dhin"
+}
+
+test "the cursor is shown on its syllable" {
+  var student = Student.new()
+  _ = student.press("dun[[")
+  expect student.frame().runs()[1].filter(run => run.style.reverse).map(run => run.text) == ["tun"]
 }
 
 test "nothing happens beyond either end of the phrase" {
@@ -77,8 +84,9 @@ test "Enter takes the earlier start, if that's the one that's named and drawn" {
 }
 
 test "a digit sets the subdivision, and the phrase stays" {
-  screen = screen_after("{lesson}{left}7")
-  expect screen.contains("7 pulses a beat") and screen.contains("Phrase (3)  ti te dha")
+  digit = each(2..10)
+  screen = screen_after("{lesson}{left}{digit}")
+  expect screen.contains("{digit} pulses a beat") and screen.contains("Phrase (3)  ti te dha")
 }
 
 test "the playhead counts in, sweeps the tihai in tempo, and stops after sam" {
@@ -125,6 +133,24 @@ test "the playhead keeps the tempo that was set before it, and rests on sam for 
   expect not student.wait(16ms).contains("▶")
 }
 
+test "the count-in may begin in the cycle before" {
+  var student = Student.new()
+  expect student.press("2iedc4\r ").contains("▶ Come in on beat 1: 4")
+  for beat in 1..=4 {
+    lit = reading.visible_lines(student.frame()).join([]).filter(pulse => pulse.is_lit)
+    expect lit.map(pulse => pulse.beat) == [beat]
+    expect student.wait(500ms).contains("▶ Come in on beat 1: {5 - beat}")
+    _ = student.wait(500ms)
+  }
+}
+
+test "sam is called on the last stroke, and not on a rest after it" {
+  var student = Student.new()
+  _ = student.press("1d- ")
+  expect student.wait(7999ms).contains("▶ 2nd time: -")
+  expect student.wait(1ms).contains("▶ Sam!")
+}
+
 test "the screen is drawn often while the playhead runs, even under a dialog, and not after" {
   var student = Student.new()
   _ = student.press("{lesson} {each("", "?")}")
@@ -166,6 +192,26 @@ test "the grid follows the playhead from before the first sam to the last" {
   }
 
   expect screen.contains("▶ Sam!")
+}
+
+test "someone who's reciting can see the next line" {
+  var student = Student.new()
+  _ = student.press("4c4\r{"n".repeat(40)} ")
+  while not student.wait(1s).contains("Sam!") {
+    lines = reading.visible_lines(student.frame())
+    expect lines[..lines.size - 1].any(line => line.any(pulse => pulse.is_lit))
+  }
+}
+
+fn has_list_of_tihais(columns: Int, rows: Int) -> Bool {
+  var student = Student.new((columns, rows))
+  student.press(lesson).contains("Tihais that land")
+}
+
+test has_list_of_tihais {
+  72, 20 => true
+  71, 20 => false
+  72, 19 => false
 }
 
 test "a small terminal still has the grid, and the keys are a page away" {
