@@ -43,6 +43,7 @@ test "a long tihai is scrolled by pages, and an edit goes back to its start" {
   expect student.press(page_down).contains("PgUp ▲ 5 lines  PgDn ▼ 3 lines")
   ending = student.press(page_down + page_down)
   expect ending.contains("║DHIN") and not ending.contains("PgDn")
+  expect student.press(page_up).contains("PgUp ▲ 3 lines  PgDn ▼ 5 lines")
   expect student.press(page_up.repeat(3)) == opening
   expect not student.press(page_down + down).contains("PgUp")
 }

@@ -30,6 +30,10 @@ pub proof fn reads_back(piece: Composition) {
 
 // The file is checked and written in one turn, since another window may be saving under this name.
 pub fn save(folder: Path, name: Name, piece: Composition, replacing: Replacing) {
+  claim if succeeds { io.update returned _ }
+  claim never uses files except [io.make_folders, io.update]
+  claim io.update.calls.size <= 1
+
   io.make_folders(folder)
   io.update("{folder}/{name}{extension}", wait: 2s, contents => {
     claim succeeds == (if contents is some(saved) { may_replace(saved, replacing) } else { true })
@@ -71,6 +75,12 @@ fn may_replace(saved: [u8], replacing: Replacing) -> Bool {
 }
 
 pub fn open(folder: Path, name: Name) -> Composition {
+  claim if succeeds {
+    any io.read returned contents {
+      (decode(contents) catch _ { none }) == result
+    }
+  }
+
   decode(io.read("{folder}/{name}{extension}"))
 }
 
