@@ -158,10 +158,10 @@ pub proof fn spacing_keeps_start(one: Tihai, other: Tihai, steps: Int) {
   require other.gap == one.gap + steps * one.gap_spacing()
   claim other.start == one.start
 
-  // The two gaps together add whole cycles, so the starts are whole cycles apart.
   spec length = one.cycle_pulses
   spec added = if length % 2 == 0 { steps } else { 2 * steps }
-  prove other.last_stroke == one.last_stroke
+
+  // The two gaps together add whole cycles, so the starts are whole cycles apart.
   prove 2 * (other.gap - one.gap) == added * length
   spec apart = other.landing() / length - one.landing() / length - added
   prove other.start - one.start == apart * length
