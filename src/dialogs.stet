@@ -91,6 +91,10 @@ fn ask_for_name(edit app: App, folder: Path) {
 
 // The key is a capital, so that a syllable that's typed ahead can't answer.
 fn confirm_replacing(edit app: App, folder: Path, name: Name) {
+  claim before library.save(_, replaced, _, _) {
+    replaced == name and last ui.is_pressed(key) returned true and key == :char('R')
+  }
+
   dialog(edit app, "Replace?", (edit open) => {
     ui.text("Something else is already saved as {name}.")
     if ui.is_pressed(:char('R'), help: "replace it") {

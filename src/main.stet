@@ -26,7 +26,13 @@ const time_to_stop = 5s
 // The rules on replacing a file and on leaving unsaved work are claimed of these functions, so
 // there mustn't be another way to do either.
 claim never uses files except [files.read, library.save]
-claim never uses library.save except [view.show, library.rescue]
+
+claim never uses library.save except [
+  saving.save_as_typed,
+  dialogs.confirm_replacing,
+  library.rescue,
+]
+
 claim never uses ui.quit except [saving.leave]
 claim never uses saving.leave except [saving.ask_to_leave, saving.save, dialogs.confirm_leaving]
 
@@ -65,7 +71,7 @@ fn keep_unsaved_work(app: App, folder: Path) {
 
 fn main() -> u8 {
   claim after run_on_screen(left, _) returned :interrupted { keep_unsaved_work(left) called }
-  claim after run_on_screen failed _ { keep_unsaved_work called }
+  claim after run_on_screen(left, _) failed _ { keep_unsaved_work(left) called }
 
   options = cli.read<Options>("tihai") catch e { return cli.report(e) }
   folder = library_folder(options) catch e { return io.report(2, "tihai: {e}") }

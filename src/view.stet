@@ -8,7 +8,6 @@ import ./grid { Scene }
 import ./help
 import ./keys
 import ./layout { Layout }
-import ./library
 import ./phrase { Bol }
 import ./styles
 import ./tihai { Gap }
@@ -21,9 +20,6 @@ const notice_time = 3s
 // This runs again after every key or timer, so the state changes only inside a handler.
 pub fn show(edit app: App, folder: Path) {
   claim if (old app).plays_in_tempo() { app.plays_in_tempo() }
-  claim before library.save(_, _, _, replacing) {
-    replacing is not :anything or (last ui.is_pressed(key) returned true and key == :char('R'))
-  }
 
   now = ui.elapsed()
   ui.with_size((columns, rows) => {
