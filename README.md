@@ -36,17 +36,28 @@ The screen shows the key for each syllable, and `?` lists all the rest. Each syl
 | `s` `o` `q` | Save, open and quit |
 
 ## What's proved
-- Every tihai that the program works out is your phrase three times, with two equal silent gaps, and its last stroke is on sam. That covers every phrase, cycle, subdivision and gap.
-- A phrase with a stroke in it always gets a tihai. If you chose a gap, it has that gap. If you chose a start that works, it has that start.
-- A start is refused only if no gap of any length lands from it. The tihais that you get instead start one pulse before it and one pulse after it.
-- Setting a composition's cycle or subdivision leaves its phrase exactly as it was.
-- By the playhead's arithmetic, every minute holds exactly as many beats as the tempo says, and a change of tempo doesn't move it.
-- The text that's saved for a composition reads back as the same composition.
+Each of these covers every phrase, cycle, subdivision, gap and tempo. They follow the rules in NOTES.md.
 
-The proofs are about calls that return. Overflow and indexes are checked at run time, and so is every number that's typed or read from a file.
+**Landing on sam.** Every tihai that the program works out is your phrase three times, with two equal silent gaps, and its last stroke is on sam. A phrase with a stroke in it always gets one, and working it out can't crash. Every pulse has a place on a line of the grid, and a syllable's row is inside its cell. Drawing the cells, their colors and their beat numbers is only tested, and so is scrolling.
 
-## What's only tested
-Drawing the grid and its colors, the wording on the screen, what each key does, reading a typed cycle, and keeping the playhead to the real clock. So is all handling of files: asking before work is replaced or left, two windows that save at once, a full disk and a power cut.
+**Your start or gap.** The tihai that's given to the grid and the playhead has the gap that you chose, or the start that you chose with its shortest gap. A start is refused only if no gap of any length lands from it. You then get the tihai from the pulse before or the pulse after, whichever has the shorter gap, and taking the nearest start keeps that same tihai. Going to another gap from the same start doesn't move the start. Which key does which of these, and the words that report them, are only tested.
+
+**Your phrase.** The keys that browse or set the subdivision, and the dialogs for the cycle and the subdivision, leave the phrase exactly as it was. Reading the cycle or the number that you type is only tested.
+
+**The playhead.** It starts four beats before the tihai's first beat, waits on the last stroke, and is due to stop exactly a beat after sam. No key or timer leaves it at another tempo than yours. It moves evenly, every minute holds exactly as many beats as the tempo says, and a change of tempo doesn't make it jump. That it's given the real time, and is drawn and stopped promptly, is only tested.
+
+**Saving.** The text that's saved for a composition reads back as the same composition. A save replaces a file only after you press `R`, or if it holds the version that this window last opened or saved. A save or an opening that fails leaves your composition as it was, and doesn't mark it as saved. Which file a name leads to is only tested, and so are two windows that save at once, a full disk and a power cut.
+
+**Unsaved work.** When you ask to quit or open with unsaved work, the program goes on only after `D`, or after a save that succeeded. If it's interrupted or loses the terminal, it tries to save the work, replacing nothing. It's only tested that Ctrl-C and signals count as interruptions, that work which can't be saved is printed, and that the list to open from can't be reached without the question.
+
+## What's checked at run time
+Every number that's typed or read from a file, and every name. Outside the working out of a tihai, overflow and indexes are too, and the proofs there are about calls that return. The playhead's count would overflow after about four years at the highest tempo.
+
+## How the rest is tested
+- src/keys.tests presses generated keys, and compares the verdict and the list of tihais with a search on paper (src/paper.tests).
+- src/grid.tests reads each syllable, color and beat number off terminals from 40 by 14 to 200 by 60, paging to the end (src/reading.tests). Other sizes are only tested not to crash.
+- src/view.tests follows the playhead to the millisecond, and src/main.tests runs the real main on a fake terminal, clock and disk.
+- test/run.stet drives the built program, with a million syllables too.
 
 ## The code
 | In src/ | What it has |
