@@ -104,7 +104,12 @@ test "every kind of change counts as unsaved work" {
   var student = Student.new()
   student.app = App.new()
   _ = student.press(each("", "sa\r"))
-  expect student.press("{each("d", "3", "c7\r", ">", left, down)}q").contains("aren't saved")
+  change = each("d", "3", "/7\r", "c7\r", ">", left, down, "p\r")
+  expect student.press("{change}q").contains("aren't saved")
+}
+
+test "clearing a saved composition's phrase counts as unsaved work" {
+  expect screen_after("dsa\r\x15q").contains("aren't saved")
 }
 
 test "work can be saved on the way out" {

@@ -9,6 +9,7 @@ import ./help
 import ./keys
 import ./layout { Layout }
 import ./phrase { Bol }
+import ./saving
 import ./styles
 import ./tihai { Gap }
 import ./words
@@ -20,6 +21,9 @@ const notice_time = 3s
 // This runs again after every key or timer, so the state changes only inside a handler.
 pub fn show(edit app: App, folder: Path) {
   claim if (old app).plays_in_tempo() { app.plays_in_tempo() }
+
+  // The rules on replacing a file and on unsaved work trust this, so nothing else may change it.
+  claim app.saved == old app.saved or saving.save called or saving.open called
 
   now = ui.elapsed()
   ui.with_size((columns, rows) => {
