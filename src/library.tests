@@ -120,6 +120,14 @@ test "only compositions are listed" {
   expect names("songs") == ["b", "तिहाई"]
 }
 
+test "names that are alike each have a file of their own" {
+  alike: List<Name> = ["a", "A", "a.json", "a.json.json", "a.b", "a.c", "a b", "a_b", "ab", "á"]
+  for at, name in alike { save("songs", name, at_tempo(at + 1), :anything) }
+
+  expect names("songs").sorted() == alike.sorted()
+  for at, name in alike { expect open("songs", name).tempo == at + 1 }
+}
+
 test "a name can't leave the folder or hide" {
   expect Name.of(each("", " ", "../a", "a/b", ".a", "a\nb")) is none
 }
