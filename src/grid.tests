@@ -1,3 +1,4 @@
+import ./paper
 import ./phrase { Bol }
 import ./reading { Seen }
 import ./student { Student, down, left, page_down, page_up, right, screen_after }
@@ -34,6 +35,22 @@ test "a start that can't work is marked beside the nearest that can" {
   // The chosen start is the last beat of the cycle, and the nearest is the sam after it.
   lines = screen_after(lesson + left.repeat(9)).lines()
   expect lines[3].trim_end().ends_with("│ ✗") and lines[5].starts_with("║ Ti │ te │dha")
+}
+
+// It may be outside the nearest tihai, or on a syllable, a rest or a gap of it.
+test "the cross is on the chosen start just when that can't work" {
+  bols: List<Bol> = each([:dha], [:dha, :rest], [:rest, :dha], [:ti, :te, :dha])
+  subdivision = each(1, 4)
+  keys = bols.map(bol => "{bol.key}").join("")
+  var student = Student.new()
+  _ = student.press("{subdivision}c{16 / subdivision}\r{left}{keys}")
+
+  // Each line of the grid is one cycle, with five columns to a pulse.
+  for start in 0..16 {
+    rows = student.press(right).lines()[2..12]
+    crossed = rows.filter_map(row => row.char_list().find('✗')).map(column => column / 5)
+    expect crossed == if paper.gaps_that_land(bols, 16, start).is_empty() { [start] } else { [] }
+  }
 }
 
 test "a long tihai is scrolled by pages, and an edit goes back to its start" {
