@@ -38,7 +38,7 @@ The screen shows the key for each syllable, and `?` lists all the rest. Each syl
 ## What's proved
 Each of these covers every phrase, cycle, subdivision, gap and tempo. They follow the rules in NOTES.md.
 
-**Landing on sam.** Every tihai that the program works out is your phrase three times, with two equal silent gaps, and its last stroke is on sam. A phrase with a stroke in it always gets one, and working it out can't crash. Every pulse has a place on a line of the grid, and a syllable's row is inside its cell. Drawing the cells, their colors and their beat numbers is only tested, and so is scrolling.
+**Landing on sam.** Every tihai that the program works out is your phrase three times, with two equal silent gaps, and its last stroke is on sam. A phrase with a stroke in it always gets one, and working it out can't crash. Every pulse has a place on a line of the grid, and a syllable's row is inside its cell. Drawing the cells, their colors, their beat numbers and the cross on a start that can't work is only tested, and so is scrolling.
 
 **Your start or gap.** The tihai that's given to the grid and the playhead has the gap that you chose, or the start that you chose with its shortest gap. A start is refused only if no gap of any length lands from it. You then get the tihai from the pulse before or the pulse after, whichever has the shorter gap, and taking the nearest start keeps that same tihai. Going to another gap from the same start doesn't move the start. Which key does which of these, and the words that report them, are only tested.
 
@@ -46,7 +46,7 @@ Each of these covers every phrase, cycle, subdivision, gap and tempo. They follo
 
 **The playhead.** It starts four beats before the tihai's first beat, waits on the last stroke, and is due to stop exactly a beat after sam. No key or timer leaves it at another tempo than yours. It moves evenly, every minute holds exactly as many beats as the tempo says, and a change of tempo doesn't make it jump. That it's given the real time, and is drawn and stopped promptly, is only tested.
 
-**Saving.** The text that's saved for a composition reads back as the same composition. A save replaces a file only after you press `R`, or if it holds the version that this window last opened or saved. A save or an opening that fails leaves your composition as it was, and doesn't mark it as saved. Which file a name leads to is only tested, and so are two windows that save at once, a full disk and a power cut.
+**Saving.** The text that's saved for a composition reads back as the same composition. A save replaces a file only after you press `R`, or if it holds the version that this window last opened or saved. Only a save or an opening marks your composition as saved. One that fails doesn't, and leaves it as it was. Which file a name leads to is only tested, and so are two windows that save at once, a full disk and a power cut.
 
 **Unsaved work.** When you ask to quit or open with unsaved work, the program goes on only after `D`, or after a save that succeeded. If it's interrupted or loses the terminal, it tries to save the work, replacing nothing. It's only tested that Ctrl-C and signals count as interruptions, that work which can't be saved is printed, and that the list to open from can't be reached without the question.
 
