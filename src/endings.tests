@@ -2,6 +2,7 @@
 import server/scenarios {
   HostProcess, becomes_true, read_file, set_disk_fault, start_command, wait,
 }
+import unix { SignalKind }
 import ./main
 
 fn window_with_unsaved_work() -> HostProcess {
@@ -26,5 +27,39 @@ test "Ctrl-C twice keeps unsaved work, on a slow disk too" with scenarios {
     // The terminal has been put back by now, and so it sends Ctrl-C as a signal.
     window.signal(:int)
     expect window.wait_for_exit(10s) == 130 and has_kept_work()
+  })
+}
+
+// Every way to be told to stop that a program can do something about.
+type Interruption = ctrl_c | end_of_input | signal(SignalKind)
+
+const interruptions: List<Interruption> = [
+  :ctrl_c,
+  :end_of_input,
+  :signal(:int),
+  :signal(:term),
+  :signal(:hup),
+  :signal(:quit),
+]
+
+fn interrupt(window: HostProcess, interruption: Interruption) {
+  match interruption {
+    :ctrl_c => window.type_text("\x03")
+    :end_of_input => window.close_input()
+    :signal(kind) => window.signal(kind)
+  }
+}
+
+test "however it's interrupted, no signal ends it before the work is kept" with scenarios {
+  first = each(interruptions)
+  second = each(SignalKind.int, :term, :hup, :quit)
+  delay = each(0ms, 20ms, 120ms, 300ms)
+  scenarios.run(main.main, autostart: false, () => {
+    window = window_with_unsaved_work()
+    set_disk_fault(:slow(100ms))
+    interrupt(window, first)
+    wait(delay)
+    window.signal(second)
+    expect window.wait_for_exit(10s) is not none and has_kept_work()
   })
 }
