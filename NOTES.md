@@ -23,7 +23,7 @@
 - The playhead counts in for four beats, plays the tihai that's drawn (the nearest, if my start can't work), and stops a beat after sam. Any change but the tempo stops it.
 - The tempo begins at 60 beats a minute and moves in fives.
 - A save asks before it replaces anything but the version that this window last opened or saved.
-- Quitting and opening ask about unsaved changes. After Ctrl-C, a signal or a closed window, they're saved as "unsaved 1", or the next number that no file has, and printed if that fails. The opening example, and an empty phrase that was never saved, don't count as changes.
+- Quitting and opening ask about unsaved changes. After Ctrl-C, a signal or a closed window, they're saved as "unsaved 1", or the next number that no file has, and printed if that fails. Another Ctrl-C or signal doesn't cut that short. The opening example, and an empty phrase that was never saved, don't count as changes.
 - A composition's name can't be blank, begin with a dot, or have a slash or a control character.
 - A file that's damaged, out of range or has a field that this version doesn't know isn't opened.
 - To keep the arithmetic from overflowing, the beats in a cycle, the pulses in a beat and the tempo go up to 65,535, and a gap up to 4,294,967,295. A phrase has no limit.

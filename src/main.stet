@@ -5,6 +5,7 @@ import cli
 import io
 import screen_io { ScreenIo }
 import settings
+import sockets
 import terminal
 import extra/term_ui as ui
 import ./app { App }
@@ -69,12 +70,10 @@ fn keep_unsaved_work(app: App, folder: Path) {
   Log.line("tihai: your composition was saved as {name}")
 }
 
-fn main() -> u8 {
+fn compose(folder: Path) -> u8 {
   claim after run_on_screen(left, _) returned :interrupted { keep_unsaved_work(left) called }
   claim after run_on_screen(left, _) failed _ { keep_unsaved_work(left) called }
 
-  options = cli.read<Options>("tihai") catch e { return cli.report(e) }
-  folder = library_folder(options) catch e { return io.report(2, "tihai: {e}") }
   var app = App.new()
   ending = run_on_screen(edit app, folder) catch e {
     keep_unsaved_work(app, folder)
@@ -88,4 +87,14 @@ fn main() -> u8 {
       130  // as a shell reports Ctrl-C
     }
   }
+}
+
+fn main() -> u8 {
+  claim never uses run_on_screen except [compose]
+
+  options = cli.read<Options>("tihai") catch e { return cli.report(e) }
+  folder = library_folder(options) catch e { return io.report(2, "tihai: {e}") }
+
+  // The screen still gets these while it's up. After that they mustn't cut the last save short.
+  sockets.ignore_signals([:int, :term, :hup, :quit], () => compose(folder))
 }
