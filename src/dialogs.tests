@@ -15,6 +15,14 @@ test "a cycle that's refused stays to be corrected" {
   expect student.press("{backspace}2\r").contains("9 beats")
 }
 
+test "a cycle that's typed in words is refused, and none of it reaches the main screen" {
+  var student = Student.new()
+  _ = student.press("iedc7\r")
+  before = student.app.piece
+  screen = student.press("c{each("ektal", "jhaptal", "tintal", "12 beats")}\r")
+  expect student.app.piece == before and screen.contains("Write a number of beats")
+}
+
 test "a refusal isn't carried into the next dialog" {
   var student = Student.new()
   _ = student.press("c0\r{escape}")
