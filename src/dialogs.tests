@@ -23,6 +23,17 @@ test "a cycle that's typed in words is refused, and none of it reaches the main 
   expect student.app.piece == before and screen.contains("Write a number of beats")
 }
 
+// Until Enter, whatever is typed belongs to the input. If a character could close the dialog, those
+// after it would edit the phrase, or save over a file.
+test "no character acts in a dialog that has an input" {
+  var student = Student.new()
+  _ = student.press("iedc7\r{each("c", "/", "s")}")
+  before = student.app
+  typed = "{each("", "1", "teenta")}{Char(u8(each(0x20..=0x7e)))}"
+  _ = student.press(typed)
+  expect student.app == App { ..before, typed }
+}
+
 test "a refusal isn't carried into the next dialog" {
   var student = Student.new()
   _ = student.press("c0\r{escape}")
