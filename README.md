@@ -29,7 +29,7 @@ The screen shows the key for each syllable, and `?` lists all the rest. Each syl
 | ↑ ↓ | Browse the gaps, each with the start that suits it |
 | Tab, Shift-Tab | Take a longer or a shorter gap from the same start |
 | Enter | Take the nearest start that works |
-| `c` | Choose teental, or type a cycle: `10`, or `2+3+(2)+3` with khali in parentheses |
+| `c` | Type a cycle and press Enter: `t` for teental, `10`, or `2+3+(2)+3` with khali in parentheses |
 | `1` to `9`, `/` | Set the pulses in a beat, or type a larger number |
 | Space, `<` `>` | Recite or stop, and go slower or faster |
 | PgUp PgDn | Scroll a long tihai |

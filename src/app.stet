@@ -175,7 +175,7 @@ pub fn App.ask_for_name(edit self) {
 
 pub fn App.close_dialog(edit self) { (@dialog, @after_saving) = (none, none) }
 
-pub fn App.use_cycle(edit self, take chosen: Cycle) {
+fn App.use_cycle(edit self, take chosen: Cycle) {
   claim @piece.phrase == old @piece.phrase and @piece.cycle == old chosen
 
   @piece.set_cycle(chosen)

@@ -16,7 +16,7 @@ pub type Cycle { pub readonly sections: List<Section> }
 pub Cycle is Json
 
 pub table Problem | message: Str {
-  not_a_number    | "Write a number of beats, or sections such as 2+3+(2)+3."
+  not_a_number    | "Write a number of beats, sections such as 2+3+(2)+3, or t for teental."
   empty_section   | "Each section needs at least one beat."
   too_many_beats  | "A cycle can't have more than 65,535 beats."
 }
@@ -27,7 +27,10 @@ pub fn Cycle.teental() -> Cycle {
 }
 
 // Reads a number of beats, such as 10, or sections, such as 2+3+(2)+3, with khali in parentheses.
+// Teental can also be given by its name, or by t.
 pub fn Cycle.parse(text: Str) -> Cycle {
+  if text.trim().lower_ascii() is "t" | "teental" { return Cycle.teental() }
+
   var sections = List<Section>(), total = 0
   for part in text.split('+') {
     section = parse_section(part.trim())

@@ -12,6 +12,7 @@ test marks {
 }
 
 expect Cycle.parse("4+4+(4)+4").title() == "Teental, 16 beats"
+expect Cycle.parse("t") == Cycle.teental() and Cycle.parse(" Teental ") == Cycle.teental()
 expect Cycle.parse("16").title() == "16 beats"
 expect Cycle.parse("65535").beats() == 65_535
 

@@ -1,7 +1,6 @@
 // The boxes that open over the main screen. Esc closes any of them.
 import extra/term_ui as ui
 import ./app { App, Leaving }
-import ./cycle { Cycle }
 import ./help
 import ./library { Name }
 import ./phrase
@@ -37,18 +36,12 @@ fn choose_cycle(edit app: App) {
   claim app.piece.phrase == old app.piece.phrase
 
   dialog(edit app, "Cycle", (edit open) => {
-    ui.text("Press t for teental, or type your own and press Enter.")
+    ui.text("Type t for teental, or a cycle of your own, and press Enter.")
     ui.text(
       "Give its beats, as in 10, or its sections, as in 2+3+(2)+3, with khali in parentheses.",
       style: styles.muted,
     )
     ui.label("")
-    ui.intercept_keys(event => {
-      is_teental = event is :key(:char('t'), :plain)
-      if is_teental { open.use_cycle(Cycle.teental()) }
-      is_teental
-    })
-
     if ui.text_input("cycle", edit open.typed, placeholder: open.piece.cycle.written()) {
       open.enter_cycle()
     }

@@ -1,12 +1,13 @@
 import ./phrase { Bol }
 import ./student { Student, backspace, down, escape, left, screen_after }
+import ./cycle
 
-test "a cycle of one's own is marked on the grid, and teental is one key away" {
+test "a cycle of one's own is marked on the grid, and t brings teental back" {
   var student = Student.new()
   screen = student.press("1iedc2+3+(2)+3\r")
   expect screen.contains("10 beats") and screen.contains("✓ From beat 3, with no gaps")
   expect screen.contains("╥3 2") and screen.contains("╥6 0") and screen.contains("╥8 3")
-  expect student.press("ct").contains("Teental") and student.app.piece.phrase.size == 3
+  expect student.press("ct\r").contains("Teental") and student.app.piece.phrase.size == 3
 }
 
 test "a cycle that's refused stays to be corrected" {
@@ -75,7 +76,7 @@ test "no change of cycle or subdivision touches the phrase" (
     _ = student.press(match change {
       :cycle(beats) => "c{beats}\r"
       :subdivision(pulses) => "/{pulses}\r"
-      :teental => "ct"
+      :teental => "ct\r"
       :start => left
     })
 

@@ -76,7 +76,7 @@ fn edit_the_largest() {
   window.press("o\r", until: "gaps of 4,294,967,295 pulses")
   window.press("d", until: "Phrase (1000001)")
   window.press(" ", until: "Space stops.")
-  window.press("1ct", until: "Teental, 16 beats · 1 pulse a beat")
+  window.press("1ct\r", until: "Teental, 16 beats · 1 pulse a beat")
   window.press("s\r", until: "Saved as huge.")
   window.quit("q")
 }
