@@ -64,6 +64,10 @@ test "a phrase that's replaced or cleared can be brought back" {
   expect screen_after("hhz").contains("(2)  dhin dhin")
 }
 
+test "one's own phrase comes back after trying several starters" {
+  expect screen_after("hhp\rp{down}\rz").contains("(2)  dhin dhin")
+}
+
 type Change = cycle(cycle.Count) | subdivision(cycle.Count) | teental | start
 
 test "no change of cycle or subdivision touches the phrase" (
