@@ -64,7 +64,17 @@ pub fn App.has_unsaved_work(self) -> Bool {
   not @piece.phrase.is_empty() and @piece != App.new().piece
 }
 
+// The student has a phrase that can't be had again from the list of starters.
+pub spec fn is_own(bols: [Bol]) -> Bool { bols.size > 0 and not phrase.starters.has(bols) }
+
 pub fn App.replace_phrase(edit self, take bols: List<Bol>) {
+  // However many starters are tried or cleared, z still has the student's latest phrase.
+  claim if is_own(old @piece.phrase) {
+    @set_aside == old @piece.phrase
+  } else if old @set_aside is some(kept) and is_own(kept) {
+    @set_aside == kept
+  }
+
   claim @piece.phrase == old bols and @cursor == @piece.phrase.size
   claim if not (old @piece.phrase).is_empty() { @set_aside == old @piece.phrase }
 
