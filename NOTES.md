@@ -18,6 +18,7 @@
 - A start is a place in the cycle, so moving it past either end brings it round to the other. A phrase that begins with a rest starts on that rest.
 - In a new cycle, a chosen start stays as far before sam as it was, less any whole cycles. In a new subdivision it stays in its beat, on the last pulse that isn't later.
 - A gap is counted in pulses, and keeps its count in a new subdivision.
+- `z` brings back the phrase that was last cleared or replaced, but never a starter in place of one of my own. That phrase isn't saved, so it's gone once I quit or open another composition.
 - A phrase that's empty or all rests has no tihai.
 - The grid scrolls as far as the end of the third repetition, including any rests after sam.
 - The playhead counts in for four beats, plays the tihai that's drawn (the nearest, if my start can't work), and stops a beat after sam. Any change but the tempo stops it.

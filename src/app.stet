@@ -28,7 +28,8 @@ pub data App {
   saved: Saved? = none,
   // How many of the phrase's bols come before the place where the next one is typed.
   cursor: Size = 0,
-  // The phrase that was last cleared or replaced, in case that was a slip.
+  // The phrase that was last cleared or replaced, in case that was a slip. A starter doesn't take
+  // the place of the student's own.
   set_aside: List<Bol>? = none,
   // A pulse on the grid's top line, if the student has scrolled it by hand.
   scrolled_to: Int? = none,
@@ -64,23 +65,26 @@ pub fn App.has_unsaved_work(self) -> Bool {
   not @piece.phrase.is_empty() and @piece != App.new().piece
 }
 
-// The student has a phrase that can't be had again from the list of starters.
-pub spec fn is_own(bols: [Bol]) -> Bool { bols.size > 0 and not phrase.starters.has(bols) }
+// The phrase can't be had again from the list of starters.
+spec fn is_own(bols: [Bol]) -> Bool { bols.size > 0 and not phrase.starters.has(bols) }
 
 pub fn App.replace_phrase(edit self, take bols: List<Bol>) {
+  claim @piece.phrase == old bols and @cursor == @piece.phrase.size
+
   // However many starters are tried or cleared, z still has the student's latest phrase.
   claim if is_own(old @piece.phrase) {
     @set_aside == old @piece.phrase
   } else if old @set_aside is some(kept) and is_own(kept) {
     @set_aside == kept
+  } else {
+    @set_aside == if (old @piece.phrase).is_empty() { old @set_aside } else { old @piece.phrase }
   }
-
-  claim @piece.phrase == old bols and @cursor == @piece.phrase.size
-  claim if not (old @piece.phrase).is_empty() { @set_aside == old @piece.phrase }
 
   @cursor = bols.size
   replaced = replace(edit @piece.phrase, bols)
-  if not replaced.is_empty() { @set_aside = replaced }
+  if replaced.is_empty() { return }
+  has_own_aside = @set_aside is some(kept) and not kept.is_empty() and not phrase.starters.has(kept)
+  if not (has_own_aside and phrase.starters.has(replaced)) { @set_aside = replaced }
 }
 
 pub fn App.bring_back_phrase(edit self) {

@@ -65,7 +65,11 @@ test "a phrase that's replaced or cleared can be brought back" {
 }
 
 test "one's own phrase comes back after trying several starters" {
-  expect screen_after("hhp\rp{down}\rz").contains("(2)  dhin dhin")
+  expect screen_after("hhp\r{each("p{down}\r", "\x15", "\x15p\rp\r")}z").contains("(2)  dhin dhin")
+}
+
+test "a starter comes back if there's no phrase of one's own" {
+  expect screen_after("p\rp{down}\r\x15z").contains("(4)  dha tin na dha")
 }
 
 type Change = cycle(cycle.Count) | subdivision(cycle.Count) | teental | start
