@@ -21,6 +21,10 @@ test "the phrase is edited at the cursor" {
   expect phrase_after("dtn{home}{delete}]d{end}h") == "Phrase (4)  tin dha na dhin"
 }
 
+test "Backspace erases on a terminal that sends it as Ctrl-H" {
+  expect phrase_after("dtn\x08") == "Phrase (2)  dha tin"
+}
+
 test "the cursor is shown on its syllable" {
   var student = Student.new()
   _ = student.press("dun[[")
