@@ -25,6 +25,27 @@ test "Backspace erases on a terminal that sends it as Ctrl-H" {
   expect phrase_after("dtn\x08") == "Phrase (2)  dha tin"
 }
 
+test "a key does the same however the terminal spells it" {
+  (usual, other) = each(
+    (backspace, "\x08"),
+    (home, "\x1bOH"),
+    (home, "\x1b[1~"),
+    (home, "\x1b[7~"),
+    (end, "\x1bOF"),
+    (end, "\x1b[4~"),
+    (end, "\x1b[8~"),
+    (up, "\x1bOA"),
+    (down, "\x1bOB"),
+    (right, "\x1bOC"),
+    (left, "\x1bOD"),
+    (shift_left, "\x1b[d"),
+    ("\r", "\x1bOM"),
+  )
+  setup = "dtn[{down}{down}{left}"
+  expect screen_after("{setup}{usual}hh") != screen_after("{setup}hh")
+  expect screen_after("{setup}{other}hh") == screen_after("{setup}{usual}hh")
+}
+
 test "the cursor is shown on its syllable" {
   var student = Student.new()
   _ = student.press("dun[[")
