@@ -28,7 +28,11 @@ fn phrase_keys(edit app: App) {
     if is_typed(bol.key) { app.type_bol(bol) }
   }
 
-  if ui.is_pressed(:backspace) { app.erase_before_cursor() }
+  // Some terminals send Ctrl-H for Backspace.
+  if ui.is_pressed(:backspace) or ui.is_pressed(:char('h'), mods: :ctrl) {
+    app.erase_before_cursor()
+  }
+
   if ui.is_pressed(:delete) { app.erase_at_cursor() }
   if ui.is_pressed(:char('u'), mods: :ctrl) { app.replace_phrase([]) }
   if is_typed('z') { app.bring_back_phrase() }
