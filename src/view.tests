@@ -92,6 +92,11 @@ test "Tab goes through the gaps of one start" {
   expect screen_after("{lesson}\t\t{shift_tab}").contains("✓ From beat 9, with gaps of 8 pulses")
 }
 
+test "Tab isn't offered past the longest gap" {
+  screen = screen_after("{lesson}c65535\r/65535\r\t")
+  expect screen.contains("with gaps of 4,294,836,225 pulses") and not screen.contains("Tab tries")
+}
+
 test "a start that can't work is said to, and the nearest are shown" {
   var student = Student.new()
   screen = student.press(lesson + left)
