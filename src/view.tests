@@ -97,6 +97,19 @@ test "Tab isn't offered past the longest gap" {
   expect screen.contains("with gaps of 4,294,836,225 pulses") and not screen.contains("Tab tries")
 }
 
+test "the gap that Tab is said to try is the one that it takes" (piece: Composition) {
+  var student = Student.new((200, 24))
+  student.app.piece = piece
+  _ = student.press("d\r")
+  for _ in 0..3 {
+    before = student.app.piece
+    promised = student.press("").cut_text("Tab tries ").1.map(rest => rest.cut_text(" from").0)
+    screen = student.press("\t")
+    expect (promised is none) == (student.app.piece == before)
+    if promised is some(gaps) { expect screen.contains(", with {gaps}, ") }
+  }
+}
+
 test "a start that can't work is said to, and the nearest are shown" {
   var student = Student.new()
   screen = student.press(lesson + left)
