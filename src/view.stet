@@ -151,8 +151,9 @@ fn verdict(piece: Composition) {
     :lands(found) => {
       ui.text("✓ {words.landing(found, piece.subdivision)}", style: styles.good)
       held = if piece.held is :start(_) { "start" } else { "gap" }
-      longer = words.gaps(found.gap + found.gap_spacing())
-      ui.text("  Your {held} stays as you edit. Tab tries {longer} from here.", style: styles.muted)
+      longer = Gap.of(found.gap + found.gap_spacing())
+      hint = if longer is some(gap) { " Tab tries {words.gaps(gap)} from here." } else { "" }
+      ui.text("  Your {held} stays as you edit.{hint}", style: styles.muted)
     }
     :misses(miss) => {
       ui.text("✗ {words.missing(miss, piece.subdivision)}", style: styles.bad)
