@@ -133,6 +133,14 @@ pub fn Composition.change_gap(edit self, pulses: Int) {
 pub fn Composition.change_gap_in_place(edit self, steps: Int) {
   claim self == Composition { ..old self, held: @held }
   claim @shown()?.start == (old self).shown()?.start
+  claim if (old self).shown() is some(before) {
+    wanted = before.gap + steps * before.gap_spacing()
+    if 0 <= wanted <= 4_294_967_295 {
+      @held is :gap(gap) and gap == wanted
+    } else {
+      @held == old @held
+    }
+  }
 
   current = @shown() else return
   @change_gap(steps * current.gap_spacing())
