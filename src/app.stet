@@ -48,6 +48,8 @@ pub data App {
 
 // The program opens on a tihai, so that there's something to try at once.
 pub fn App.new() -> App {
+  claim result.has_cursor_in_phrase()
+
   var app = App {}
   app.replace_phrase(phrase.starters[2])
   app.piece.change_gap(3)
@@ -90,6 +92,8 @@ pub fn App.replace_phrase(edit self, take bols: List<Bol>) {
 pub fn App.bring_back_phrase(edit self) {
   if @set_aside.take() is some(bols) { @replace_phrase(bols) }
 }
+
+pub spec fn App.has_cursor_in_phrase(self) -> Bool { @cursor <= @piece.phrase.size }
 
 pub fn App.type_bol(edit self, bol: Bol) {
   @piece.phrase.insert(@cursor, bol)

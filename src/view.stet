@@ -21,6 +21,7 @@ const notice_time = 3s
 // This runs again after every key or timer, so the state changes only inside a handler.
 pub fn show(edit app: App, folder: Path) {
   claim if (old app).plays_in_tempo() { app.plays_in_tempo() }
+  claim if (old app).has_cursor_in_phrase() { app.has_cursor_in_phrase() }
 
   // The rules on replacing a file and on unsaved work trust this, so nothing else may change it.
   claim app.saved == old app.saved or saving.save called or saving.open called
