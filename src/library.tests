@@ -1,3 +1,4 @@
+import file_details
 import sim
 import system { FakeDisk, FakeLog }
 import tasks
@@ -99,6 +100,14 @@ test "a rescue goes past a name whose file can't be read" {
   io.make_folders("songs/unsaved 2.json")
   expect rescue("songs", at_tempo(3)) == "unsaved 3"
   expect open("songs", "unsaved 3").tempo == 3
+}
+
+test "a rescue that can't list the folder still saves, and replaces nothing" {
+  save("songs", "unsaved 1", at_tempo(1), :nothing)
+  file_details.chmod("songs", 0b011_000_000)  // Its owner may write and enter, but not read.
+  expect names("songs") fails io.Error { reason: :denied, .. }
+  expect rescue("songs", at_tempo(2)) == "unsaved 2"
+  expect open("songs", "unsaved 1").tempo == 1 and open("songs", "unsaved 2").tempo == 2
 }
 
 test "a power cut leaves the old composition or the new one" {

@@ -115,6 +115,12 @@ test "compositions are kept under XDG_DATA_HOME, or else under HOME" {
   expect library.names("/data/tihai") == ["XDG_DATA_HOME"]
 }
 
+test "it doesn't start with a wrong option, or with two folders" {
+  Env.arguments = each(["--fast"], ["songs", "more"], [""])
+  expect main() == 2 and Log.lines.any(line => line.contains("--help"))
+  expect Stdout.out.is_empty()
+}
+
 test "it doesn't start with nowhere to keep compositions" {
   Env.arguments = []
   expect main() == 2 and Log.lines.any(line => line.contains("name a folder"))
