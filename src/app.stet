@@ -182,6 +182,8 @@ pub fn App.stop_a_beat_after_sam(edit self, now: Duration) {
   }
 }
 
+pub spec fn App.lists_compositions(self) -> Bool { @dialog is some(:open(_)) }
+
 pub fn App.open_dialog(edit self, take dialog: Dialog) {
   (@dialog, @typed, @problem, @selected) = (dialog, "", "", 0)
 }

@@ -10,6 +10,9 @@ import ./styles
 const max_list_rows = 10
 
 pub fn show(edit app: App, folder: Path) {
+  claim before saving.open(_, _, _) { (old app).lists_compositions() }
+  claim not app.lists_compositions() or (old app).lists_compositions() or saving.leave called
+
   match app.dialog else return {
     :cycle => choose_cycle(edit app)
     :subdivision => choose_subdivision(edit app)

@@ -8,6 +8,8 @@ import ./saving
 const tempo_step = 5
 
 pub fn handle(edit app: App, folder: Path) {
+  claim not app.lists_compositions() or (old app).lists_compositions() or saving.leave called
+
   phrase_keys(edit app)
   browsing_keys(edit app.piece)
   if is_typed(' ') { app.play_or_stop(ui.elapsed()) }

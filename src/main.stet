@@ -35,6 +35,7 @@ claim never uses library.save except [
 ]
 
 claim never uses ui.quit except [saving.leave]
+claim never uses saving.open except [dialogs.choose_saved]
 claim never uses saving.leave except [saving.ask_to_leave, saving.save, dialogs.confirm_leaving]
 
 fn library_folder(options: Options) -> Path {
