@@ -4,6 +4,7 @@
 - **When can't a start work?** Taken to mean that no gap at all lands from it. The spec sets no longest gap, so a start that needs a very long one still counts as working.
 - **Which is "the nearest" start in a tie?** The pulses on both sides of a start that can't work always can. Both are named, and the one with the shorter gap is drawn.
 - **May a phrase have rests?** Taken as yes. The "last stroke" is then the last syllable that sounds, so rests at the end of the phrase fall after sam.
+- **Should work be saved as it's typed?** Taken as no. It's saved when I ask, or as the program is stopped. So unsaved work is lost at a `kill -9` or a power cut. It's also lost if a signal stops the program while the terminal isn't taking output, as over a dead SSH link, since the screen's library waits for the terminal before the rescue can begin. Keeping a draft after each change would cover all three.
 
 ## Rules that must always hold
 1. Every tihai I'm offered puts its last stroke exactly on sam, even if it crosses several cycles or has no gaps.

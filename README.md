@@ -42,13 +42,13 @@ Each of these covers every phrase, cycle, subdivision, gap and tempo. They follo
 
 **Your start or gap.** The tihai that's given to the grid and the playhead has the gap that you chose, or the start that you chose with its shortest gap. A start is refused only if no gap of any length lands from it. You then get the tihai from the pulse before or the pulse after, whichever has the shorter gap, and taking the nearest start keeps that same tihai. Going to another gap from the same start doesn't move the start. Which key does which of these, and the words that report them, are only tested.
 
-**Your phrase.** The keys that browse or set the subdivision, and the dialogs for the cycle and the subdivision, leave the phrase exactly as it was. Reading the cycle or the number that you type is only tested.
+**Your phrase.** The keys that browse or set the subdivision, and the dialogs for the cycle and the subdivision, leave the phrase exactly as it was. The cursor never leaves the phrase. When a phrase of your own is replaced it's set aside, and no starter takes its place there. It's only tested that Ctrl-U and `p` replace it in that way and `z` brings it back, that what you type in a dialog stays there until Enter, and that the cycle or the number is read correctly.
 
 **The playhead.** It starts four beats before the tihai's first beat, waits on the last stroke, and is due to stop exactly a beat after sam. No key or timer leaves it at another tempo than yours. It moves evenly, every minute holds exactly as many beats as the tempo says, and a change of tempo doesn't make it jump. That it's given the real time, and is drawn and stopped promptly, is only tested.
 
 **Saving.** The text that's saved for a composition reads back as the same composition. A save replaces a file only after you press `R`, or if it holds the version that this window last opened or saved. Only a save or an opening marks your composition as saved. One that fails doesn't, and leaves it as it was. Which file a name leads to is only tested, and so are two windows that save at once, a full disk and a power cut.
 
-**Unsaved work.** When you ask to quit or open with unsaved work, the program goes on only after `D`, or after a save that succeeded. If it's interrupted or loses the terminal, it tries to save the work, replacing nothing. It's only tested that Ctrl-C and signals count as interruptions, that work which can't be saved is printed, and that the list to open from can't be reached without the question.
+**Unsaved work.** When you ask to quit or open with unsaved work, the program goes on only after `D`, or after a save that succeeded. There's no other way to the list that compositions are opened from. If the screen closes because it's interrupted or has lost the terminal, the program tries to save the work, replacing nothing. It's only tested that Ctrl-C and signals close the screen, that a second one doesn't cut the save short, and that work which can't be saved is printed. A terminal that has stopped taking output keeps the screen from closing, and a signal then ends the program with the work unsaved.
 
 ## What's checked at run time
 Every number that's typed or read from a file, and every name. Outside the working out of a tihai, overflow and indexes are too, and the proofs there are about calls that return. The playhead's count would overflow after about four years at the highest tempo.
@@ -57,6 +57,7 @@ Every number that's typed or read from a file, and every name. Outside the worki
 - src/keys.tests presses generated keys, and compares the verdict and the list of tihais with a search on paper (src/paper.tests).
 - src/grid.tests reads each syllable, color and beat number off terminals from 40 by 14 to 200 by 60, paging to the end (src/reading.tests). Other sizes are only tested not to crash.
 - src/view.tests follows the playhead to the millisecond, and src/main.tests runs the real main on a fake terminal, clock and disk.
+- src/endings.tests interrupts it twice, in every way, on a simulated machine with a slow disk.
 - test/run.stet drives the built program, with a million syllables too.
 
 ## The code
