@@ -1,32 +1,41 @@
 # Notes
 
 ## Open questions about the spec
-- **When can't a start work?** Taken to mean that no gap at all lands from it. The spec sets no longest gap, so a start that needs a very long one still counts as working.
-- **Which is "the nearest" start in a tie?** The pulses on both sides of a start that can't work always can. Both are named, and the one with the shorter gap is drawn.
-- **May a phrase have rests?** Taken as yes. The "last stroke" is then the last syllable that sounds, so rests at the end of the phrase fall after sam.
-- **Should work be saved as it's typed?** Taken as no. It's saved when I ask, or as the program is stopped. So unsaved work is lost at a `kill -9` or a power cut. It's also lost if a signal stops the program while the terminal isn't taking output, as over a dead SSH link, since the screen's library waits for the terminal before the rescue can begin. Keeping a draft after each change would cover all three.
+None.
 
 ## Rules that must always hold
 1. Every tihai I'm offered puts its last stroke exactly on sam, even if it crosses several cycles or has no gaps.
-2. What I see and recite is my phrase three times, whole, with two equal gaps.
-3. I'm told that my start can't work only when no gap lands from it, and then I'm shown the nearest start that can.
-4. Changing the cycle or the subdivision never drops or changes a syllable of my phrase.
-5. The playhead keeps my tempo, and doesn't drift.
-6. A composition reopens just as I saved it, and none is lost or overwritten without my say.
+2. What I see and recite is a *round*: my lead-in once, and straight after it my phrase three times, whole, with two equal gaps.
+3. Every chakradar I'm offered is the same round three times, whole, with two equal pauses, and its last stroke is on sam.
+4. A chakradar is called farmaishi exactly when three strokes fall on sam: the last of the first round's first phrase, of the second round's second, and of the third round's third.
+5. I'm told that my start can't work only when no gap lands from it, or in a chakradar no pause, and then I'm shown the nearest start that can.
+6. Changing the cycle or the subdivision never drops or changes a syllable of my phrase or my lead-in.
+7. The playhead keeps my tempo, and doesn't drift.
+8. A composition reopens just as I saved it, and none is lost or overwritten without my say.
 
 ## Other rules that a user would notice
-- Whichever I chose last, the start or the gap, stays as I edit, and the other is worked out again. A chosen start gets its shortest gap.
-- A start is a place in the cycle, so moving it past either end brings it round to the other. A phrase that begins with a rest starts on that rest.
+- Any gap or pause counts, so a start that needs a very long one still works.
+- The pulses on both sides of a start that can't work always can. Both are named, and the one with the shorter gap, or in a chakradar the shorter pause, is drawn.
+- Either line may have rests. The "last stroke" is the phrase's last syllable that sounds, so rests at the end of the phrase fall after sam.
+- Work isn't saved as it's typed, but when I ask, or as the program is stopped. So unsaved work is lost at a `kill -9` or a power cut. It's also lost if a signal stops the program while the terminal isn't taking output, as over a dead SSH link.
+- Whichever I chose last, the start or the gap, stays as I edit, and the other is worked out again. A chosen start gets its shortest gap. In a chakradar the pause does this job, with the same keys.
+- A chakradar's gap changes only by its own two keys, a pulse at a time from zero. They do nothing outside a chakradar.
+- Switching a chakradar on keeps the drawn tihai's gap (with no tihai, the chosen gap, or else zero). A chosen start stays. Otherwise the pause is chosen, equal to the gap.
+- Switching it off keeps a chosen start. Otherwise the gap is chosen.
+- Asking for a farmaishi switches a chakradar on if need be, and gives the shortest pause that makes one, with its start. That choice stays as I change the gap, either line, the cycle or the subdivision, until I choose a start or a pause, or switch off.
+- Whenever the drawn chakradar is farmaishi, however I reached it, the screen says so and the grid marks all three strokes. The list marks those that are, too.
+- A start is a place in the cycle, so moving it past either end brings it round to the other. It's the first pulse of the lead-in, or with none of the phrase, even if that's a rest.
 - In a new cycle, a chosen start stays as far before sam as it was, less any whole cycles. In a new subdivision it stays in its beat, on the last pulse that isn't later.
-- A gap is counted in pulses, and keeps its count in a new subdivision.
-- `z` brings back the phrase that was last cleared or replaced, but never a starter in place of one of my own. That phrase isn't saved, so it's gone once I quit or open another composition.
-- A phrase that's empty or all rests has no tihai.
-- The grid scrolls as far as the end of the third repetition, including any rests after sam.
+- A gap or a pause is counted in pulses, and keeps its count in a new subdivision.
+- Typing, clearing and `z` act on the line that has the cursor. Moving to the other line puts the cursor at its end. A starter replaces only the phrase, and takes the cursor there.
+- `z` brings back what was last cleared or replaced in that line, but never a starter in place of a phrase of my own. What it would bring back isn't saved, so it's gone once I quit or open another composition.
+- A phrase that's empty or all rests has no tihai, whatever the lead-in has.
+- The grid scrolls from the lead-in to the end of the last repetition, including any rests after sam.
 - The playhead counts in for four beats, plays the tihai that's drawn (the nearest, if my start can't work), and stops a beat after sam. Any change but the tempo stops it.
 - The tempo begins at 60 beats a minute and moves in fives.
 - A save asks before it replaces anything but the version that this window last opened or saved.
-- Quitting and opening ask about unsaved changes. After Ctrl-C, a signal or a closed window, they're saved as "unsaved 1", or the next number that no file has, and printed if that fails. Another Ctrl-C or signal doesn't cut that short. The opening example, and an empty phrase that was never saved, don't count as changes.
+- Quitting and opening ask about unsaved changes. After Ctrl-C, a signal or a closed window, they're saved as "unsaved 1", or the next number that no file has, and printed if that fails. Another Ctrl-C or signal doesn't cut that short. The opening example, and two empty lines that were never saved, don't count as changes, but a lead-in alone does.
 - A composition's name can't be blank, begin with a dot, or have a slash or a control character.
-- A file that's damaged, out of range or has a field that this version doesn't know isn't opened.
-- To keep the arithmetic from overflowing, the beats in a cycle, the pulses in a beat and the tempo go up to 65,535, and a gap up to 4,294,967,295. A phrase has no limit.
+- A file that's damaged, out of range or has a field that this version doesn't know isn't opened. One from before there were lead-ins opens with none, and no chakradar.
+- To keep the arithmetic from overflowing, the beats in a cycle, the pulses in a beat and the tempo go up to 65,535, and a gap or a pause up to 4,294,967,295. Neither line has a limit.
 - A terminal under 72 by 20 leaves out the title, the list of tihais and the syllables' keys, to keep the grid.
