@@ -5,7 +5,7 @@ import ./library { Name }
 import ./phrase { Bol }
 import ./playhead { Playhead, ticks_per_beat }
 
-const lead_in_beats = 4
+const count_in_beats = 4
 
 pub type Dialog =
   | cycle
@@ -150,7 +150,7 @@ pub fn App.play_or_stop(edit self, now: Duration) {
   if @playhead is not none {
     @playhead = none
   } else if @piece.shown() is some(shown) {
-    first_beat = shown.start / @piece.subdivision - lead_in_beats
+    first_beat = shown.start / @piece.subdivision - count_in_beats
     @playhead = Playhead.new(first_beat, @piece.tempo, now)
   }
 }
@@ -196,7 +196,7 @@ pub fn App.ask_for_name(edit self) {
 pub fn App.close_dialog(edit self) { (@dialog, @after_saving) = (none, none) }
 
 fn App.use_cycle(edit self, take chosen: Cycle) {
-  claim @piece.phrase == old @piece.phrase and @piece.cycle == old chosen
+  claim @piece.has_lines_of(old @piece) and @piece.cycle == old chosen
 
   @piece.set_cycle(chosen)
   @close_dialog()
@@ -204,7 +204,7 @@ fn App.use_cycle(edit self, take chosen: Cycle) {
 
 // Enter with nothing typed keeps what there is, which the input shows as its placeholder.
 pub fn App.enter_cycle(edit self) {
-  claim @piece.phrase == old @piece.phrase
+  claim @piece.has_lines_of(old @piece)
 
   if @typed.is_blank() { return @close_dialog() }
   chosen = Cycle.parse(@typed) catch problem {
@@ -216,7 +216,7 @@ pub fn App.enter_cycle(edit self) {
 }
 
 pub fn App.enter_subdivision(edit self) {
-  claim @piece.phrase == old @piece.phrase
+  claim @piece.has_lines_of(old @piece)
 
   if @typed.is_blank() { return @close_dialog() }
   if @typed.trim().to_int() is some(number) and Count.of(number) is some(pulses) {

@@ -2,13 +2,14 @@
 import json { Json }
 import ./cycle { Count, Cycle }
 import ./phrase { Bol }
-import ./tihai { CyclePulses, Gap, Outcome, Tihai }
+import ./tihai { CyclePulses, Gap, Outcome, Plan, Tihai }
 
 // A start and a gap depend on each other. So only the one that the student chose last is held, and
 // the other is worked out afresh, which leaves nothing to go stale when the phrase changes.
 pub type Held = start(Size) | gap(Gap)
 
 pub type Composition {
+  pub lead_in: List<Bol> = [],
   pub phrase: List<Bol>,
   pub readonly cycle: Cycle,
   // The pulses in a beat.
@@ -31,8 +32,18 @@ pub fn Composition.cycle_pulses(self) -> CyclePulses {
   @cycle.beats() * @subdivision
 }
 
+fn Composition.plan(self) -> Plan {
+  Plan { lead_in: @lead_in, phrase: @phrase, cycle_pulses: @cycle_pulses() }
+}
+
 pub spec fn Composition.is_played_by(self, tihai: Tihai) -> Bool {
-  tihai.phrase == @phrase and tihai.cycle_pulses == @cycle.beats() * @subdivision
+  tihai.plan.lead_in == @lead_in
+    and tihai.plan.phrase == @phrase
+    and tihai.plan.cycle_pulses == @cycle.beats() * @subdivision
+}
+
+pub spec fn Composition.has_lines_of(self, other: Composition) -> Bool {
+  @lead_in == other.lead_in and @phrase == other.phrase
 }
 
 pub spec fn Composition.is_same_but_for_tempo(self, other: Composition) -> Bool {
@@ -45,7 +56,7 @@ pub fn Composition.offer(self, gap: Gap) -> Tihai? {
   claim (result is none) == @phrase.all(bol => bol == :rest)
   claim if result is some(found) { @is_played_by(found) and found.gap == gap }
 
-  Tihai.with_gap(@phrase, @cycle_pulses(), gap)
+  Tihai.with_gap(@plan(), gap)
 }
 
 pub fn Composition.outcome(self) -> Outcome {
@@ -55,11 +66,11 @@ pub fn Composition.outcome(self) -> Outcome {
     :lands(found) =>
       @is_played_by(found) and (@held == :start(found.start) or @held == :gap(found.gap))
     :misses(miss) =>
-      @held == :start(miss.start) and miss.is_right(@phrase, @cycle.beats() * @subdivision)
+      @held == :start(miss.start) and @is_played_by(miss.later) and miss.is_right(miss.later.plan)
   }
 
   match @held {
-    :start(start) => tihai.from_start(@phrase, @cycle_pulses(), start)
+    :start(start) => tihai.from_start(@plan(), start)
     :gap(gap) => if @offer(gap) is some(found) { :lands(found) } else { :no_stroke }
   }
 }
@@ -172,7 +183,7 @@ pub fn Composition.change_tempo(edit self, change: Int) {
 
 // A held start stays as far before sam as it was, since that's how a tihai is counted.
 pub fn Composition.set_cycle(edit self, take cycle: Cycle) {
-  claim @phrase == old @phrase
+  claim @has_lines_of(old self)
   claim @cycle == old cycle and @subdivision == old @subdivision and @tempo == old @tempo
   claim match old @held {
     :gap(_) => @held == old @held
@@ -188,7 +199,7 @@ pub fn Composition.set_cycle(edit self, take cycle: Cycle) {
 
 // A held start stays in its beat, on the last pulse that isn't later than it was.
 pub fn Composition.set_subdivision(edit self, subdivision: Count) {
-  claim @phrase == old @phrase
+  claim @has_lines_of(old self)
   claim @subdivision == subdivision and @cycle == old @cycle and @tempo == old @tempo
   claim match old @held {
     :gap(_) => @held == old @held

@@ -31,6 +31,16 @@ test "the gap follows a held start" {
   expect start_and_gap(piece) == (14, 2)
 }
 
+test "a lead-in moves the start of a held gap, and the gap of a held start" {
+  var piece = lesson()
+  piece.lead_in = [:dha, :ge]
+  expect start_and_gap(piece) == (6, 0)
+  piece.move_start(-2)
+  expect start_and_gap(piece) == (4, 1)
+  piece.lead_in = []
+  expect start_and_gap(piece) == (4, 2)
+}
+
 test "a start that can't work is kept until the nearest is taken" {
   var piece = lesson()
   piece.move_start(-1)

@@ -36,7 +36,7 @@ fn dialog(edit app: App, title: Str, content: fn(edit App)) {
 }
 
 fn choose_cycle(edit app: App) {
-  claim app.piece.phrase == old app.piece.phrase
+  claim app.piece.has_lines_of(old app.piece)
 
   dialog(edit app, "Cycle", (edit open) => {
     ui.text("Type t for teental, or a cycle of your own, and press Enter.")
@@ -52,7 +52,7 @@ fn choose_cycle(edit app: App) {
 }
 
 fn choose_subdivision(edit app: App) {
-  claim app.piece.phrase == old app.piece.phrase
+  claim app.piece.has_lines_of(old app.piece)
 
   dialog(edit app, "Subdivision", (edit open) => {
     ui.text("Type how many pulses each beat divides into, and press Enter.")

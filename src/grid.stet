@@ -148,9 +148,10 @@ fn Scene.content(self, pulse: Int) -> (Text, Style) {
   match drawn.part_at(pulse) {
     :outside if @missed_start == pulse => ("✗", styles.miss)
     :outside => ("·", styles.muted)
+    :lead_in(index) => (drawn.plan.lead_in[index].written(), styles.lead_in)
     :gap => ("~", styles.plain)
     :phrase(repetition, index) => {
-      bol = drawn.phrase[index].written()
+      bol = drawn.plan.phrase[index].written()
       style = styles.repetitions[repetition]
       if pulse == drawn.landing() { return (bol.upper_ascii(), Style { ..style, bold: true }) }
       (if index == 0 { bol[..1].upper_ascii() + bol[1..] } else { bol }, style)
@@ -159,8 +160,13 @@ fn Scene.content(self, pulse: Int) -> (Text, Style) {
 }
 
 // The key to the colors.
-pub fn legend() -> List<Run> {
+pub fn legend(piece: Composition) -> List<Run> {
   var runs = List<Run>()
+  if not piece.lead_in.is_empty() {
+    runs.push(Run { text: " lead-in ", style: styles.lead_in })
+    runs.push(Run { text: " " })
+  }
+
   for repetition, name in words.ordinals {
     runs.push(Run { text: " {name} ", style: styles.repetitions[repetition] })
     runs.push(Run { text: " " })

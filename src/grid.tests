@@ -2,6 +2,7 @@ import ./paper
 import ./phrase { Bol }
 import ./reading { Seen }
 import ./student { Student, down, left, page_down, page_up, right, screen_after }
+import ./tihai { Plan }
 
 type Few = Int where 1 <= it <= 9
 type ShortPhrase = List<Bol> where it.size <= 12
@@ -45,11 +46,13 @@ test "the cross is on the chosen start just when that can't work" {
   var student = Student.new()
   _ = student.press("{subdivision}c{16 / subdivision}\r{left}{keys}")
 
+  plan = Plan { phrase: bols, cycle_pulses: 16 }
+
   // Each line of the grid is one cycle, with five columns to a pulse.
   for start in 0..16 {
     rows = student.press(right).lines()[2..12]
     crossed = rows.filter_map(row => row.char_list().find('✗')).map(column => column / 5)
-    expect crossed == if paper.gaps_that_land(bols, 16, start).is_empty() { [start] } else { [] }
+    expect crossed == if paper.gaps_that_land(plan, start).is_empty() { [start] } else { [] }
   }
 }
 

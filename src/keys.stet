@@ -46,7 +46,7 @@ fn phrase_keys(edit app: App) {
 }
 
 fn browsing_keys(edit piece: Composition) {
-  claim piece.phrase == old piece.phrase
+  claim piece.has_lines_of(old piece)
 
   if ui.is_pressed(:left) { piece.move_start(-1) }
   if ui.is_pressed(:right) { piece.move_start(1) }

@@ -1,6 +1,7 @@
 // Presses keys in the program and follows them on paper, by the rules in README.md and NOTES.md.
 import ./paper { ends_on_sam, gaps_that_land, write_out }
 import ./student { Student, backspace, down, left, right, shift_left, shift_right, shift_tab, up }
+import ./tihai { Plan }
 
 table Move    | keys: Str {
   earlier     | left
@@ -45,9 +46,11 @@ data Found { start: Int, gap: Int }
 
 fn Notebook.pulses(self) -> Int { @beats * @subdivision }
 
+fn Notebook.plan(self) -> Plan { Plan { phrase: @bols, cycle_pulses: @pulses() } }
+
 fn Notebook.with_gap(self, gap: Int) -> Found? {
   for start in 0..@pulses() {
-    if ends_on_sam(write_out(@bols, start, gap), @pulses()) { return Found { start, gap } }
+    if ends_on_sam(write_out(@plan(), start, gap), @pulses()) { return Found { start, gap } }
   }
 
   none
@@ -58,7 +61,7 @@ fn Notebook.nearest(self, chosen: Int) -> List<Found> {
   for distance in 0..@pulses() {
     var found = List<Found>()
     for start in [chosen - distance, chosen + distance].map(pulse => pulse.floor_mod(@pulses())) {
-      gap = gaps_that_land(@bols, @pulses(), start).first() else continue
+      gap = gaps_that_land(@plan(), start).first() else continue
       found.push_unique(Found { start, gap })
     }
 
@@ -83,7 +86,7 @@ fn Notebook.change_gap(edit self, pulses: Int) {
 
 fn Notebook.spacing(self) -> Int {
   drawn = @drawn() else return 0
-  gaps = gaps_that_land(@bols, @pulses(), drawn.start)
+  gaps = gaps_that_land(@plan(), drawn.start)
   gaps[1] - gaps[0]
 }
 
@@ -136,7 +139,7 @@ fn Notebook.verdict(self, drawn: Found) -> Text {
 
 fn Notebook.offer(self, gap: Int) -> Text {
   found = @with_gap(gap) else panic("every gap has a start")
-  page = write_out(@bols, found.start, gap)
+  page = write_out(@plan(), found.start, gap)
   last = page.find_last_where(bol => bol != :rest) else panic("a tihai has a stroke")
   sams = List
     .filled_by(last, pulse => pulse > found.start and pulse % @pulses() == 0)

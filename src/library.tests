@@ -6,7 +6,7 @@ import ./cycle
 
 with Fs, Disk, FileInfo, FileControl = FakeDisk.new(), Log = FakeLog.new()
 
-// A file as this version writes it, with every part of the format.
+// A file from before there were lead-ins, with every part of that format.
 const jhaptal: Str = embed "../test/jhaptal.json"
 
 fn at_tempo(tempo: cycle.Count) -> Composition {
@@ -25,6 +25,7 @@ test "a file is read" {
   piece = open(".", "old")
   expect piece.phrase == [:ti, :rest, :dha] and piece.cycle.written() == "2+3+(2)+3"
   expect (piece.subdivision, piece.tempo) == (2, 75) and piece.held == :start(19)
+  expect piece.lead_in.is_empty()
 }
 
 test "a file that's been edited out of range is refused" {

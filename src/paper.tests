@@ -1,11 +1,16 @@
 // Tihais as a student would work them out on paper. None of the program's arithmetic is used here.
 import ./phrase { Bol }
+import ./tihai { Plan }
 
 // Writes a tihai out pulse by pulse from sam.
-pub fn write_out(bols: [Bol], start: Int, gap: Int) -> List<Bol> {
-  var page = List.filled(start, Bol.rest)
+pub fn write_out(plan: Plan, start: Int, gap: Int) -> List<Bol> {
+  List.filled(start, Bol.rest) + plan.lead_in + thrice(plan.phrase, gap)
+}
+
+fn thrice(bols: [Bol], silence: Int) -> List<Bol> {
+  var page = List<Bol>()
   for repetition in 0..3 {
-    if repetition > 0 { page.grow_by(gap, :rest) }
+    if repetition > 0 { page.grow_by(silence, :rest) }
     page.extend(bols)
   }
 
@@ -16,8 +21,9 @@ pub fn ends_on_sam(page: [Bol], cycle_pulses: Int) -> Bool {
   page.find_last_where(bol => bol != :rest) is some(last) and last % cycle_pulses == 0
 }
 
-// Tries each gap, up to two cycles long.
-pub fn gaps_that_land(bols: [Bol], cycle_pulses: Int, start: Int) -> List<Int> {
-  gaps = List.filled_by(2 * cycle_pulses + 1, gap => gap)
-  gaps.filter(gap => ends_on_sam(write_out(bols, start, gap), cycle_pulses))
+// Tries each gap, up to two cycles long. A stroke in the lead-in isn't enough for a tihai.
+pub fn gaps_that_land(plan: Plan, start: Int) -> List<Int> {
+  if plan.phrase.all(bol => bol == :rest) { return [] }
+  gaps = List.filled_by(2 * plan.cycle_pulses + 1, gap => gap)
+  gaps.filter(gap => ends_on_sam(write_out(plan, start, gap), plan.cycle_pulses))
 }

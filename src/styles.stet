@@ -15,6 +15,8 @@ pub const playhead = Style { bold: true, reverse: true }
 pub const miss = Style { color: :white, background: :red, bold: true }
 
 // These are among the eight colors that every terminal has, so that they never merge.
+pub const lead_in = Style { color: :black, background: :magenta }
+
 pub const repetitions = [
   Style { color: :black, background: :cyan },
   Style { color: :black, background: :yellow },

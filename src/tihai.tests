@@ -4,7 +4,7 @@ type SmallCycle = Int where 1 <= it <= 40
 type SmallGap = Int where 0 <= it <= 90
 
 fn start_for(bols: [Bol], cycle_pulses: CyclePulses, gap: Gap) -> Int? {
-  Tihai.with_gap(bols, cycle_pulses, gap)?.start
+  Tihai.with_gap(Plan { phrase: bols, cycle_pulses }, gap)?.start
 }
 
 test start_for {
@@ -23,18 +23,21 @@ test start_for {
 }
 
 test "a tihai matches one that's written out, and ends on sam" (
+  lead_in: List<Bol>,
   bols: List<Bol>,
   cycle_pulses: SmallCycle,
   gap: SmallGap,
 ) {
-  tihai = Tihai.with_gap(bols, cycle_pulses, gap) else return
-  page = write_out(bols, tihai.start, gap)
+  plan = Plan { lead_in, phrase: bols, cycle_pulses }
+  tihai = Tihai.with_gap(plan, gap) else return
+  page = write_out(plan, tihai.start, gap)
   expect ends_on_sam(page, cycle_pulses)
   for pulse in -2..page.size + 2 { expect tihai.bol_at(pulse) == (page.get(pulse) else :rest) }
 }
 
 test "each pulse belongs to a repetition, a gap or neither" {
-  tihai = Tihai.with_gap([:na, :dha], 8, 1) else panic("it has strokes")
+  tihai =
+    Tihai.with_gap(Plan { phrase: [:na, :dha], cycle_pulses: 8 }, 1) else panic("it has strokes")
   expect List.filled_by(10, pulse => tihai.part_at(pulse)) == [
     :outside,
     :phrase(0, 0),
@@ -49,10 +52,16 @@ test "each pulse belongs to a repetition, a gap or neither" {
   ]
 }
 
-fn check_against_paper(bols: [Bol], cycle_pulses: CyclePulses, start: Size) {
-  gaps = gaps_that_land(bols, cycle_pulses, start)
-  match from_start(bols, cycle_pulses, start) {
-    :no_stroke => expect bols.all(bol => bol == :rest)
+test "a lead-in alone has no tihai" {
+  plan = Plan { lead_in: [:dha, :ge], phrase: each([], [:rest]), cycle_pulses: 16 }
+  expect Tihai.with_gap(plan, 0) is none and from_start(plan, 0) is :no_stroke
+}
+
+fn check_against_paper(plan: Plan, start: Size) {
+  cycle_pulses = plan.cycle_pulses
+  gaps = gaps_that_land(plan, start)
+  match from_start(plan, start) {
+    :no_stroke => expect plan.phrase.all(bol => bol == :rest)
     :lands(tihai) => {
       expect tihai.start == start and tihai.gap == gaps[0]
       expect gaps[1] == tihai.gap + tihai.gap_spacing()
@@ -62,7 +71,7 @@ fn check_against_paper(bols: [Bol], cycle_pulses: CyclePulses, start: Size) {
       expect (miss.earlier.start + 1) % cycle_pulses == start
       expect miss.later.start == (start + 1) % cycle_pulses
       for near in [miss.earlier, miss.later] {
-        expect near.gap == gaps_that_land(bols, cycle_pulses, near.start)[0]
+        expect near.gap == gaps_that_land(plan, near.start)[0]
         expect miss.nearest().gap <= near.gap
       }
     }
@@ -79,17 +88,21 @@ test "every start of every small cycle agrees with trying each gap on paper" {
     [:ti, :te, :dha],
     [:ti, :ra, :ki, :ta, :rest, :dha, :rest, :rest],
   ]
+  lead_in: List<Bol> = each([], [:dha], [:rest, :ge])
   for bols in phrases {
     for cycle_pulses in 1..=17 {
-      for start in 0..cycle_pulses { check_against_paper(bols, cycle_pulses, start) }
+      for start in 0..cycle_pulses {
+        check_against_paper(Plan { lead_in, phrase: bols, cycle_pulses }, start)
+      }
     }
   }
 }
 
 test "any phrase agrees with trying each gap on paper" (
+  lead_in: List<Bol>,
   bols: List<Bol>,
   cycle_pulses: SmallCycle,
   start: u8,
 ) {
-  check_against_paper(bols, cycle_pulses, Int(start) % cycle_pulses)
+  check_against_paper(Plan { lead_in, phrase: bols, cycle_pulses }, Int(start) % cycle_pulses)
 }

@@ -124,7 +124,7 @@ fn beat_grid(edit app: App, playing: Int?, columns: Size, rows: Size) {
   above = if playing is none { max(top - lines.line_of(first), 0) } else { 0 }
   below = if playing is none { max(lines.line_of(last) - bottom, 0) } else { 0 }
   ui.row(gap: 2, padding: (1, 0), () => {
-    ui.styled_text(grid.legend(), wraps: false, width: :fill)
+    ui.styled_text(grid.legend(app.piece), wraps: false, width: :fill)
     if above > 0 {
       ui.label("PgUp ▲ {above.with_noun("line", "lines")}", style: styles.key)
     }

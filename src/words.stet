@@ -52,8 +52,10 @@ pub fn progress(tihai: Tihai, subdivision: Count, pulse: Int) -> Text {
       count = if beats_left > 0 { "{beats_left}" } else { "and…" }
       "Come in on {place(tihai.start, subdivision)}: {count}"
     }
+    :lead_in(index) => "Lead-in: {tihai.plan.lead_in[index].written()}"
     :gap => "Gap"
-    :phrase(repetition, index) => "{ordinals[repetition]} time: {tihai.phrase[index].written()}"
+    :phrase(repetition, index) =>
+      "{ordinals[repetition]} time: {tihai.plan.phrase[index].written()}"
   }
 }
 
@@ -61,7 +63,7 @@ pub fn progress(tihai: Tihai, subdivision: Count, pulse: Int) -> Text {
 pub fn offer(tihai: Tihai, subdivision: Count) -> Text {
   gap = "gap {tihai.gap}".pad_end(7)
   start = "from {place(tihai.start, subdivision)}".pad_end(17)
-  sams_crossed = tihai.landing() / tihai.cycle_pulses - 1
+  sams_crossed = tihai.landing() / tihai.plan.cycle_pulses - 1
   crossing = if sams_crossed > 0 { "crosses {sams_crossed.with_noun("sam", "sams")}" } else { "" }
   "{gap} {start} {crossing}"
 }
