@@ -1,5 +1,5 @@
 // The state of the interface, and what the student can do to it. There are no ports here.
-import ./composition { Composition }
+import ./composition { Composition, Line }
 import ./cycle { Count, Cycle }
 import ./library { Name }
 import ./phrase { Bol }
@@ -26,11 +26,14 @@ pub data Saved { name: Name, piece: Composition }
 pub data App {
   piece: Composition = Composition.new(),
   saved: Saved? = none,
-  // How many of the phrase's bols come before the place where the next one is typed.
+  // The line that has the cursor, and how many of its bols come before the next one that's typed.
+  line: Line = :phrase,
   cursor: Size = 0,
   // The phrase that was last cleared or replaced, in case that was a slip. A starter doesn't take
   // the place of the student's own.
-  set_aside: List<Bol>? = none,
+  phrase_aside: List<Bol>? = none,
+  // The lead-in that was last cleared or replaced.
+  lead_in_aside: List<Bol>? = none,
   // A pulse on the grid's top line, if the student has scrolled it by hand.
   scrolled_to: Int? = none,
   playhead: Playhead? = none,
@@ -48,7 +51,7 @@ pub data App {
 
 // The program opens on a tihai, so that there's something to try at once.
 pub fn App.new() -> App {
-  claim result.has_cursor_in_phrase()
+  claim result.has_cursor_in_line()
 
   var app = App {}
   app.replace_phrase(phrase.starters[2])
@@ -57,46 +60,78 @@ pub fn App.new() -> App {
 }
 
 pub fn App.has_unsaved_work(self) -> Bool {
-  // Nothing is let go unasked but what was saved, an empty phrase or the opening example.
+  // Nothing is let go unasked but what was saved, two empty lines or the opening example.
   claim result or match @saved {
     some(saved) => @piece == saved.piece
-    none => @piece.phrase.size == 0 or @piece == App.new().piece
+    none => (@piece.phrase.size == 0 and @piece.lead_in.size == 0) or @piece == App.new().piece
   }
 
   if @saved is some(saved) { return @piece != saved.piece }
-  not @piece.phrase.is_empty() and @piece != App.new().piece
+  not (@piece.phrase.is_empty() and @piece.lead_in.is_empty()) and @piece != App.new().piece
 }
 
 // The phrase can't be had again from the list of starters.
 spec fn is_own(bols: [Bol]) -> Bool { bols.size > 0 and not phrase.starters.has(bols) }
 
+// The cursor comes to the phrase, so that z can undo this.
 pub fn App.replace_phrase(edit self, take bols: List<Bol>) {
-  claim @piece.phrase == old bols and @cursor == @piece.phrase.size
+  claim @piece.phrase == old bols and @line is :phrase and @cursor == @piece.phrase.size
+  claim @piece.lead_in == old @piece.lead_in and @lead_in_aside == old @lead_in_aside
 
   // However many starters are tried or cleared, z still has the student's latest phrase.
   claim if is_own(old @piece.phrase) {
-    @set_aside == old @piece.phrase
-  } else if old @set_aside is some(kept) and is_own(kept) {
-    @set_aside == kept
+    @phrase_aside == old @piece.phrase
+  } else if old @phrase_aside is some(kept) and is_own(kept) {
+    @phrase_aside == kept
   } else {
-    @set_aside == if (old @piece.phrase).is_empty() { old @set_aside } else { old @piece.phrase }
+    @phrase_aside
+      == if (old @piece.phrase).is_empty() { old @phrase_aside } else { old @piece.phrase }
   }
 
-  @cursor = bols.size
+  (@line, @cursor) = (:phrase, bols.size)
   replaced = replace(edit @piece.phrase, bols)
   if replaced.is_empty() { return }
-  has_own_aside = @set_aside is some(kept) and not kept.is_empty() and not phrase.starters.has(kept)
-  if not (has_own_aside and phrase.starters.has(replaced)) { @set_aside = replaced }
+  has_own_aside =
+    @phrase_aside is some(kept) and not kept.is_empty() and not phrase.starters.has(kept)
+  if not (has_own_aside and phrase.starters.has(replaced)) { @phrase_aside = replaced }
 }
 
-pub fn App.bring_back_phrase(edit self) {
-  if @set_aside.take() is some(bols) { @replace_phrase(bols) }
+// Every lead-in is the student's own, even one that's the same as a starter.
+fn App.replace_lead_in(edit self, take bols: List<Bol>) {
+  claim @piece.lead_in == old bols and @line is :lead_in and @cursor == @piece.lead_in.size
+  claim @piece.phrase == old @piece.phrase and @phrase_aside == old @phrase_aside
+  claim @lead_in_aside
+    == if (old @piece.lead_in).is_empty() { old @lead_in_aside } else { old @piece.lead_in }
+
+  (@line, @cursor) = (:lead_in, bols.size)
+  replaced = replace(edit @piece.lead_in, bols)
+  if not replaced.is_empty() { @lead_in_aside = replaced }
 }
 
-pub spec fn App.has_cursor_in_phrase(self) -> Bool { @cursor <= @piece.phrase.size }
+pub fn App.clear_line(edit self) {
+  match @line {
+    :lead_in => @replace_lead_in([])
+    :phrase => @replace_phrase([])
+  }
+}
+
+pub fn App.bring_back_line(edit self) {
+  match @line {
+    :lead_in => if @lead_in_aside.take() is some(bols) { @replace_lead_in(bols) }
+    :phrase => if @phrase_aside.take() is some(bols) { @replace_phrase(bols) }
+  }
+}
+
+pub spec fn App.has_cursor_in_line(self) -> Bool { @cursor <= @piece.bols(@line).size }
+
+// The cursor goes to the end of the other line.
+pub fn App.switch_line(edit self) {
+  @line = if @line is :phrase { :lead_in } else { :phrase }
+  @cursor = @piece.bols(@line).size
+}
 
 pub fn App.type_bol(edit self, bol: Bol) {
-  @piece.phrase.insert(@cursor, bol)
+  @piece.bols(@line).insert(@cursor, bol)
   @cursor += 1
 }
 
@@ -107,11 +142,11 @@ pub fn App.erase_before_cursor(edit self) {
 }
 
 pub fn App.erase_at_cursor(edit self) {
-  if @cursor < @piece.phrase.size { @piece.phrase.remove(@cursor) }
+  if @cursor < @piece.bols(@line).size { @piece.bols(@line).remove(@cursor) }
 }
 
-// The cursor stops at either end of the phrase.
-pub fn App.move_cursor(edit self, to: Int) { @cursor = to.clamp(0, @piece.phrase.size) }
+// The cursor stops at either end of its line.
+pub fn App.move_cursor(edit self, to: Int) { @cursor = to.clamp(0, @piece.bols(@line).size) }
 
 pub spec fn App.plays_in_tempo(self) -> Bool {
   if @playhead is some(running) { running.tempo == @piece.tempo } else { true }

@@ -8,6 +8,9 @@ import ./tihai { CyclePulses, Gap, Outcome, Plan, Tihai }
 // the other is worked out afresh, which leaves nothing to go stale when the phrase changes.
 pub type Held = start(Size) | gap(Gap)
 
+// The two lines of bols that a student types.
+pub type Line = lead_in | phrase
+
 pub type Composition {
   pub lead_in: List<Bol> = [],
   pub phrase: List<Bol>,
@@ -24,6 +27,10 @@ pub Composition is Json { is_saved = true }
 
 pub fn Composition.new() -> Composition {
   Composition { phrase: [], cycle: Cycle.teental(), subdivision: 2, tempo: 60, held: :gap(0) }
+}
+
+pub fn Composition.bols(self, line: Line) -> edit List<Bol> {
+  if line is :lead_in { @lead_in } else { @phrase }
 }
 
 pub fn Composition.cycle_pulses(self) -> CyclePulses {

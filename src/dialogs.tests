@@ -72,14 +72,35 @@ test "a starter comes back if there's no phrase of one's own" {
   expect screen_after("p\rp{down}\r\x15z").contains("(4)  dha tin na dha")
 }
 
+test "a starter replaces only the phrase, and z undoes it, wherever the cursor was" {
+  var student = Student.new()
+  expect student.press("hhLgp\r").contains("Phrase (3)  ti te dha")
+  screen = student.press("z")
+  expect screen.contains("Lead-in (1)  ge") and screen.contains("Phrase (2)  dhin dhin")
+}
+
+test "each line keeps its own to bring back" {
+  var student = Student.new()
+  expect student.press("hh\x15Lz").contains("Lead-in (0)")
+  screen = student.press("g\x15Lz")
+  expect screen.contains("Lead-in (0)") and screen.contains("Phrase (2)  dhin dhin")
+  expect student.press("Lz").contains("Lead-in (1)  ge")
+}
+
+test "a lead-in that's the same as a starter can be brought back too" {
+  expect screen_after("Lhh\x15ied\x15z").contains("Lead-in (3)  ti te dha")
+}
+
 type Change = cycle(cycle.Count) | subdivision(cycle.Count) | teental | start
 
-test "no change of cycle or subdivision touches the phrase" (
+test "no change of cycle or subdivision touches either line" (
+  lead_in: List<Bol>,
   bols: List<Bol>,
   changes: List<Change>,
 ) {
   var student = Student.new()
   student.app.piece.phrase = bols
+  student.app.piece.lead_in = lead_in
   for change in changes.first_items(8) {
     _ = student.press(match change {
       :cycle(beats) => "c{beats}\r"
@@ -89,6 +110,7 @@ test "no change of cycle or subdivision touches the phrase" (
     })
 
     expect student.app.piece.phrase == bols and student.app.dialog is none
+    expect student.app.piece.lead_in == lead_in
     if change is :cycle(beats) { expect student.app.piece.cycle.beats() == beats }
     if change is :subdivision(pulses) { expect student.app.piece.subdivision == pulses }
   }

@@ -11,7 +11,7 @@ type ShortPhrase = List<Bol> where it.size <= 12
 const lesson = "1ied"
 
 test "the lesson's tihai is drawn under its beats" {
-  expect screen_after(lesson + down).lines()[2..6].map(line => line.trim_end()) == [
+  expect screen_after(lesson + down).lines()[3..7].map(line => line.trim_end()) == [
     "╥1 X─┬2───┬3───┬4───╥5 2─┬6───┬7───┬8───╥9 0─┬10──┬11──┬12──╥13 3┬14──┬15──┬16──",
     "║ ·  │ ·  │ ·  │ ·  ║ ·  │ ·  │ Ti │ te ║dha │ ~  │ Ti │ te ║dha │ ~  │ Ti │ te",
     "╥1 X─┬2───┬3───┬4───╥5 2─┬6───┬7───┬8───╥9 0─┬10──┬11──┬12──╥13 3┬14──┬15──┬16──",
@@ -23,10 +23,17 @@ test "each repetition has a color of its own" {
   var student = Student.new()
   _ = student.press(lesson + down)
   rows = student.frame().runs()
-  cells = (rows[3] + rows[5]).filter(run => run.style.background != :usual)
+  cells = (rows[4] + rows[6]).filter(run => run.style.background != :usual)
   expect cells.map(run => run.style.background)
     == [:cyan, :cyan, :cyan, :yellow, :yellow, :yellow, :green, :green, :green]
   expect cells.all(run => run.style.color == :black)
+}
+
+test "the lead-in has a color of its own, straight before the first repetition" {
+  var student = Student.new()
+  expect student.press("{lesson}Ld-g").contains(" lead-in   1st ")
+  expect reading.whole_grid(edit student)[4..9].map(pulse => (pulse.text[..], pulse.color))
+    == [("·", :usual), ("dha", :magenta), ("-", :magenta), ("ge", :magenta), ("Ti", :cyan)]
 }
 
 test "a start that can't work is marked beside the nearest that can" {
@@ -35,7 +42,7 @@ test "a start that can't work is marked beside the nearest that can" {
 
   // The chosen start is the last beat of the cycle, and the nearest is the sam after it.
   lines = screen_after(lesson + left.repeat(9)).lines()
-  expect lines[3].trim_end().ends_with("│ ✗") and lines[5].starts_with("║ Ti │ te │dha")
+  expect lines[4].trim_end().ends_with("│ ✗") and lines[6].starts_with("║ Ti │ te │dha")
 }
 
 // It may be outside the nearest tihai, or on a syllable, a rest or a gap of it.
@@ -50,7 +57,7 @@ test "the cross is on the chosen start just when that can't work" {
 
   // Each line of the grid is one cycle, with five columns to a pulse.
   for start in 0..16 {
-    rows = student.press(right).lines()[2..12]
+    rows = student.press(right).lines()[3..11]
     crossed = rows.filter_map(row => row.char_list().find('✗')).map(column => column / 5)
     expect crossed == if paper.gaps_that_land(plan, start).is_empty() { [start] } else { [] }
   }
@@ -59,11 +66,11 @@ test "the cross is on the chosen start just when that can't work" {
 test "a long tihai is scrolled by pages, and an edit goes back to its start" {
   var student = Student.new()
   opening = student.press("4u" + "n".repeat(60) + "h")
-  expect opening.contains("Tun") and opening.contains("PgDn ▼ 8 lines")
-  expect student.press(page_down).contains("PgUp ▲ 5 lines  PgDn ▼ 3 lines")
+  expect opening.contains("Tun") and opening.contains("PgDn ▼ 9 lines")
+  expect student.press(page_down).contains("PgUp ▲ 4 lines  PgDn ▼ 5 lines")
   ending = student.press(page_down + page_down)
   expect ending.contains("║DHIN") and not ending.contains("PgDn")
-  expect student.press(page_up).contains("PgUp ▲ 3 lines  PgDn ▼ 5 lines")
+  expect student.press(page_up).contains("PgUp ▲ 5 lines  PgDn ▼ 4 lines")
   expect student.press(page_up.repeat(3)) == opening
   expect not student.press(page_down + down).contains("PgUp")
 }

@@ -4,7 +4,7 @@ import extra/tui { Run }
 import ./phrase { Bol }
 import ./styles
 
-// The two rows of hints at the foot of the screen.
+// The rows of hints at the foot of the screen.
 pub const composing = [
   ("←→", "start"),
   ("↑↓", "gap"),
@@ -13,6 +13,8 @@ pub const composing = [
   ("Space", "recite"),
   ("< >", "tempo"),
 ]
+
+pub const extending = [("L", "lead-in or phrase")]
 
 pub const others = [
   ("?", "keys"),
@@ -25,7 +27,7 @@ pub const others = [
 ]
 
 const all_keys = [
-  ("[ ] Home End", "move the cursor in the phrase"),
+  ("[ ] Home End  L", "move the cursor, go to lead-in or phrase"),
   ("Backspace Delete", "erase a syllable"),
   ("Ctrl-U  p  z", "clear, take a starter phrase, bring back"),
   ("← →", "move the start a pulse (Shift: a beat)"),

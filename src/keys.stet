@@ -10,7 +10,7 @@ const tempo_step = 5
 pub fn handle(edit app: App, folder: Path) {
   claim not app.lists_compositions() or (old app).lists_compositions() or saving.leave called
 
-  phrase_keys(edit app)
+  editing_keys(edit app)
   browsing_keys(edit app.piece)
   if is_typed(' ') { app.play_or_stop(ui.elapsed()) }
   if is_typed('<') { app.piece.change_tempo(-tempo_step) }
@@ -25,7 +25,7 @@ pub fn handle(edit app: App, folder: Path) {
 
 fn is_typed(char: Char) -> Bool { ui.is_pressed(:char(char)) }
 
-fn phrase_keys(edit app: App) {
+fn editing_keys(edit app: App) {
   for bol in Bol.all {
     if is_typed(bol.key) { app.type_bol(bol) }
   }
@@ -36,13 +36,14 @@ fn phrase_keys(edit app: App) {
   }
 
   if ui.is_pressed(:delete) { app.erase_at_cursor() }
-  if ui.is_pressed(:char('u'), mods: :ctrl) { app.replace_phrase([]) }
-  if is_typed('z') { app.bring_back_phrase() }
+  if ui.is_pressed(:char('u'), mods: :ctrl) { app.clear_line() }
+  if is_typed('z') { app.bring_back_line() }
+  if is_typed('L') { app.switch_line() }
   if is_typed('p') { app.open_dialog(:starters) }
   if is_typed('[') { app.move_cursor(app.cursor - 1) }
   if is_typed(']') { app.move_cursor(app.cursor + 1) }
   if ui.is_pressed(:home) { app.move_cursor(0) }
-  if ui.is_pressed(:end) { app.move_cursor(app.piece.phrase.size) }
+  if ui.is_pressed(:end) { app.move_cursor(app.piece.bols(app.line).size) }
 }
 
 fn browsing_keys(edit piece: Composition) {

@@ -152,7 +152,7 @@ fn Notebook.check(self, screen: Str) {
   text = screen.words().list().join(" ")
   expect text.contains(
     " {@beats.with_noun("beat", "beats")} · {@subdivision.with_noun("pulse", "pulses")} a beat"
-      + " · {@tempo} bpm Phrase ({@bols.size}) {phrase.written(@bols)}"
+      + " · {@tempo} bpm Lead-in (0) Phrase ({@bols.size}) {phrase.written(@bols)}"
   )
 
   drawn = @drawn() else {

@@ -46,6 +46,12 @@ test "Ctrl-C keeps unsaved work, and replaces nothing" {
   expect library.open("songs", "unsaved 2").phrase == [:na]
 }
 
+test "Ctrl-C keeps a lead-in that has no phrase yet" {
+  run_as_written()
+  Stdin.after(1s, "\x15Ldg\x03")
+  expect main() == 130 and library.open("songs", "unsaved 1").lead_in == [:dha, :ge]
+}
+
 test "unsaved work that can't be kept is printed" {
   run_as_written()
   Fs.free_bytes = 0

@@ -52,7 +52,7 @@ fn read_line(ruler: Row, body: [Row]) -> List<Seen> {
 pub fn visible_lines(frame: Frame) -> List<List<Seen>> {
   rows = rows_of(frame)
   verdict = rows.find_where(row => row.text(0, 3) is " ✓ " | " ▶ ") else panic("no tihai lands")
-  grid = rows[2..verdict - 1]
+  grid = rows[3..verdict - 1]
   height = 1 + (grid[1..].find_where(row => row.is_ruler()) else panic("there's just one line"))
   List.filled_by(grid.size / height, line => {
     read_line(grid[line * height], grid[line * height + 1..(line + 1) * height])

@@ -104,8 +104,12 @@ test "every kind of change counts as unsaved work" {
   var student = Student.new()
   student.app = App.new()
   _ = student.press(each("", "sa\r"))
-  change = each("d", "3", "/7\r", "c7\r", ">", left, down, "p\r")
+  change = each("d", "Ld", "3", "/7\r", "c7\r", ">", left, down, "p\r")
   expect student.press("{change}q").contains("aren't saved")
+}
+
+test "a lead-in alone counts as unsaved work" {
+  expect screen_after("Ldg{each("q", "o")}").contains("aren't saved")
 }
 
 test "clearing a saved composition's phrase counts as unsaved work" {

@@ -2,7 +2,7 @@
 import extra/term_ui as ui
 import extra/tui { Frame }
 import ./app { App }
-import ./composition { Composition }
+import ./composition { Composition, Line }
 import ./dialogs
 import ./grid { Scene }
 import ./help
@@ -21,7 +21,7 @@ const notice_time = 3s
 // This runs again after every key or timer, so the state changes only inside a handler.
 pub fn show(edit app: App, folder: Path) {
   claim if (old app).plays_in_tempo() { app.plays_in_tempo() }
-  claim if (old app).has_cursor_in_phrase() { app.has_cursor_in_phrase() }
+  claim if (old app).has_cursor_in_line() { app.has_cursor_in_line() }
 
   // The rules on replacing a file and on unsaved work trust this, so nothing else may change it.
   claim app.saved == old app.saved or saving.save called or saving.open called
@@ -47,9 +47,8 @@ pub fn show(edit app: App, folder: Path) {
 // A small terminal keeps its room for the grid, and leaves the rest to the page of keys.
 fn screen(edit app: App, playing: Int?, is_roomy: Bool) {
   if is_roomy { header(app) } else { ui.label(" {words.settings(app.piece)}") }
-  ui.canvas(height: :fixed(1), (edit frame) => {
-    draw_phrase(edit frame, app.piece.phrase, app.cursor)
-  })
+  line_of_bols(app, :lead_in, "Lead-in")
+  line_of_bols(app, :phrase, "Phrase")
 
   ui.with_size((columns, rows) => beat_grid(edit app, playing, columns, rows))
   ui.column(padding: (1, 0), () => {
@@ -65,6 +64,7 @@ fn screen(edit app: App, playing: Int?, is_roomy: Bool) {
     })
 
     help.hints(help.composing)
+    help.hints(help.extending)
   }
 
   if app.notice.is_empty() { help.hints(help.others) } else { notice(edit app) }
@@ -83,9 +83,22 @@ fn header(app: App) {
   })
 }
 
-// A phrase that's too long for the line scrolls sideways, to keep the cursor in view.
-fn draw_phrase(edit frame: Frame, bols: [Bol], cursor: Size) {
-  label = " Phrase ({bols.size})  "
+fn line_of_bols(app: App, line: Line, title: Str) {
+  ui.canvas(height: :fixed(1), (edit frame) => {
+    draw_bols(
+      edit frame,
+      title,
+      app.piece.bols(line),
+      if app.line == line { app.cursor } else { none },
+    )
+  })
+}
+
+// A line that's too long for the screen scrolls sideways, to keep the cursor in view. Without the
+// cursor, it's shown from its beginning.
+fn draw_bols(edit frame: Frame, title: Str, bols: [Bol], own_cursor: Size?) {
+  cursor = own_cursor else 0
+  label = " {title} ({bols.size})  "
   room = max(frame.columns - label.size, 0)
   var before = phrase.written(bols[..cursor].last_items(room))
   if cursor > 0 { before.add(" ") }
@@ -99,6 +112,7 @@ fn draw_phrase(edit frame: Frame, bols: [Bol], cursor: Size) {
   if before.size > cursor_column { frame.put(label.size - 1, 0, "…", styles.muted) }
   if cursor_column + after.size > room { frame.put(frame.columns - 1, 0, "…", styles.muted) }
 
+  if own_cursor is none { return }
   under_cursor = if bols.get(cursor) is some(bol) { bol.written() } else { " " }
   frame.put(label.size + cursor_column, 0, under_cursor, styles.selected)
 }

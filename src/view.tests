@@ -4,7 +4,9 @@ import ./student {
   Student, backspace, delete, down, end, home, left, right, screen_after, shift_left, shift_tab, up,
 }
 
-fn phrase_after(keys: Str) -> Text { screen_after(keys).lines()[1].trim() }
+fn phrase_after(keys: Str) -> Text { screen_after(keys).lines()[2].trim() }
+
+fn lead_in_after(keys: Str) -> Text { screen_after(keys).lines()[1].trim() }
 
 test "each syllable is typed with one key" {
   expect phrase_after("dtn-d") == "Phrase (5)  dha tin na - dha"
@@ -49,7 +51,7 @@ test "a key does the same however the terminal spells it" {
 test "the cursor is shown on its syllable" {
   var student = Student.new()
   _ = student.press("dun[[")
-  expect student.frame().runs()[1].filter(run => run.style.reverse).map(run => run.text) == ["tun"]
+  expect student.frame().runs()[2].filter(run => run.style.reverse).map(run => run.text) == ["tun"]
 }
 
 test "nothing happens beyond either end of the phrase" {
@@ -62,6 +64,42 @@ test "a long phrase scrolls to the cursor" {
   expect phrase_after(keys).contains("…") and phrase_after(keys).ends_with("na tun")
   expect phrase_after(keys + home).starts_with("Phrase (62)  dhin na")
   expect phrase_after(keys + home).ends_with("…")
+}
+
+test "the lead-in is edited like the phrase, and leaves the phrase alone" {
+  keys = each(
+    "dtn-d",
+    "dn[t",
+    "dtn[{backspace}",
+    "dtn{home}{delete}]d{end}h",
+    "d]]{delete}n",
+    "d[[{backspace}n",
+    "hh\x15\x15zn",
+    "hh\x15nzz",
+  )
+  expect lead_in_after("iedL{keys}") == phrase_after(keys).replace("Phrase", "Lead-in")
+  expect phrase_after("iedL{keys}") == "Phrase (3)  ti te dha"
+}
+
+test "L takes the cursor to the end of the other line" {
+  expect phrase_after("dt{home}Lggg{home}Ln") == "Phrase (3)  dha tin na"
+  expect lead_in_after("Lg{home}LdddLn") == "Lead-in (2)  ge na"
+}
+
+test "only the line that has the cursor shows it" {
+  (keys, lit) = each(("uLg[", ["ge", ""]), ("LgLu[", ["", "tun"]))
+  var student = Student.new()
+  _ = student.press(keys)
+  for row, runs in student.frame().runs()[1..3] {
+    expect runs.filter(run => run.style.reverse).map(run => run.text).join("") == lit[row]
+  }
+}
+
+test "a long lead-in scrolls to the cursor, and is shown from its beginning without it" {
+  keys = "Lh" + "n".repeat(60) + "u"
+  expect lead_in_after(keys).contains("…") and lead_in_after(keys).ends_with("na tun")
+  expect lead_in_after("{keys}L").starts_with("Lead-in (62)  dhin na")
+  expect lead_in_after("{keys}L").ends_with("…")
 }
 
 // Ti te dha, with one pulse to a beat.
@@ -176,6 +214,15 @@ test "the playhead keeps the tempo that was set before it, and rests on sam for 
   expect not student.wait(16ms).contains("▶")
 }
 
+test "the playhead counts in to the lead-in, and plays it" {
+  var student = Student.new()
+  expect student.press("{lesson}L-g ").contains("▶ Come in on beat 7: 4")
+  expect student.wait(4s).contains("▶ Lead-in: -")
+  expect student.wait(1s).contains("▶ Lead-in: ge")
+  expect student.wait(1s).contains("▶ 1st time: ti")
+  expect student.wait(8s).contains("▶ Sam!")
+}
+
 test "the count-in may begin in the cycle before" {
   var student = Student.new()
   expect student.press("2iedc4\r ").contains("▶ Come in on beat 1: 4")
@@ -222,7 +269,7 @@ test "the playhead takes a new tempo in its stride" {
 test "the tempo stays above 0" { expect screen_after("<".repeat(20)).contains(" 5 bpm") }
 
 test "Space or an edit stops the playhead" {
-  expect not screen_after("{lesson} {each(" ", "n", "3", "c7\r", "{down}")}").contains("▶")
+  expect not screen_after("{lesson} {each(" ", "n", "Ln", "3", "c7\r", "{down}")}").contains("▶")
   expect not screen_after("-- ").contains("▶")
 }
 
@@ -230,7 +277,7 @@ test "the grid follows the playhead from before the first sam to the last" {
   var student = Student.new()
   var screen = student.press("4" + "n".repeat(64) + " ")
   for _ in 0..4 * 4 + 3 * 64 {
-    expect screen.lines()[2..12].any(line => line.contains("▶"))
+    expect screen.lines()[3..11].any(line => line.contains("▶"))
     screen = student.wait(250ms)
   }
 
@@ -284,7 +331,7 @@ test "any composition that a file can hold is drawn and played" (piece: Composit
   _ = student.wait(1ms * wait)
 }
 
-test "whatever is pressed, the cursor stays in the phrase and only a tihai is played" (
+test "whatever is pressed, the cursor stays in its line and only a tihai is played" (
   choices: List<u8>,
 ) with Fs, Disk, FileInfo, FileControl = FakeDisk.new(), Log = FakeLog.new() {
   var student = Student.new()
@@ -294,7 +341,7 @@ test "whatever is pressed, the cursor stays in the phrase and only a tihai is pl
     events = student.session.active_events()
     student.session.send_event(events[choice % events.size])
     _ = student.wait(700ms)
-    expect student.app.cursor <= student.app.piece.phrase.size
+    expect student.app.cursor <= student.app.piece.bols(student.app.line).size
     expect student.app.playhead is none or student.app.piece.shown() is not none
   }
 }
