@@ -61,9 +61,9 @@ pub spec fn Composition.is_same_but_for_tempo(self, other: Composition) -> Bool 
 pub fn Composition.offer(self, gap: Gap) -> Tihai? {
   claim never panics
   claim (result is none) == @phrase.all(bol => bol == :rest)
-  claim if result is some(found) { @is_played_by(found) and found.gap == gap }
+  claim if result is some(found) { @is_played_by(found) and found.outer_gap == gap }
 
-  Tihai.with_gap(@plan(), gap)
+  Tihai.with_outer_gap(@plan(), gap)
 }
 
 pub fn Composition.outcome(self) -> Outcome {
@@ -71,7 +71,7 @@ pub fn Composition.outcome(self) -> Outcome {
   claim match result {
     :no_stroke => @phrase.all(bol => bol == :rest)
     :lands(found) =>
-      @is_played_by(found) and (@held == :start(found.start) or @held == :gap(found.gap))
+      @is_played_by(found) and (@held == :start(found.start) or @held == :gap(found.outer_gap))
     :misses(miss) =>
       @held == :start(miss.start) and @is_played_by(miss.later) and miss.is_right(miss.later.plan)
   }
@@ -89,7 +89,7 @@ pub fn Composition.shown(self) -> Tihai? {
   claim if result is some(found) { @is_played_by(found) }
   claim if result is some(found) {
     match @held {
-      :gap(gap) => found.gap == gap
+      :gap(gap) => found.outer_gap == gap
       :start(start) => found.is_best_for(start)
     }
   }
@@ -137,14 +137,14 @@ pub fn Composition.move_start(edit self, pulses: Int) {
 // Does nothing if there's no such gap, as there isn't below 0.
 pub fn Composition.change_gap(edit self, pulses: Int) {
   claim self == Composition { ..old self, held: @held }
-  claim if (old self).shown() is some(before) and 0 <= before.gap + pulses <= 4_294_967_295 {
-    @held is :gap(gap) and gap == before.gap + pulses
+  claim if (old self).shown() is some(before) and 0 <= before.outer_gap + pulses <= 4_294_967_295 {
+    @held is :gap(gap) and gap == before.outer_gap + pulses
   } else {
     @held == old @held
   }
 
   current = @shown() else return
-  if Gap.of(current.gap + pulses) is some(gap) { @held = :gap(gap) }
+  if Gap.of(current.outer_gap + pulses) is some(gap) { @held = :gap(gap) }
 }
 
 // Goes on to a longer or a shorter gap that lands from the same start.
@@ -152,7 +152,7 @@ pub fn Composition.change_gap_in_place(edit self, steps: Int) {
   claim self == Composition { ..old self, held: @held }
   claim @shown()?.start == (old self).shown()?.start
   claim if (old self).shown() is some(before) {
-    wanted = before.gap + steps * before.gap_spacing()
+    wanted = before.outer_gap + steps * before.gap_spacing()
     if 0 <= wanted <= 4_294_967_295 {
       @held is :gap(gap) and gap == wanted
     } else {

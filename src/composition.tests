@@ -7,7 +7,7 @@ fn lesson() -> Composition {
 }
 
 fn start_and_gap(piece: Composition) -> (Int, Int)? {
-  if piece.outcome() is :lands(found) { (found.start, found.gap) } else { none }
+  if piece.outcome() is :lands(found) { (found.start, found.outer_gap) } else { none }
 }
 
 test "the start follows a held gap" {

@@ -150,6 +150,7 @@ fn Scene.content(self, pulse: Int) -> (Text, Style) {
     :outside => ("·", styles.muted)
     :lead_in(index) => (drawn.plan.lead_in[index].written(), styles.lead_in)
     :gap => ("~", styles.plain)
+    :pause => ("=", styles.pause)
     :phrase(repetition, index) => {
       bol = drawn.plan.phrase[index].written()
       style = styles.repetitions[repetition]

@@ -2,9 +2,11 @@
 import ./phrase { Bol }
 import ./tihai { Plan }
 
-// Writes a tihai out pulse by pulse from sam.
-pub fn write_out(plan: Plan, start: Int, gap: Int) -> List<Bol> {
-  List.filled(start, Bol.rest) + plan.lead_in + thrice(plan.phrase, gap)
+// Writes a tihai out pulse by pulse from sam. In a chakradar, `outer_gap` is the pause.
+pub fn write_out(plan: Plan, start: Int, outer_gap: Int) -> List<Bol> {
+  round = plan.lead_in + thrice(plan.phrase, plan.inner_gap else outer_gap)
+  List.filled(start, Bol.rest)
+    + if plan.inner_gap is none { round } else { thrice(round, outer_gap) }
 }
 
 fn thrice(bols: [Bol], silence: Int) -> List<Bol> {
@@ -21,7 +23,7 @@ pub fn ends_on_sam(page: [Bol], cycle_pulses: Int) -> Bool {
   page.find_last_where(bol => bol != :rest) is some(last) and last % cycle_pulses == 0
 }
 
-// Tries each gap, up to two cycles long. A stroke in the lead-in isn't enough for a tihai.
+// Tries each outer gap, up to two cycles long. A stroke in the lead-in isn't enough for a tihai.
 pub fn gaps_that_land(plan: Plan, start: Int) -> List<Int> {
   if plan.phrase.all(bol => bol == :rest) { return [] }
   gaps = List.filled_by(2 * plan.cycle_pulses + 1, gap => gap)

@@ -17,6 +17,8 @@ pub const miss = Style { color: :white, background: :red, bold: true }
 // These are among the eight colors that every terminal has, so that they never merge.
 pub const lead_in = Style { color: :black, background: :magenta }
 
+pub const pause = Style { color: :white, background: :blue }
+
 pub const repetitions = [
   Style { color: :black, background: :cyan },
   Style { color: :black, background: :yellow },

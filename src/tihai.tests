@@ -4,7 +4,7 @@ type SmallCycle = Int where 1 <= it <= 40
 type SmallGap = Int where 0 <= it <= 90
 
 fn start_for(bols: [Bol], cycle_pulses: CyclePulses, gap: Gap) -> Int? {
-  Tihai.with_gap(Plan { phrase: bols, cycle_pulses }, gap)?.start
+  Tihai.with_outer_gap(Plan { phrase: bols, cycle_pulses }, gap)?.start
 }
 
 test start_for {
@@ -27,17 +27,18 @@ test "a tihai matches one that's written out, and ends on sam" (
   bols: List<Bol>,
   cycle_pulses: SmallCycle,
   gap: SmallGap,
+  inner_gap: SmallGap?,
 ) {
-  plan = Plan { lead_in, phrase: bols, cycle_pulses }
-  tihai = Tihai.with_gap(plan, gap) else return
+  plan = Plan { lead_in, phrase: bols, cycle_pulses, inner_gap }
+  tihai = Tihai.with_outer_gap(plan, gap) else return
   page = write_out(plan, tihai.start, gap)
   expect ends_on_sam(page, cycle_pulses)
   for pulse in -2..page.size + 2 { expect tihai.bol_at(pulse) == (page.get(pulse) else :rest) }
 }
 
 test "each pulse belongs to a repetition, a gap or neither" {
-  tihai =
-    Tihai.with_gap(Plan { phrase: [:na, :dha], cycle_pulses: 8 }, 1) else panic("it has strokes")
+  tihai = Tihai.with_outer_gap(Plan { phrase: [:na, :dha], cycle_pulses: 8 }, 1)
+    else panic("it has strokes")
   expect List.filled_by(10, pulse => tihai.part_at(pulse)) == [
     :outside,
     :phrase(0, 0),
@@ -52,9 +53,19 @@ test "each pulse belongs to a repetition, a gap or neither" {
   ]
 }
 
+test "a chakradar is three rounds, each from its lead-in, with a pause after the first two" {
+  plan = Plan { lead_in: [:ge], phrase: [:dha], cycle_pulses: 21, inner_gap: 1 }
+  tihai = Tihai.with_outer_gap(plan, 2) else panic("it has a stroke")
+  round: List<Part> = [:lead_in(0), :phrase(0, 0), :gap, :phrase(1, 0), :gap, :phrase(2, 0)]
+  pause = List.filled(2, Part.pause)
+  expect List.filled_by(22, pulse => tihai.part_at(pulse)) == round + pause + round + pause + round
+  expect tihai.part_at(-1) is :outside and tihai.part_at(22) is :outside
+  expect [0, 7, 8, 15, 16, 21].map(pulse => tihai.round_at(pulse)) == [0, 0, 1, 1, 2, 2]
+}
+
 test "a lead-in alone has no tihai" {
   plan = Plan { lead_in: [:dha, :ge], phrase: each([], [:rest]), cycle_pulses: 16 }
-  expect Tihai.with_gap(plan, 0) is none and from_start(plan, 0) is :no_stroke
+  expect Tihai.with_outer_gap(plan, 0) is none and from_start(plan, 0) is :no_stroke
 }
 
 fn check_against_paper(plan: Plan, start: Size) {
@@ -63,16 +74,16 @@ fn check_against_paper(plan: Plan, start: Size) {
   match from_start(plan, start) {
     :no_stroke => expect plan.phrase.all(bol => bol == :rest)
     :lands(tihai) => {
-      expect tihai.start == start and tihai.gap == gaps[0]
-      expect gaps[1] == tihai.gap + tihai.gap_spacing()
+      expect tihai.start == start and tihai.outer_gap == gaps[0]
+      expect gaps[1] == tihai.outer_gap + tihai.gap_spacing()
     }
     :misses(miss) => {
       expect gaps.is_empty()
       expect (miss.earlier.start + 1) % cycle_pulses == start
       expect miss.later.start == (start + 1) % cycle_pulses
       for near in [miss.earlier, miss.later] {
-        expect near.gap == gaps_that_land(plan, near.start)[0]
-        expect miss.nearest().gap <= near.gap
+        expect near.outer_gap == gaps_that_land(plan, near.start)[0]
+        expect miss.nearest().outer_gap <= near.outer_gap
       }
     }
   }
@@ -89,10 +100,11 @@ test "every start of every small cycle agrees with trying each gap on paper" {
     [:ti, :ra, :ki, :ta, :rest, :dha, :rest, :rest],
   ]
   lead_in: List<Bol> = each([], [:dha], [:rest, :ge])
+  inner_gap: Gap? = each(none, 0, 1, 4)
   for bols in phrases {
     for cycle_pulses in 1..=17 {
       for start in 0..cycle_pulses {
-        check_against_paper(Plan { lead_in, phrase: bols, cycle_pulses }, start)
+        check_against_paper(Plan { lead_in, phrase: bols, cycle_pulses, inner_gap }, start)
       }
     }
   }
@@ -103,6 +115,10 @@ test "any phrase agrees with trying each gap on paper" (
   bols: List<Bol>,
   cycle_pulses: SmallCycle,
   start: u8,
+  inner_gap: SmallGap?,
 ) {
-  check_against_paper(Plan { lead_in, phrase: bols, cycle_pulses }, Int(start) % cycle_pulses)
+  check_against_paper(
+    Plan { lead_in, phrase: bols, cycle_pulses, inner_gap },
+    Int(start) % cycle_pulses,
+  )
 }

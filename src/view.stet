@@ -170,7 +170,7 @@ fn verdict(piece: Composition) {
     :lands(found) => {
       ui.text("✓ {words.landing(found, piece.subdivision)}", style: styles.good)
       held = if piece.held is :start(_) { "start" } else { "gap" }
-      longer = Gap.of(found.gap + found.gap_spacing())
+      longer = Gap.of(found.outer_gap + found.gap_spacing())
       hint = if longer is some(gap) { " Tab tries {words.gaps(gap)} from here." } else { "" }
       ui.text("  Your {held} stays as you edit.{hint}", style: styles.muted)
     }
@@ -196,11 +196,11 @@ fn offers(piece: Composition) {
     border_style: styles.muted,
     () => {
       current = piece.shown() else return
-      first_gap = max(current.gap - offer_rows / 2, 0)
+      first_gap = max(current.outer_gap - offer_rows / 2, 0)
       for row in 0..offer_rows {
         gap = Gap.of(first_gap + row) else break
         offer = piece.offer(gap) else panic("the phrase has a stroke")
-        style = if gap == current.gap { styles.selected } else { styles.plain }
+        style = if gap == current.outer_gap { styles.selected } else { styles.plain }
         ui.label(words.offer(offer, piece.subdivision), style: style)
       }
     },

@@ -23,7 +23,7 @@ pub fn settings(piece: Composition) -> Text {
 
 pub fn landing(tihai: Tihai, subdivision: Count) -> Text {
   last = tihai.bol_at(tihai.landing()).name
-  "From {place(tihai.start, subdivision)}, with {gaps(tihai.gap)}, the last {last} lands on sam."
+  "From {place(tihai.start, subdivision)}, with {gaps(tihai.outer_gap)}, the last {last} lands on sam."
 }
 
 pub fn missing(miss: Miss, subdivision: Count) -> Text {
@@ -40,7 +40,7 @@ pub fn nearest(miss: Miss, subdivision: Count) -> Text {
 }
 
 fn start_and_gap(tihai: Tihai, subdivision: Count) -> Text {
-  "{place(tihai.start, subdivision)}, gap {tihai.gap}"
+  "{place(tihai.start, subdivision)}, gap {tihai.outer_gap}"
 }
 
 // What's happening at the playhead.
@@ -54,6 +54,7 @@ pub fn progress(tihai: Tihai, subdivision: Count, pulse: Int) -> Text {
     }
     :lead_in(index) => "Lead-in: {tihai.plan.lead_in[index].written()}"
     :gap => "Gap"
+    :pause => "Pause"
     :phrase(repetition, index) =>
       "{ordinals[repetition]} time: {tihai.plan.phrase[index].written()}"
   }
@@ -61,7 +62,7 @@ pub fn progress(tihai: Tihai, subdivision: Count, pulse: Int) -> Text {
 
 // One row of the list of tihais that land.
 pub fn offer(tihai: Tihai, subdivision: Count) -> Text {
-  gap = "gap {tihai.gap}".pad_end(7)
+  gap = "gap {tihai.outer_gap}".pad_end(7)
   start = "from {place(tihai.start, subdivision)}".pad_end(17)
   sams_crossed = tihai.landing() / tihai.plan.cycle_pulses - 1
   crossing = if sams_crossed > 0 { "crosses {sams_crossed.with_noun("sam", "sams")}" } else { "" }
