@@ -55,7 +55,7 @@ pub fn App.new() -> App {
 
   var app = App {}
   app.replace_phrase(phrase.starters[2])
-  app.piece.change_gap(3)
+  app.piece.change_outer_gap(3)
   app
 }
 

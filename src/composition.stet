@@ -4,9 +4,9 @@ import ./cycle { Count, Cycle }
 import ./phrase { Bol }
 import ./tihai { CyclePulses, Gap, Outcome, Plan, Tihai }
 
-// A start and a gap depend on each other. So only the one that the student chose last is held, and
-// the other is worked out afresh, which leaves nothing to go stale when the phrase changes.
-pub type Held = start(Size) | gap(Gap)
+// A start and an outer gap depend on each other. So only the one that the student chose last is
+// held, and the other is worked out afresh, which leaves nothing to go stale when a line changes.
+pub type Held = start(Size) | gap(Gap) | pause(Gap)
 
 // The two lines of bols that a student types.
 pub type Line = lead_in | phrase
@@ -19,9 +19,16 @@ pub type Composition {
   pub readonly subdivision: Count,
   // The beats in a minute.
   pub tempo: Count,
+  // The gap inside a chakradar's rounds, or none if the chakradar is switched off.
+  pub readonly inner_gap: Gap? = none,
   pub readonly held: Held,
 }
   claim if @held is :start(start) { start < @cycle.beats() * @subdivision }
+  claim match @held {
+    :start(_) => true
+    :gap(_) => @inner_gap is none
+    :pause(_) => @inner_gap is not none
+  }
 
 pub Composition is Json { is_saved = true }
 
@@ -39,14 +46,17 @@ pub fn Composition.cycle_pulses(self) -> CyclePulses {
   @cycle.beats() * @subdivision
 }
 
+pub fn Composition.is_chakradar(self) -> Bool { @inner_gap is not none }
+
 fn Composition.plan(self) -> Plan {
-  Plan { lead_in: @lead_in, phrase: @phrase, cycle_pulses: @cycle_pulses() }
+  Plan { lead_in: @lead_in, phrase: @phrase, cycle_pulses: @cycle_pulses(), inner_gap: @inner_gap }
 }
 
 pub spec fn Composition.is_played_by(self, tihai: Tihai) -> Bool {
   tihai.plan.lead_in == @lead_in
     and tihai.plan.phrase == @phrase
     and tihai.plan.cycle_pulses == @cycle.beats() * @subdivision
+    and tihai.plan.inner_gap == @inner_gap
 }
 
 pub spec fn Composition.has_lines_of(self, other: Composition) -> Bool {
@@ -57,7 +67,11 @@ pub spec fn Composition.is_same_but_for_tempo(self, other: Composition) -> Bool 
   self == Composition { ..other, tempo: @tempo }
 }
 
-// The tihai that's offered for this gap, or none if the phrase has no stroke.
+spec fn Composition.holds_outer_gap(self, pulses: Int) -> Bool {
+  @held is :gap(held) | :pause(held) and held == pulses
+}
+
+// The tihai that's offered for this outer gap, or none if the phrase has no stroke.
 pub fn Composition.offer(self, gap: Gap) -> Tihai? {
   claim never panics
   claim (result is none) == @phrase.all(bol => bol == :rest)
@@ -71,14 +85,14 @@ pub fn Composition.outcome(self) -> Outcome {
   claim match result {
     :no_stroke => @phrase.all(bol => bol == :rest)
     :lands(found) =>
-      @is_played_by(found) and (@held == :start(found.start) or @held == :gap(found.outer_gap))
+      @is_played_by(found) and (@held == :start(found.start) or @holds_outer_gap(found.outer_gap))
     :misses(miss) =>
       @held == :start(miss.start) and @is_played_by(miss.later) and miss.is_right(miss.later.plan)
   }
 
   match @held {
     :start(start) => tihai.from_start(@plan(), start)
-    :gap(gap) => if @offer(gap) is some(found) { :lands(found) } else { :no_stroke }
+    :gap(gap) | :pause(gap) => if @offer(gap) is some(found) { :lands(found) } else { :no_stroke }
   }
 }
 
@@ -89,7 +103,7 @@ pub fn Composition.shown(self) -> Tihai? {
   claim if result is some(found) { @is_played_by(found) }
   claim if result is some(found) {
     match @held {
-      :gap(gap) => found.outer_gap == gap
+      :gap(gap) | :pause(gap) => found.outer_gap == gap
       :start(start) => found.is_best_for(start)
     }
   }
@@ -128,40 +142,37 @@ pub fn Composition.move_start(edit self, pulses: Int) {
 
   start = match @held {
     :start(start) => start
-    :gap(gap) => @offer(gap)?.start else 0
+    :gap(gap) | :pause(gap) => @offer(gap)?.start else 0
   }
 
   @held = :start((start + pulses).floor_mod(@cycle_pulses()))
 }
 
 // Does nothing if there's no such gap, as there isn't below 0.
-pub fn Composition.change_gap(edit self, pulses: Int) {
+pub fn Composition.change_outer_gap(edit self, pulses: Int) {
   claim self == Composition { ..old self, held: @held }
   claim if (old self).shown() is some(before) and 0 <= before.outer_gap + pulses <= 4_294_967_295 {
-    @held is :gap(gap) and gap == before.outer_gap + pulses
+    @holds_outer_gap(before.outer_gap + pulses)
   } else {
     @held == old @held
   }
 
   current = @shown() else return
-  if Gap.of(current.outer_gap + pulses) is some(gap) { @held = :gap(gap) }
+  gap = Gap.of(current.outer_gap + pulses) else return
+  @held = if @is_chakradar() { :pause(gap) } else { :gap(gap) }
 }
 
-// Goes on to a longer or a shorter gap that lands from the same start.
-pub fn Composition.change_gap_in_place(edit self, steps: Int) {
+// Goes on to a longer or a shorter outer gap that lands from the same start.
+pub fn Composition.change_outer_gap_in_place(edit self, steps: Int) {
   claim self == Composition { ..old self, held: @held }
   claim @shown()?.start == (old self).shown()?.start
   claim if (old self).shown() is some(before) {
     wanted = before.outer_gap + steps * before.gap_spacing()
-    if 0 <= wanted <= 4_294_967_295 {
-      @held is :gap(gap) and gap == wanted
-    } else {
-      @held == old @held
-    }
+    if 0 <= wanted <= 4_294_967_295 { @holds_outer_gap(wanted) } else { @held == old @held }
   }
 
   current = @shown() else return
-  @change_gap(steps * current.gap_spacing())
+  @change_outer_gap(steps * current.gap_spacing())
   proof if @held != old @held and @shown() is some(next) {
     tihai.spacing_keeps_start(current, next, steps)
   }
@@ -180,6 +191,49 @@ pub fn Composition.take_nearest_start(edit self) {
   if @outcome() is :misses(miss) { @held = :start(miss.nearest().start) }
 }
 
+// A chosen start stays either way, and a chakradar begins with the gap that was drawn.
+pub fn Composition.switch_chakradar(edit self) {
+  claim self == Composition { ..old self, inner_gap: @inner_gap, held: @held }
+  claim @is_chakradar() != (old self).is_chakradar()
+  claim if @inner_gap is some(gap) {
+    match ((old self).shown(), old @held) {
+      (some(drawn), _) => gap == drawn.outer_gap
+      (none, :gap(chosen)) => gap == chosen
+      (none, _) => gap == 0
+    }
+  }
+
+  claim if old @held is :start(_) {
+    @held == old @held
+  } else if old @inner_gap is some(gap) {
+    @held == :gap(gap)
+  } else {
+    @inner_gap is some(gap) and @held == :pause(gap)
+  }
+
+  if @inner_gap is some(gap) {
+    if @held is not :start(_) { @held = :gap(gap) }
+    @inner_gap = none
+  } else if @held is :gap(gap) {
+    (@inner_gap, @held) = (gap, :pause(gap))
+  } else {
+    @inner_gap = @shown()?.outer_gap else 0
+  }
+}
+
+// Does nothing outside a chakradar, or if there's no such gap, as there isn't below 0.
+pub fn Composition.change_inner_gap(edit self, pulses: Int) {
+  claim self == Composition { ..old self, inner_gap: @inner_gap }
+  claim if old @inner_gap is some(before) and 0 <= before + pulses <= 4_294_967_295 {
+    @inner_gap is some(gap) and gap == before + pulses
+  } else {
+    @inner_gap == old @inner_gap
+  }
+
+  current = @inner_gap else return
+  if Gap.of(current + pulses) is some(gap) { @inner_gap = gap }
+}
+
 // Does nothing if there's no such tempo, as there isn't at 0.
 pub fn Composition.change_tempo(edit self, change: Int) {
   claim @is_same_but_for_tempo(old self)
@@ -190,10 +244,10 @@ pub fn Composition.change_tempo(edit self, change: Int) {
 
 // A held start stays as far before sam as it was, since that's how a tihai is counted.
 pub fn Composition.set_cycle(edit self, take cycle: Cycle) {
-  claim @has_lines_of(old self)
+  claim @has_lines_of(old self) and @inner_gap == old @inner_gap
   claim @cycle == old cycle and @subdivision == old @subdivision and @tempo == old @tempo
   claim match old @held {
-    :gap(_) => @held == old @held
+    :gap(_) | :pause(_) => @held == old @held
     :start(start) => @holds_start(start - (old self).cycle_pulses())
   }
 
@@ -206,10 +260,10 @@ pub fn Composition.set_cycle(edit self, take cycle: Cycle) {
 
 // A held start stays in its beat, on the last pulse that isn't later than it was.
 pub fn Composition.set_subdivision(edit self, subdivision: Count) {
-  claim @has_lines_of(old self)
+  claim @has_lines_of(old self) and @inner_gap == old @inner_gap
   claim @subdivision == subdivision and @cycle == old @cycle and @tempo == old @tempo
   claim match old @held {
-    :gap(_) => @held == old @held
+    :gap(_) | :pause(_) => @held == old @held
     :start(before) => @held is :start(start)
       and start * (old @subdivision) <= before * subdivision < (start + 1) * (old @subdivision)
   }

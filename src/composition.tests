@@ -13,9 +13,9 @@ fn start_and_gap(piece: Composition) -> (Int, Int)? {
 test "the start follows a held gap" {
   var piece = lesson()
   expect start_and_gap(piece) == (8, 0)
-  piece.change_gap(-1)
+  piece.change_outer_gap(-1)
   expect start_and_gap(piece) == (8, 0)
-  piece.change_gap(1)
+  piece.change_outer_gap(1)
   expect start_and_gap(piece) == (6, 1)
   piece.phrase.push(:dha)
   expect start_and_gap(piece) == (3, 1)
@@ -51,10 +51,10 @@ test "a start that can't work is kept until the nearest is taken" {
 
 test "one start has longer gaps too" {
   var piece = lesson()
-  piece.change_gap_in_place(1)
+  piece.change_outer_gap_in_place(1)
   expect start_and_gap(piece) == (8, 8)
-  piece.change_gap_in_place(-1)
-  piece.change_gap_in_place(-1)
+  piece.change_outer_gap_in_place(-1)
+  piece.change_outer_gap_in_place(-1)
   expect start_and_gap(piece) == (8, 0)
 }
 
@@ -82,4 +82,56 @@ test "the largest cycle, at the finest subdivision, still lands" {
   piece.set_subdivision(65_535)
   piece.move_start(1)
   expect start_and_gap(piece) == (65_535 * 65_535 - 7, (65_535 * 65_535 - 1) / 2)
+}
+
+test "switching on keeps the gap, and chooses a pause that's equal to it" {
+  var piece = lesson()
+  piece.change_outer_gap(3)
+  if each(false, true) { piece.phrase = [] }
+  piece.switch_chakradar()
+  expect piece.inner_gap == 3 and piece.held == :pause(3)
+}
+
+test "switching on keeps a chosen start, and the gap that was drawn for it" {
+  // The last of these can't work, and is drawn from the pulse after.
+  (pulses, gap) = each((0, 0), (-4, 2), (-5, 2))
+  var piece = lesson()
+  piece.move_start(pulses)
+  piece.switch_chakradar()
+  expect piece.inner_gap == gap and piece.held == :start(8 + pulses)
+}
+
+test "with a chosen start and no tihai, a chakradar's gap is zero" {
+  var piece = lesson()
+  piece.move_start(-4)
+  piece.phrase = []
+  piece.switch_chakradar()
+  expect piece.inner_gap == 0 and piece.held == :start(4)
+}
+
+test "switching off keeps a chosen start, or else chooses the gap" {
+  var piece = lesson()
+  piece.switch_chakradar()
+  piece.change_inner_gap(2)
+  piece.change_outer_gap(5)
+  var with_start = copy piece
+  piece.switch_chakradar()
+  expect piece.inner_gap is none and piece.held == :gap(2)
+
+  with_start.move_start(1)
+  chosen = with_start.held
+  with_start.switch_chakradar()
+  expect with_start.inner_gap is none and with_start.held == chosen
+}
+
+test "a chakradar's gap stops at either end of its range, and a plain tihai has none to change" {
+  var piece = lesson()
+  piece.change_inner_gap(1)
+  expect piece == lesson()
+  piece.switch_chakradar()
+  piece.change_inner_gap(-1)
+  expect piece.inner_gap == 0
+  piece.change_inner_gap(4_294_967_295)
+  piece.change_inner_gap(1)
+  expect piece.inner_gap == 4_294_967_295 and piece.outcome() is :lands(_)
 }

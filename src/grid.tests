@@ -93,7 +93,7 @@ test "the grid has the phrase three times, with equal gaps, and its last stroke 
   piece.phrase = bols
   piece.set_cycle(Cycle.parse("{beats}"))
   piece.set_subdivision(subdivision)
-  piece.change_gap(gap else 0)
+  piece.change_outer_gap(gap else 0)
 
   // Each line is one cycle.
   columns = 5 * beats * subdivision

@@ -1,20 +1,24 @@
 // What the screen says about the keys.
 import extra/term_ui as ui
 import extra/tui { Run }
+import ./composition { Composition }
 import ./phrase { Bol }
 import ./styles
+import ./words
 
 // The rows of hints at the foot of the screen.
-pub const composing = [
-  ("←→", "start"),
-  ("↑↓", "gap"),
-  ("1-9", "pulses"),
-  ("c", "cycle"),
-  ("Space", "recite"),
-  ("< >", "tempo"),
-]
+pub fn composing(piece: Composition) {
+  hints([
+    ("←→", "start"),
+    ("↑↓", words.outer_gap(piece.is_chakradar())),
+    ("1-9", "pulses"),
+    ("c", "cycle"),
+    ("Space", "recite"),
+    ("< >", "tempo"),
+  ])
 
-pub const extending = [("L", "lead-in or phrase")]
+  hints([("L", "lead-in or phrase"), ("C", "chakradar"), (", .", "its gap")])
+}
 
 pub const others = [
   ("?", "keys"),
@@ -31,9 +35,10 @@ const all_keys = [
   ("Backspace Delete", "erase a syllable"),
   ("Ctrl-U  p  z", "clear, take a starter phrase, bring back"),
   ("← →", "move the start a pulse (Shift: a beat)"),
-  ("↑ ↓", "browse the gaps, each with its start"),
-  ("Tab Shift-Tab", "a longer or shorter gap from this start"),
+  ("↑ ↓", "browse gaps or pauses, each with its start"),
+  ("Tab Shift-Tab", "a longer or shorter one from this start"),
   ("Enter", "take the nearest start that works"),
+  ("C  , .", "chakradar on or off, shorter or longer gap"),
   ("c", "choose teental or your own cycle"),
   ("1-9  /", "set the pulses in a beat, or type a number"),
   ("Space  < >", "recite or stop, slower, faster"),

@@ -53,11 +53,14 @@ fn browsing_keys(edit piece: Composition) {
   if ui.is_pressed(:right) { piece.move_start(1) }
   if ui.is_pressed(:left, mods: :shift) { piece.move_start(-piece.subdivision) }
   if ui.is_pressed(:right, mods: :shift) { piece.move_start(piece.subdivision) }
-  if ui.is_pressed(:up) { piece.change_gap(-1) }
-  if ui.is_pressed(:down) { piece.change_gap(1) }
-  if ui.is_pressed(:tab) { piece.change_gap_in_place(1) }
-  if ui.is_pressed(:tab, mods: :shift) { piece.change_gap_in_place(-1) }
+  if ui.is_pressed(:up) { piece.change_outer_gap(-1) }
+  if ui.is_pressed(:down) { piece.change_outer_gap(1) }
+  if ui.is_pressed(:tab) { piece.change_outer_gap_in_place(1) }
+  if ui.is_pressed(:tab, mods: :shift) { piece.change_outer_gap_in_place(-1) }
   if ui.is_pressed(:enter) { piece.take_nearest_start() }
+  if is_typed('C') { piece.switch_chakradar() }
+  if is_typed(',') { piece.change_inner_gap(-1) }
+  if is_typed('.') { piece.change_inner_gap(1) }
 
   for digit in "123456789".chars {
     if is_typed(digit) { piece.set_subdivision(Int(digit) - Int('0')) }

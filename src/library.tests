@@ -33,6 +33,9 @@ test "a file that's been edited out of range is refused" {
     ("19", "20"),
     ("19", "-1"),
     (`"start": 19`, `"gap": -1`),
+    (`"start": 19`, `"pause": 1`),
+    (`{"start": 19}`, `{"gap": 1}, "inner_gap": 1`),
+    (`"tempo"`, `"inner_gap": -1, "tempo"`),
     (`"subdivision": 2`, `"subdivision": 0`),
     ("75", "0"),
     (`"beats": 3`, `"beats": 65535`),

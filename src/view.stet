@@ -47,7 +47,11 @@ pub fn show(edit app: App, folder: Path) {
 // A small terminal keeps its room for the grid, and leaves the rest to the page of keys.
 fn screen(edit app: App, playing: Int?, is_roomy: Bool) {
   if is_roomy { header(app) } else { ui.label(" {words.settings(app.piece)}") }
-  line_of_bols(app, :lead_in, "Lead-in")
+  ui.row(() => {
+    line_of_bols(app, :lead_in, "Lead-in")
+    if app.piece.is_chakradar() { ui.label(" Chakradar ", style: styles.strong) }
+  })
+
   line_of_bols(app, :phrase, "Phrase")
 
   ui.with_size((columns, rows) => beat_grid(edit app, playing, columns, rows))
@@ -63,8 +67,7 @@ fn screen(edit app: App, playing: Int?, is_roomy: Bool) {
       })
     })
 
-    help.hints(help.composing)
-    help.hints(help.extending)
+    help.composing(app.piece)
   }
 
   if app.notice.is_empty() { help.hints(help.others) } else { notice(edit app) }
@@ -84,7 +87,7 @@ fn header(app: App) {
 }
 
 fn line_of_bols(app: App, line: Line, title: Str) {
-  ui.canvas(height: :fixed(1), (edit frame) => {
+  ui.canvas(width: :fill, height: :fixed(1), (edit frame) => {
     draw_bols(
       edit frame,
       title,
@@ -169,10 +172,7 @@ fn verdict(piece: Composition) {
     }
     :lands(found) => {
       ui.text("✓ {words.landing(found, piece.subdivision)}", style: styles.good)
-      held = if piece.held is :start(_) { "start" } else { "gap" }
-      longer = Gap.of(found.outer_gap + found.gap_spacing())
-      hint = if longer is some(gap) { " Tab tries {words.gaps(gap)} from here." } else { "" }
-      ui.text("  Your {held} stays as you edit.{hint}", style: styles.muted)
+      ui.text("  {words.choice(piece.held, found)}", style: styles.muted)
     }
     :misses(miss) => {
       ui.text("✗ {words.missing(miss, piece.subdivision)}", style: styles.bad)
@@ -187,10 +187,11 @@ fn progress(piece: Composition, pulse: Int) {
   ui.label("  Space stops.", style: styles.muted)
 }
 
-// Every gap has a start that works, so this list has no end, and shows the part around the choice.
+// Every outer gap has a start that works, so this list has no end, and shows the part around the
+// choice.
 fn offers(piece: Composition) {
   ui.panel(
-    "Tihais that land (gaps in pulses)",
+    words.offers_title(piece),
     width: :fill,
     padding: (1, 0),
     border_style: styles.muted,

@@ -144,7 +144,9 @@ test "the gap that Tab is said to try is the one that it takes" (piece: Composit
     promised = student.press("").cut_text("Tab tries ").1.map(rest => rest.cut_text(" from").0)
     screen = student.press("\t")
     expect (promised is none) == (student.app.piece == before)
-    if promised is some(gaps) { expect screen.contains(", with {gaps}, ") }
+    if promised is some(gaps) {
+      expect screen.contains(if piece.is_chakradar() { " and {gaps}." } else { ", with {gaps}, " })
+    }
   }
 }
 
@@ -162,6 +164,24 @@ test "Enter takes the earlier start, if that's the one that's named and drawn" {
   expect screen.contains("✗ A start on beat 10 can't work")
   expect screen.contains("Enter takes the nearest: beat 9, gap 0. As near: beat 11, gap 7.")
   expect student.press("\r").contains("✓ From beat 9, with no gaps")
+}
+
+test "a chakradar's start, gap and pause are given in words, and its pauses are listed" {
+  var student = Student.new()
+  screen = student.press("{lesson}C..,{down}{down}")
+  expect screen.contains("✓ Chakradar from beat 13, with gaps of 1 pulse and pauses of 2 pulses.")
+  expect screen.contains("Your pause stays as you edit. Tab tries pauses of 10 pulses from here.")
+  expect screen.contains("Chakradars with gap 1") and screen.contains("↑↓ pause")
+  expect ui.highlighted_text(student.frame()).contains("pause 2   from beat 13      crosses 2 sams")
+}
+
+test "a chakradar is seen to be on even with no tihai, and on a small terminal" {
+  var student = Student.new((40, 14))
+  expect student.press("C").contains("Chakradar") and not student.press("C").contains("Chakradar")
+}
+
+test "the screen lists the keys for the lead-in and the chakradar" {
+  expect screen_after("").contains(" L lead-in or phrase  C chakradar  , . its gap")
 }
 
 test "a digit sets the subdivision, and the phrase stays" {
@@ -269,7 +289,8 @@ test "the playhead takes a new tempo in its stride" {
 test "the tempo stays above 0" { expect screen_after("<".repeat(20)).contains(" 5 bpm") }
 
 test "Space or an edit stops the playhead" {
-  expect not screen_after("{lesson} {each(" ", "n", "Ln", "3", "c7\r", "{down}")}").contains("▶")
+  expect not screen_after("{lesson} {each(" ", "n", "Ln", "C", "3", "c7\r", "{down}")}")
+    .contains("▶")
   expect not screen_after("-- ").contains("▶")
 }
 

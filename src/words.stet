@@ -1,7 +1,7 @@
 // How the screen speaks of places in the cycle, gaps and tihais.
-import ./composition { Composition }
+import ./composition { Composition, Held }
 import ./cycle { Count }
-import ./tihai { Miss, Tihai }
+import ./tihai { Gap, Miss, Tihai }
 
 pub const ordinals = ["1st", "2nd", "3rd"]
 
@@ -12,8 +12,13 @@ pub fn place(pulse: Size, subdivision: Count) -> Text {
   if within == 0 { "beat {beat}" } else { "beat {beat}+{within}/{subdivision}" }
 }
 
-pub fn gaps(pulses: Int) -> Text {
-  if pulses == 0 { "no gaps" } else { "gaps of {pulses.with_noun("pulse", "pulses")}" }
+pub fn outer_gap(is_chakradar: Bool) -> Str {
+  if is_chakradar { "pause" } else { "gap" }
+}
+
+// The noun is "gap" or "pause".
+pub fn silences(noun: Str, pulses: Int) -> Text {
+  if pulses == 0 { "no {noun}s" } else { "{noun}s of {pulses.with_noun("pulse", "pulses")}" }
 }
 
 pub fn settings(piece: Composition) -> Text {
@@ -22,25 +27,51 @@ pub fn settings(piece: Composition) -> Text {
 }
 
 pub fn landing(tihai: Tihai, subdivision: Count) -> Text {
-  last = tihai.bol_at(tihai.landing()).name
-  "From {place(tihai.start, subdivision)}, with {gaps(tihai.outer_gap)}, the last {last} lands on sam."
+  start = place(tihai.start, subdivision)
+  gaps = silences("gap", tihai.gap())
+  if tihai.plan.is_chakradar() {
+    return "Chakradar from {start}, with {gaps} and {silences("pause", tihai.outer_gap)}."
+  }
+
+  "From {start}, with {gaps}, the last {tihai.bol_at(tihai.landing()).name} lands on sam."
+}
+
+// What stays as the student edits, and where Tab leads.
+pub fn choice(held: Held, tihai: Tihai) -> Text {
+  chosen = match held {
+    :start(_) => "start"
+    :gap(_) => "gap"
+    :pause(_) => "pause"
+  }
+
+  stays = "Your {chosen} stays as you edit."
+  longer = Gap.of(tihai.outer_gap + tihai.gap_spacing()) else return stays
+  "{stays} Tab tries {silences(outer_gap(tihai.plan.is_chakradar()), longer)} from here."
 }
 
 pub fn missing(miss: Miss, subdivision: Count) -> Text {
-  "A start on {place(miss.start, subdivision)} can't work: no gap lands this phrase on sam."
+  reason = match miss.later.plan.inner_gap {
+    none => "no gap lands this phrase on sam"
+    some(gap) => "with gap {gap}, no pause lands on sam"
+  }
+
+  "A start on {place(miss.start, subdivision)} can't work: {reason}."
 }
 
 pub fn nearest(miss: Miss, subdivision: Count) -> Text {
   drawn = miss.nearest()
   other = if drawn == miss.later { miss.earlier } else { miss.later }
-  advice = "Enter takes the nearest: {start_and_gap(drawn, subdivision)}."
+
+  // A chakradar needs the shorter words, to fit on a row of 80 columns.
+  opening = if drawn.plan.is_chakradar() { "Nearest (Enter)" } else { "Enter takes the nearest" }
+  advice = "{opening}: {start_and_gap(drawn, subdivision)}."
 
   // In a cycle of two pulses, the one before is also the one after.
   if other == drawn { advice } else { "{advice} As near: {start_and_gap(other, subdivision)}." }
 }
 
 fn start_and_gap(tihai: Tihai, subdivision: Count) -> Text {
-  "{place(tihai.start, subdivision)}, gap {tihai.outer_gap}"
+  "{place(tihai.start, subdivision)}, {outer_gap(tihai.plan.is_chakradar())} {tihai.outer_gap}"
 }
 
 // What's happening at the playhead.
@@ -60,9 +91,15 @@ pub fn progress(tihai: Tihai, subdivision: Count, pulse: Int) -> Text {
   }
 }
 
+pub fn offers_title(piece: Composition) -> Text {
+  gap = piece.inner_gap else return "Tihais that land (gaps in pulses)"
+  "Chakradars with gap {gap}"
+}
+
 // One row of the list of tihais that land.
 pub fn offer(tihai: Tihai, subdivision: Count) -> Text {
-  gap = "gap {tihai.outer_gap}".pad_end(7)
+  noun = outer_gap(tihai.plan.is_chakradar())
+  gap = "{noun} {"{tihai.outer_gap}".pad_end(3)}"
   start = "from {place(tihai.start, subdivision)}".pad_end(17)
   sams_crossed = tihai.landing() / tihai.plan.cycle_pulses - 1
   crossing = if sams_crossed > 0 { "crosses {sams_crossed.with_noun("sam", "sams")}" } else { "" }
