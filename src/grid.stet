@@ -4,7 +4,7 @@ import ./composition { Composition }
 import ./cycle { Count, Cycle }
 import ./layout { Layout }
 import ./styles
-import ./tihai { Tihai }
+import ./tihai { Round, Tihai }
 import ./words
 
 // What's on the grid.
@@ -134,12 +134,24 @@ fn Scene.draw_pulse(self, edit frame: Frame, cell: Cell, pulse: Int) {
     frame.put(cell.column, cell.middle_row(), "▶", styles.strong)
   } else {
     cell.fill(edit frame, text, style)
+    if @round_to_number(cell, pulse) is some(round) {
+      frame.put(cell.column, cell.middle_row(), "{round + 1}", styles.round)
+    }
 
     // If the nearest tihai covers the missed start, the cross goes beside its syllable.
     if @missed_start == pulse and style != styles.miss {
       frame.put(cell.column, cell.middle_row(), "✗", styles.miss)
     }
   }
+}
+
+// A round is numbered where it begins, and again on each line that it runs on to, so that it's
+// known wherever the grid is scrolled.
+fn Scene.round_to_number(self, cell: Cell, pulse: Int) -> Round? {
+  drawn = try @tihai
+  if not drawn.plan.is_chakradar() or drawn.part_at(pulse) is :outside | :pause { return none }
+  round = drawn.round_at(pulse)
+  if cell.column == 0 or pulse == drawn.round_start(round) { round } else { none }
 }
 
 // Capitals mark each repetition and the last stroke, so that they show without color too.
@@ -174,6 +186,14 @@ pub fn legend(piece: Composition) -> List<Run> {
   }
 
   runs.push(Run { text: " ~ gap", style: styles.muted })
+  if piece.is_chakradar() {
+    for (mark, style, meaning) in [("=", styles.pause, "pause"), ("1", styles.round, "round")] {
+      runs.push(Run { text: "  " })
+      runs.push(Run { text: mark, style })
+      runs.push(Run { text: " {meaning}", style: styles.muted })
+    }
+  }
+
   for (mark, meaning) in [("X", "sam"), ("2", "clap"), ("0", "khali")] {
     runs.push(Run { text: "  {mark} ", style: styles.mark })
     runs.push(Run { text: meaning, style: styles.muted })

@@ -32,7 +32,7 @@ test "each repetition has a color of its own" {
 test "the lead-in has a color of its own, straight before the first repetition" {
   var student = Student.new()
   expect student.press("{lesson}Ld-g").contains(" lead-in   1st ")
-  expect reading.whole_grid(edit student)[4..9].map(pulse => (pulse.text[..], pulse.color))
+  expect reading.whole_grid(edit student)[0][4..9].map(pulse => (pulse.text[..], pulse.color))
     == [("·", :usual), ("dha", :magenta), ("-", :magenta), ("ge", :magenta), ("Ti", :cyan)]
 }
 
@@ -123,15 +123,15 @@ test "the grid has the phrase three times, with equal gaps, and its last stroke 
 type Columns = Int where 40 <= it <= 200
 type Rows = Int where 14 <= it <= 60
 
-// What the grid should have from the tihai's start to the end of its third repetition.
-fn written_out(bols: [Bol], gap: Int) -> List<Seen> {
+// What the grid should have from a round's first repetition to the end of its third.
+fn repetitions(bols: [Bol], gap: Int, is_last: Bool) -> List<Seen> {
   var page = List<Seen>()
   for repetition, color in [tui.Color.cyan, :yellow, :green] {
     if repetition > 0 { page.grow_by(gap, Seen { text: "~" }) }
     for index, bol in bols {
       text = if bol == :rest {
         "-"
-      } else if repetition == 2 and bols[index + 1..].all(later => later == :rest) {
+      } else if is_last and repetition == 2 and bols[index + 1..].all(later => later == :rest) {
         bol.name.upper_ascii()
       } else if index == 0 {
         bol.name[..1].upper_ascii() + bol.name[1..]
@@ -146,21 +146,61 @@ fn written_out(bols: [Bol], gap: Int) -> List<Seen> {
   page
 }
 
+// What's typed for a test of the whole grid. It's a chakradar if it has a pause.
+data Piece {
+  lead_in: List<Bol> = [],
+  bols: List<Bol>,
+  beats: Int,
+  subdivision: Int,
+  gap: Int,
+  pause: Int? = none,
+}
+
+fn Piece.keys(self) -> Text {
+  (lead_in, bols) = (@lead_in.map(bol => "{bol.key}"), @bols.map(bol => "{bol.key}"))
+  plain = "L{lead_in.join("")}L{bols.join("")}c{@beats}\r/{@subdivision}\r"
+  pause = @pause else return plain + down.repeat(@gap)
+  plain + "C" + ".".repeat(@gap) + down.repeat(pause)
+}
+
+// From the start to the end of the last round. In a chakradar, each pulse has its round's number.
+fn Piece.written_out(self) -> List<Seen> {
+  lead_in =
+    @lead_in.map(bol => Seen { text: if bol == :rest { "-" } else { bol.name }, color: :magenta })
+  pause = @pause else return lead_in + repetitions(@bols, @gap, is_last: true)
+  var page = List<Seen>()
+  for round in 1..=3 {
+    if round > 1 { page.grow_by(pause, Seen { text: "=", color: :blue }) }
+    for pulse in lead_in + repetitions(@bols, @gap, is_last: round == 3) {
+      page.push(Seen { ..pulse, round })
+    }
+  }
+
+  page
+}
+
 // The beats are counted back and on from the last stroke, which has to be under beat 1.
-fn check_whole_grid(size: (Int, Int), bols: [Bol], beats: Int, subdivision: Int, gap: Int) {
+fn check_whole_grid(size: (Int, Int), piece: Piece) {
   var student = Student.new(size)
-  keys = bols.map(bol => "{bol.key}").join("")
-  _ = student.press("{keys}c{beats}\r/{subdivision}\r{down.repeat(gap)}")
-  seen = reading.whole_grid(edit student)
+  _ = student.press(piece.keys())
+  expect piece.pause is not none or reading.visible_lines(student.frame()).size >= 2
+  lines = reading.whole_grid(edit student)
+  seen = lines.join([])
+  begins_line = lines.flat_map(line => List.filled_by(line.size, cell => cell == 0))
 
   first = seen.find_where(pulse => pulse.text != "·") else panic("the grid is empty")
-  var expected = List.filled(first, Seen { text: "·" }) + written_out(bols, gap)
+  var expected = List.filled(first, Seen { text: "·" }) + piece.written_out()
   expected.grow_to(seen.size, Seen { text: "·" })
   sam = expected.find_last_where(pulse => pulse.text is not "·" | "-") else panic("no stroke")
+  var round_before: Int? = none
   for at, edit pulse in expected {
-    if (at - sam) % subdivision == 0 {
-      pulse.beat = ((at - sam) / subdivision).floor_mod(beats) + 1
+    if (at - sam) % piece.subdivision == 0 {
+      pulse.beat = ((at - sam) / piece.subdivision).floor_mod(piece.beats) + 1
     }
+
+    // A round's number is shown only where the round or a line begins.
+    is_same_round = replace(edit round_before, pulse.round) == pulse.round
+    if is_same_round and begins_line.get(at) != true { pulse.round = none }
   }
 
   expect seen == expected
@@ -175,17 +215,47 @@ test "the whole tihai can be read on a terminal of any shape" (
   gap: Few?,
 ) {
   if bols.all(bol => bol == :rest) { return }
-  check_whole_grid((columns, rows), bols, beats, subdivision, gap else 0)
+  check_whole_grid((columns, rows), Piece { bols, beats, subdivision, gap: gap else 0 })
+}
+
+type UpToFour = Int where 0 <= it <= 4
+type FewBols = List<Bol> where it.size <= 4
+
+test "a lead-in and a chakradar can be read whole on a terminal of any shape" (
+  columns: Columns,
+  rows: Rows,
+  lead_in: FewBols,
+  bols: FewBols,
+  beats: Few,
+  subdivision: Few,
+  gap: UpToFour,
+  pause: UpToFour?,
+) {
+  if bols.all(bol => bol == :rest) { return }
+  check_whole_grid((columns, rows), Piece { lead_in, bols, beats, subdivision, gap, pause })
 }
 
 test "the whole tihai can be read on small, tall and wide terminals" {
   size = each((40, 14), (80, 24), (80, 50), (131, 40), (200, 60))
   (beats, subdivision) = each((16, 1), (16, 4), (7, 3), (3, 37))
-  check_whole_grid(size, [:dhin, :rest, :ti, :ra, :ki, :ta, :dhin], beats, subdivision, 5)
+  piece = Piece { bols: [:dhin, :rest, :ti, :ra, :ki, :ta, :dhin], beats, subdivision, gap: 5 }
+  check_whole_grid(size, each(piece, Piece { ..piece, lead_in: [:rest, :dhin], pause: 2 }))
 }
 
 test "rests after sam can be scrolled to" {
-  check_whole_grid((80, 24), [:ti, :te, :dha, :rest, :rest, :rest], 3, 1, 0)
+  bols: List<Bol> = [:ti, :te, :dha, :rest, :rest, :rest]
+  check_whole_grid((80, 24), Piece { bols, beats: 3, subdivision: 1, gap: 0, pause: each(none, 1) })
+}
+
+test "a chakradar's parts and rounds can be told apart without color" {
+  screen = screen_after("{lesson}LgC.{down}{down}")
+  expect [4, 6, 8, 10, 11].map(row => screen.lines()[row].trim_end()) == [
+    "║ ·  │ ·  │ ·  │ ·  ║ ·  │ ·  │ ·  │ ·  ║ ·  1 ge │ Ti │ te ║dha │ ~  │ Ti │ te",
+    "1dha │ ~  │ Ti │ te ║dha │ =  │ =  2 ge ║ Ti │ te │dha │ ~  ║ Ti │ te │dha │ ~",
+    "2 Ti │ te │dha │ =  ║ =  3 ge │ Ti │ te ║dha │ ~  │ Ti │ te ║dha │ ~  │ Ti │ te",
+    "3DHA │ ·  │ ·  │ ·  ║ ·  │ ·  │ ·  │ ·  ║ ·  │ ·  │ ·  │ ·  ║ ·  │ ·  │ ·  │ ·",
+    "  lead-in   1st   2nd   3rd   ~ gap  = pause  1 round  X sam  2 clap  0 khali",
+  ]
 }
 
 test "the playhead lights the one pulse that's due, on a tall terminal too" {

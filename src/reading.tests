@@ -2,8 +2,15 @@
 import extra/tui { Color, Frame, Style }
 import ./student { Student, page_down }
 
-// What's seen of one pulse. `beat` is the ruler's number, if there's a bar line just before it.
-pub data Seen { text: Text, color: Color = :usual, beat: Int? = none, is_lit: Bool = false }
+// What's seen of one pulse. `beat` is the ruler's number, if there's a bar line just before it,
+// and `round` is the number that's beside it.
+pub data Seen {
+  text: Text,
+  color: Color = :usual,
+  beat: Int? = none,
+  is_lit: Bool = false,
+  round: Int? = none,
+}
 
 type Row { chars: List<Char> = [], styles: List<Style> = [] }
 
@@ -28,17 +35,24 @@ fn rows_of(frame: Frame) -> List<Row> {
 // Each word is in the middle of the rows under its ruler, and its color fills them all.
 fn read_line(ruler: Row, body: [Row]) -> List<Seen> {
   middle = body[body.size / 2]
-  var line = List<Seen>(), from = 0, beat: Int? = none
+  var line = List<Seen>(), from = 0, beat: Int? = none, round: Int? = none
   for column, char in middle.chars {
-    if char is not ' ' | '│' | '║' | '▶' { continue }
+    if char is not ' ' | '│' | '║' | '▶' | '1'..='3' { continue }
     if from < column {
       style = middle.styles[from]
       expect body.all(row => row.styles[from..column].all(other => other == style))
       text = middle.text(from, column)
-      line.push(Seen { text, color: style.background, beat: beat.take(), is_lit: style.reverse })
+      line.push(Seen {
+        text,
+        color: style.background,
+        beat: beat.take(),
+        is_lit: style.reverse,
+        round: round.take(),
+      })
     }
 
     from = column + 1
+    if char.to_digit(10) is some(digit) { round = Int(digit) }
     if ruler.chars[column] is '┬' | '╥' {
       digits = ruler.chars[from..].find_where(next => not next.is_digit()) else 0
       beat = ruler.text(from, from + digits).to_int() else panic("a beat has no number")
@@ -53,14 +67,17 @@ pub fn visible_lines(frame: Frame) -> List<List<Seen>> {
   rows = rows_of(frame)
   verdict = rows.find_where(row => row.text(0, 3) is " ✓ " | " ▶ ") else panic("no tihai lands")
   grid = rows[3..verdict - 1]
-  height = 1 + (grid[1..].find_where(row => row.is_ruler()) else panic("there's just one line"))
+
+  // Beside a chakradar's longer verdict, a small terminal may have room for just one line, of a
+  // ruler and a row.
+  height = 1 + (grid[1..].find_where(row => row.is_ruler()) else 1)
   List.filled_by(grid.size / height, line => {
     read_line(grid[line * height], grid[line * height + 1..(line + 1) * height])
   })
 }
 
 // Reads on to the end, pressing PgDn for as long as the screen says that there's more.
-pub fn whole_grid(edit student: Student) -> List<Seen> {
+pub fn whole_grid(edit student: Student) -> List<List<Seen>> {
   var lines = visible_lines(student.frame())
   while student.press("").cut_text("PgDn ▼ ").1 is some(rest) {
     below = rest.cut(' ').0.to_int() else panic("it doesn't say how many lines")
@@ -68,5 +85,5 @@ pub fn whole_grid(edit student: Student) -> List<Seen> {
     lines.extend(visible_lines(student.frame()).last_items(below))
   }
 
-  lines.join([])
+  lines
 }

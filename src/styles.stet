@@ -19,6 +19,8 @@ pub const lead_in = Style { color: :black, background: :magenta }
 
 pub const pause = Style { color: :white, background: :blue }
 
+pub const round = Style { color: :black, background: :white }
+
 pub const repetitions = [
   Style { color: :black, background: :cyan },
   Style { color: :black, background: :yellow },

@@ -243,6 +243,35 @@ test "the playhead counts in to the lead-in, and plays it" {
   expect student.wait(8s).contains("▶ Sam!")
 }
 
+test "the playhead says which round of a chakradar it's in, and stops a beat after the last" {
+  var student = Student.new()
+  expect student.press("1dLgC.{down} ").contains("▶ Come in on beat 14: 4")
+  _ = student.wait(3s)
+  parts = ["Lead-in: ge", "1st time: dha", "Gap", "2nd time: dha", "Gap"]
+  for round in 1..=3 {
+    for part in parts { expect student.wait(1s).contains("▶ Round {round} · {part}") }
+    if round < 3 {
+      expect student.wait(1s).contains("▶ Round {round} · 3rd time: dha")
+      expect student.wait(1s).contains("▶ Pause after round {round}")
+    }
+  }
+
+  expect student.wait(1s).contains("▶ Sam!")
+  expect not student.wait(1s).contains("▶")
+}
+
+test "the grid follows the playhead through a chakradar, from its lead-in to its last stroke" {
+  var student = Student.new()
+  var screen = student.press("4{"n".repeat(10)}L{"g".repeat(10)}C ")
+  for _ in 0..4 * 4 + 3 * 40 + 4 {
+    expect screen.lines()[3..11].any(line => line.contains("▶"))
+    if screen.contains("▶ Sam!") { return }
+    screen = student.wait(250ms)
+  }
+
+  panic("it didn't reach sam")
+}
+
 test "the count-in may begin in the cycle before" {
   var student = Student.new()
   expect student.press("2iedc4\r ").contains("▶ Come in on beat 1: 4")

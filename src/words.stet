@@ -77,17 +77,18 @@ fn start_and_gap(tihai: Tihai, subdivision: Count) -> Text {
 // What's happening at the playhead.
 pub fn progress(tihai: Tihai, subdivision: Count, pulse: Int) -> Text {
   if pulse == tihai.landing() { return "Sam!" }
+  round = if tihai.plan.is_chakradar() { "Round {tihai.round_at(pulse) + 1} · " } else { "" }
   match tihai.part_at(pulse) {
     :outside => {
       beats_left = tihai.start / subdivision - pulse.floor_div(subdivision)
       count = if beats_left > 0 { "{beats_left}" } else { "and…" }
       "Come in on {place(tihai.start, subdivision)}: {count}"
     }
-    :lead_in(index) => "Lead-in: {tihai.plan.lead_in[index].written()}"
-    :gap => "Gap"
-    :pause => "Pause"
+    :lead_in(index) => "{round}Lead-in: {tihai.plan.lead_in[index].written()}"
+    :gap => "{round}Gap"
+    :pause => "Pause after round {tihai.round_at(pulse) + 1}"
     :phrase(repetition, index) =>
-      "{ordinals[repetition]} time: {tihai.plan.phrase[index].written()}"
+      "{round}{ordinals[repetition]} time: {tihai.plan.phrase[index].written()}"
   }
 }
 
