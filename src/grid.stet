@@ -72,9 +72,7 @@ pub fn Scene.draw(self, edit frame: Frame, layout: Layout, top_line: Int) {
         rows: layout.line_rows,
       }
 
-      if pulse.floor_mod(@subdivision) == 0 {
-        @draw_beat(edit frame, cell, pulse.floor_div(@subdivision).floor_mod(@cycle.beats()))
-      }
+      if pulse.floor_mod(@subdivision) == 0 { @draw_beat(edit frame, cell, pulse) }
 
       @draw_pulse(edit frame, cell, pulse)
     }
@@ -109,7 +107,8 @@ fn Cell.bar_line(self, edit frame: Frame, top: Str, side: Str, style: Style) {
 
 // A beat's label may run on over all of its pulses, but the next beat mustn't cut it short, or it
 // would read as another number.
-fn Scene.draw_beat(self, edit frame: Frame, cell: Cell, beat: Int) {
+fn Scene.draw_beat(self, edit frame: Frame, cell: Cell, pulse: Int) {
+  beat = pulse.floor_div(@subdivision).floor_mod(@cycle.beats())
   room = max(min(cell.columns * @subdivision, frame.columns - cell.column) - 1, 0)
   number = tui.truncate("{beat + 1}", room)
   mark = @cycle.mark(beat) else {
@@ -121,8 +120,15 @@ fn Scene.draw_beat(self, edit frame: Frame, cell: Cell, beat: Int) {
   cell.bar_line(edit frame, "╥", "║", style)
   frame.put(cell.column + 1, cell.row, number, style)
 
-  label = if beat == 0 and cell.columns > 7 { " X sam" } else { " {mark}" }
-  if number.size + label.size <= room {
+  label = if @tihai is some(drawn) and drawn.is_farmaishi_at(pulse) {
+    " X★"
+  } else if beat == 0 and cell.columns > 7 {
+    " X sam"
+  } else {
+    " {mark}"
+  }
+
+  if number.size + label.char_count() <= room {
     frame.put(cell.column + 1 + number.size, cell.row, label, styles.mark)
   }
 }
@@ -154,7 +160,8 @@ fn Scene.round_to_number(self, cell: Cell, pulse: Int) -> Round? {
   if cell.column == 0 or pulse == drawn.round_start(round) { round } else { none }
 }
 
-// Capitals mark each repetition and the last stroke, so that they show without color too.
+// Capitals mark each repetition, the last stroke and a farmaishi's three, so that they show without
+// color too.
 fn Scene.content(self, pulse: Int) -> (Text, Style) {
   drawn = @tihai else return ("·", styles.muted)
   match drawn.part_at(pulse) {
@@ -166,7 +173,10 @@ fn Scene.content(self, pulse: Int) -> (Text, Style) {
     :phrase(repetition, index) => {
       bol = drawn.plan.phrase[index].written()
       style = styles.repetitions[repetition]
-      if pulse == drawn.landing() { return (bol.upper_ascii(), Style { ..style, bold: true }) }
+      if pulse == drawn.landing() or drawn.is_farmaishi_at(pulse) {
+        return (bol.upper_ascii(), Style { ..style, bold: true })
+      }
+
       (if index == 0 { bol[..1].upper_ascii() + bol[1..] } else { bol }, style)
     }
   }

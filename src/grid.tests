@@ -123,15 +123,16 @@ test "the grid has the phrase three times, with equal gaps, and its last stroke 
 type Columns = Int where 40 <= it <= 200
 type Rows = Int where 14 <= it <= 60
 
-// What the grid should have from a round's first repetition to the end of its third.
-fn repetitions(bols: [Bol], gap: Int, is_last: Bool) -> List<Seen> {
+// What the grid should have from a round's first repetition to the end of its third. The
+// last stroke of the repetition `landing` is in capitals.
+fn repetitions(bols: [Bol], gap: Int, landing: Int?) -> List<Seen> {
   var page = List<Seen>()
   for repetition, color in [tui.Color.cyan, :yellow, :green] {
     if repetition > 0 { page.grow_by(gap, Seen { text: "~" }) }
     for index, bol in bols {
       text = if bol == :rest {
         "-"
-      } else if is_last and repetition == 2 and bols[index + 1..].all(later => later == :rest) {
+      } else if repetition == landing and bols[index + 1..].all(later => later == :rest) {
         bol.name.upper_ascii()
       } else if index == 0 {
         bol.name[..1].upper_ascii() + bol.name[1..]
@@ -167,12 +168,25 @@ fn Piece.keys(self) -> Text {
 fn Piece.written_out(self) -> List<Seen> {
   lead_in =
     @lead_in.map(bol => Seen { text: if bol == :rest { "-" } else { bol.name }, color: :magenta })
-  pause = @pause else return lead_in + repetitions(@bols, @gap, is_last: true)
+  pause = @pause else return lead_in + repetitions(@bols, @gap, landing: 2)
+  plan = Plan {
+    lead_in: @lead_in,
+    phrase: @bols,
+    cycle_pulses: @beats * @subdivision,
+    inner_gap: @gap,
+  }
+
+  is_farmaishi = List
+    .filled_by(plan.cycle_pulses, start => start)
+    .any(start => not paper.farmaishi_strokes(plan, start, pause).is_empty())
   var page = List<Seen>()
   for round in 1..=3 {
     if round > 1 { page.grow_by(pause, Seen { text: "=", color: :blue }) }
-    for pulse in lead_in + repetitions(@bols, @gap, is_last: round == 3) {
-      page.push(Seen { ..pulse, round })
+    landing: Int? = if is_farmaishi or round == 3 { round - 1 } else { none }
+    for pulse in lead_in + repetitions(@bols, @gap, landing) {
+      is_capitals =
+        pulse.text != pulse.text.lower_ascii() and pulse.text == pulse.text.upper_ascii()
+      page.push(Seen { ..pulse, round, is_starred: is_farmaishi and is_capitals })
     }
   }
 
@@ -240,6 +254,23 @@ test "the whole tihai can be read on small, tall and wide terminals" {
   (beats, subdivision) = each((16, 1), (16, 4), (7, 3), (3, 37))
   piece = Piece { bols: [:dhin, :rest, :ti, :ra, :ki, :ta, :dhin], beats, subdivision, gap: 5 }
   check_whole_grid(size, each(piece, Piece { ..piece, lead_in: [:rest, :dhin], pause: 2 }))
+}
+
+test "a farmaishi's three strokes are marked on small, tall and wide terminals" {
+  size = each((40, 14), (80, 24), (80, 50), (131, 40), (200, 60))
+  check_whole_grid(size, Piece {
+    bols: [:ti, :te, :dha],
+    beats: 16,
+    subdivision: 1,
+    gap: 1,
+    pause: 1,
+  })
+
+  var student = Student.new(size)
+  _ = student.press("{lesson}{down}C")
+  starred = reading.whole_grid(edit student).join([]).filter(pulse => pulse.is_starred)
+  expect starred.map(pulse => (pulse.text[..], pulse.color))
+    == [("DHA", :cyan), ("DHA", :yellow), ("DHA", :green)]
 }
 
 test "rests after sam can be scrolled to" {

@@ -29,3 +29,16 @@ pub fn gaps_that_land(plan: Plan, start: Int) -> List<Int> {
   gaps = List.filled_by(2 * plan.cycle_pulses + 1, gap => gap)
   gaps.filter(gap => ends_on_sam(write_out(plan, start, gap), plan.cycle_pulses))
 }
+
+// Writes the chakradar out with just one stroke to a phrase, its last, and no lead-in that sounds.
+// The first, fifth and ninth strokes are then the three that make a farmaishi. Returns their pulses
+// if they're all on sam, or else nothing.
+pub fn farmaishi_strokes(plan: Plan, start: Int, pause: Int) -> List<Int> {
+  last = plan.phrase.find_last_where(bol => bol != :rest) else return []
+  if plan.inner_gap is none { return [] }
+  phrase = List.filled_by(plan.phrase.size, at => if at == last { Bol.dha } else { :rest })
+  page = write_out(Plan { ..plan, lead_in: plan.lead_in.map(_ => Bol.rest), phrase }, start, pause)
+  strokes = List.filled_by(page.size, pulse => pulse).filter(pulse => page[pulse] != :rest)
+  three: List<Int> = [strokes[0], strokes[4], strokes[8]]
+  if three.all(pulse => pulse % plan.cycle_pulses == 0) { three } else { [] }
+}

@@ -10,6 +10,8 @@ pub data Seen {
   beat: Int? = none,
   is_lit: Bool = false,
   round: Int? = none,
+  // The ruler has a star over it.
+  is_starred: Bool = false,
 }
 
 type Row { chars: List<Char> = [], styles: List<Style> = [] }
@@ -35,7 +37,7 @@ fn rows_of(frame: Frame) -> List<Row> {
 // Each word is in the middle of the rows under its ruler, and its color fills them all.
 fn read_line(ruler: Row, body: [Row]) -> List<Seen> {
   middle = body[body.size / 2]
-  var line = List<Seen>(), from = 0, beat: Int? = none, round: Int? = none
+  var line = List<Seen>(), from = 0, beat: Int? = none, round: Int? = none, is_starred = false
   for column, char in middle.chars {
     if char is not ' ' | '│' | '║' | '▶' | '1'..='3' { continue }
     if from < column {
@@ -48,6 +50,7 @@ fn read_line(ruler: Row, body: [Row]) -> List<Seen> {
         beat: beat.take(),
         is_lit: style.reverse,
         round: round.take(),
+        is_starred: replace(edit is_starred, false),
       })
     }
 
@@ -56,6 +59,7 @@ fn read_line(ruler: Row, body: [Row]) -> List<Seen> {
     if ruler.chars[column] is '┬' | '╥' {
       digits = ruler.chars[from..].find_where(next => not next.is_digit()) else 0
       beat = ruler.text(from, from + digits).to_int() else panic("a beat has no number")
+      is_starred = ruler.text(from, ruler.chars.size).starts_with("1 X★")
     }
   }
 

@@ -242,6 +242,23 @@ pub fn Tihai.bol_at(self, pulse: Int) -> Bol {
   }
 }
 
+// The last stroke of the first round's first phrase, the second's second or the third's third.
+fn Tihai.farmaishi_stroke(self, round: Round) -> Int {
+  @round_start(round) + @plan.lead_in.size + round * (@plan.phrase.size + @gap()) + @last_stroke
+}
+
+pub fn Tihai.is_farmaishi(self) -> Bool {
+  @plan.is_chakradar()
+    and @farmaishi_stroke(0) % @plan.cycle_pulses == 0
+    and @farmaishi_stroke(1) % @plan.cycle_pulses == 0
+    and @farmaishi_stroke(2) % @plan.cycle_pulses == 0
+}
+
+// Whether this is a farmaishi, and the pulse has one of the three strokes that make it so.
+pub fn Tihai.is_farmaishi_at(self, pulse: Int) -> Bool {
+  @is_farmaishi() and pulse == @farmaishi_stroke(@round_at(pulse))
+}
+
 // Whatever is recited last is recited on sam.
 pub proof fn last_stroke_is_on_sam(tihai: Tihai, later: Int) {
   claim tihai.landing() % tihai.plan.cycle_pulses == 0
@@ -315,5 +332,28 @@ pub proof fn parts_are_in_order(tihai: Tihai, pulse: Int) {
     :pause => round < tihai.rounds() - 1
       and at >= 3 * size + 2 * gap
       and pulse < tihai.round_begins(round + 1)
+  }
+}
+
+// A chakradar is called farmaishi exactly when the three strokes, as they're recited, are on sam.
+pub proof fn farmaishi_is_three_strokes_on_sam(tihai: Tihai, last_stroke: Size) {
+  require is_last_stroke(tihai.plan.phrase, last_stroke)
+
+  spec to_next_phrase = tihai.plan.phrase.size + tihai.gap_size()
+  spec in_first_phrase = tihai.plan.lead_in.size + last_stroke
+  spec first = tihai.round_begins(0) + in_first_phrase
+  spec second = tihai.round_begins(1) + in_first_phrase + to_next_phrase
+  spec third = tihai.round_begins(2) + in_first_phrase + 2 * to_next_phrase
+  spec length = tihai.plan.cycle_pulses
+  claim tihai.is_farmaishi()
+    == (tihai.rounds() == 3
+      and first % length == 0
+      and second % length == 0
+      and third % length == 0)
+
+  // The grid marks those three, and no others.
+  claim every pulse: Int {
+    tihai.is_farmaishi_at(pulse)
+      == (tihai.is_farmaishi() and (pulse == first or pulse == second or pulse == third))
   }
 }

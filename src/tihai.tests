@@ -1,4 +1,4 @@
-import ./paper { ends_on_sam, gaps_that_land, write_out }
+import ./paper { ends_on_sam, farmaishi_strokes, gaps_that_land, write_out }
 
 type SmallCycle = Int where 1 <= it <= 40
 type SmallGap = Int where 0 <= it <= 90
@@ -61,6 +61,23 @@ test "a chakradar is three rounds, each from its lead-in, with a pause after the
   expect List.filled_by(22, pulse => tihai.part_at(pulse)) == round + pause + round + pause + round
   expect tihai.part_at(-1) is :outside and tihai.part_at(22) is :outside
   expect [0, 7, 8, 15, 16, 21].map(pulse => tihai.round_at(pulse)) == [0, 0, 1, 1, 2, 2]
+}
+
+test "a chakradar is farmaishi just when its three strokes are on sam on paper" {
+  lead_in: List<Bol> = each([], [:rest, :dha, :ge])
+  phrase: List<Bol> = each([:dha], [:ti, :te, :dha, :rest])
+  inner_gap: Gap? = each(none, 0, 1, 2)
+  for cycle_pulses in 1..=12 {
+    plan = Plan { lead_in, phrase, cycle_pulses, inner_gap }
+    for pause in 0..=2 * cycle_pulses {
+      tihai = Tihai.with_outer_gap(plan, pause) else panic("it has a stroke")
+      strokes = farmaishi_strokes(plan, tihai.start, pause)
+      expect tihai.is_farmaishi() == not strokes.is_empty()
+      for pulse in -1..tihai.last_pulse() + 2 * cycle_pulses {
+        expect tihai.is_farmaishi_at(pulse) == strokes.has(pulse)
+      }
+    }
+  }
 }
 
 test "a lead-in alone has no tihai" {

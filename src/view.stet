@@ -49,7 +49,7 @@ fn screen(edit app: App, playing: Int?, is_roomy: Bool) {
   if is_roomy { header(app) } else { ui.label(" {words.settings(app.piece)}") }
   ui.row(() => {
     line_of_bols(app, :lead_in, "Lead-in")
-    if app.piece.is_chakradar() { ui.label(" Chakradar ", style: styles.strong) }
+    if app.piece.is_chakradar() { badge(app.piece) }
   })
 
   line_of_bols(app, :phrase, "Phrase")
@@ -84,6 +84,15 @@ fn header(app: App) {
     ui.label(title, style: styles.strong, width: :fill)
     ui.label(words.settings(app.piece))
   })
+}
+
+// This stays in view while the playhead runs, and when the chosen start can't work.
+fn badge(piece: Composition) {
+  if piece.shown() is some(drawn) and drawn.is_farmaishi() {
+    ui.label(" ★ Farmaishi ", style: styles.mark)
+  } else {
+    ui.label(" Chakradar ", style: styles.strong)
+  }
 }
 
 fn line_of_bols(app: App, line: Line, title: Str) {

@@ -175,6 +175,26 @@ test "a chakradar's start, gap and pause are given in words, and its pauses are 
   expect ui.highlighted_text(student.frame()).contains("pause 2   from beat 13      crosses 2 sams")
 }
 
+test "a farmaishi is said to be one however it's reached, and whatever else is being said" {
+  // By its pause, by its start, as the nearest to a start that can't work, and while it's recited.
+  keys = each("", "{left}{right}", "{left}", " ")
+  var student = Student.new(each((40, 14), (80, 24)))
+  expect student.press("{lesson}{down}C{keys}").contains("★ Farmaishi")
+  expect not student.press(up).contains("Farmaishi")
+}
+
+test "the list marks the chakradars that are farmaishi" {
+  screen = screen_after("{lesson}{down}C{up}")
+  expect screen.contains("│ ★ pause 1   from beat 15") and screen.count("★ pause") == 1
+}
+
+// With half a cycle more of pause, only the first and the third of the strokes are on sam.
+test "two of the three strokes on sam don't make a farmaishi" {
+  screen = screen_after("{lesson}{down}C\t")
+  expect screen.contains("✓ Chakradar from beat 15, with gaps of 1 pulse and pauses of 9 pulses.")
+  expect not screen.contains("Farmaishi") and not screen.contains("X★")
+}
+
 test "a chakradar is seen to be on even with no tihai, and on a small terminal" {
   var student = Student.new((40, 14))
   expect student.press("C").contains("Chakradar") and not student.press("C").contains("Chakradar")

@@ -30,7 +30,8 @@ pub fn landing(tihai: Tihai, subdivision: Count) -> Text {
   start = place(tihai.start, subdivision)
   gaps = silences("gap", tihai.gap())
   if tihai.plan.is_chakradar() {
-    return "Chakradar from {start}, with {gaps} and {silences("pause", tihai.outer_gap)}."
+    kind = if tihai.is_farmaishi() { "Farmaishi" } else { "Chakradar" }
+    return "{kind} from {start}, with {gaps} and {silences("pause", tihai.outer_gap)}."
   }
 
   "From {start}, with {gaps}, the last {tihai.bol_at(tihai.landing()).name} lands on sam."
@@ -94,7 +95,7 @@ pub fn progress(tihai: Tihai, subdivision: Count, pulse: Int) -> Text {
 
 pub fn offers_title(piece: Composition) -> Text {
   gap = piece.inner_gap else return "Tihais that land (gaps in pulses)"
-  "Chakradars with gap {gap}"
+  "Chakradars with gap {gap} (★ farmaishi)"
 }
 
 // One row of the list of tihais that land.
@@ -104,7 +105,9 @@ pub fn offer(tihai: Tihai, subdivision: Count) -> Text {
   start = "from {place(tihai.start, subdivision)}".pad_end(17)
   sams_crossed = tihai.landing() / tihai.plan.cycle_pulses - 1
   crossing = if sams_crossed > 0 { "crosses {sams_crossed.with_noun("sam", "sams")}" } else { "" }
-  "{gap} {start} {crossing}"
+  row = "{gap} {start} {crossing}"
+  if not tihai.plan.is_chakradar() { return row }
+  if tihai.is_farmaishi() { "★ {row}" } else { "  {row}" }
 }
 
 test place {
