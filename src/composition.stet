@@ -6,7 +6,8 @@ import ./tihai { CyclePulses, Gap, Outcome, Plan, Tihai }
 
 // A start and an outer gap depend on each other. So only the one that the student chose last is
 // held, and the other is worked out afresh, which leaves nothing to go stale when a line changes.
-pub type Held = start(Size) | gap(Gap) | pause(Gap)
+// For a farmaishi, both are.
+pub type Held = start(Size) | gap(Gap) | pause(Gap) | farmaishi
 
 // The two lines of bols that a student types.
 pub type Line = lead_in | phrase
@@ -27,7 +28,7 @@ pub type Composition {
   claim match @held {
     :start(_) => true
     :gap(_) => @inner_gap is none
-    :pause(_) => @inner_gap is not none
+    :pause(_) | :farmaishi => @inner_gap is not none
   }
 
 pub Composition is Json { is_saved = true }
@@ -84,16 +85,21 @@ pub fn Composition.outcome(self) -> Outcome {
   claim never panics
   claim match result {
     :no_stroke => @phrase.all(bol => bol == :rest)
-    :lands(found) =>
-      @is_played_by(found) and (@held == :start(found.start) or @holds_outer_gap(found.outer_gap))
+    :lands(found) => @is_played_by(found)
+      and (@held == :start(found.start)
+        or @holds_outer_gap(found.outer_gap)
+        or (@held is :farmaishi and found.is_farmaishi()))
     :misses(miss) =>
       @held == :start(miss.start) and @is_played_by(miss.later) and miss.is_right(miss.later.plan)
   }
 
-  match @held {
-    :start(start) => tihai.from_start(@plan(), start)
-    :gap(gap) | :pause(gap) => if @offer(gap) is some(found) { :lands(found) } else { :no_stroke }
+  outer_gap = match @held {
+    :start(start) => return tihai.from_start(@plan(), start)
+    :gap(gap) | :pause(gap) => gap
+    :farmaishi => @plan().farmaishi_pause()
   }
+
+  if @offer(outer_gap) is some(found) { :lands(found) } else { :no_stroke }
 }
 
 // The tihai on the grid, which is the nearest one if the chosen start can't work.
@@ -105,6 +111,7 @@ pub fn Composition.shown(self) -> Tihai? {
     match @held {
       :gap(gap) | :pause(gap) => found.outer_gap == gap
       :start(start) => found.is_best_for(start)
+      :farmaishi => found.is_farmaishi()
     }
   }
 
@@ -126,6 +133,16 @@ pub proof fn no_offer_is_refused(piece: Composition, gap: Gap) {
   }
 }
 
+// A student who asks for a farmaishi is never offered one with a shorter pause than is drawn.
+pub proof fn no_farmaishi_is_shorter(piece: Composition, pause: Gap) {
+  require piece.held is :farmaishi
+  claim if piece.shown() is some(drawn)
+      and piece.offer(pause) is some(offered)
+      and offered.is_farmaishi() {
+    drawn.outer_gap <= pause
+  }
+}
+
 // The student has chosen to start on this pulse, give or take whole cycles.
 spec fn Composition.holds_start(self, pulse: Int) -> Bool {
   @held is :start(start) and start == pulse.floor_mod(@cycle.beats() * @subdivision)
@@ -140,11 +157,7 @@ pub fn Composition.move_start(edit self, pulses: Int) {
     :misses(miss) => @holds_start(miss.start + pulses)
   }
 
-  start = match @held {
-    :start(start) => start
-    :gap(gap) | :pause(gap) => @offer(gap)?.start else 0
-  }
-
+  start = if @held is :start(chosen) { chosen } else { @shown()?.start else 0 }
   @held = :start((start + pulses).floor_mod(@cycle_pulses()))
 }
 
@@ -191,18 +204,20 @@ pub fn Composition.take_nearest_start(edit self) {
   if @outcome() is :misses(miss) { @held = :start(miss.nearest().start) }
 }
 
+// This is a chakradar with the gap that a plain composition drew, or else chose, or else zero.
+spec fn Composition.has_gap_of(self, plain: Composition) -> Bool {
+  @inner_gap is some(gap) and match (plain.shown(), plain.held) {
+    (some(drawn), _) => gap == drawn.outer_gap
+    (none, :gap(chosen)) => gap == chosen
+    (none, _) => gap == 0
+  }
+}
+
 // A chosen start stays either way, and a chakradar begins with the gap that was drawn.
 pub fn Composition.switch_chakradar(edit self) {
   claim self == Composition { ..old self, inner_gap: @inner_gap, held: @held }
   claim @is_chakradar() != (old self).is_chakradar()
-  claim if @inner_gap is some(gap) {
-    match ((old self).shown(), old @held) {
-      (some(drawn), _) => gap == drawn.outer_gap
-      (none, :gap(chosen)) => gap == chosen
-      (none, _) => gap == 0
-    }
-  }
-
+  claim if @is_chakradar() { @has_gap_of(old self) }
   claim if old @held is :start(_) {
     @held == old @held
   } else if old @inner_gap is some(gap) {
@@ -219,6 +234,14 @@ pub fn Composition.switch_chakradar(edit self) {
   } else {
     @inner_gap = @shown()?.outer_gap else 0
   }
+}
+
+pub fn Composition.choose_farmaishi(edit self) {
+  claim self == Composition { ..old self, inner_gap: @inner_gap, held: :farmaishi }
+  claim if (old self).is_chakradar() { @inner_gap == old @inner_gap } else { @has_gap_of(old self) }
+
+  if not @is_chakradar() { @switch_chakradar() }
+  @held = :farmaishi
 }
 
 // Does nothing outside a chakradar, or if there's no such gap, as there isn't below 0.
@@ -247,7 +270,7 @@ pub fn Composition.set_cycle(edit self, take cycle: Cycle) {
   claim @has_lines_of(old self) and @inner_gap == old @inner_gap
   claim @cycle == old cycle and @subdivision == old @subdivision and @tempo == old @tempo
   claim match old @held {
-    :gap(_) | :pause(_) => @held == old @held
+    :gap(_) | :pause(_) | :farmaishi => @held == old @held
     :start(start) => @holds_start(start - (old self).cycle_pulses())
   }
 
@@ -263,7 +286,7 @@ pub fn Composition.set_subdivision(edit self, subdivision: Count) {
   claim @has_lines_of(old self) and @inner_gap == old @inner_gap
   claim @subdivision == subdivision and @cycle == old @cycle and @tempo == old @tempo
   claim match old @held {
-    :gap(_) | :pause(_) => @held == old @held
+    :gap(_) | :pause(_) | :farmaishi => @held == old @held
     :start(before) => @held is :start(start)
       and start * (old @subdivision) <= before * subdivision < (start + 1) * (old @subdivision)
   }

@@ -135,3 +135,24 @@ test "a chakradar's gap stops at either end of its range, and a plain tihai has 
   piece.change_inner_gap(1)
   expect piece.inner_gap == 4_294_967_295 and piece.outcome() is :lands(_)
 }
+
+test "asking for a farmaishi switches the chakradar on with the drawn gap, and lets the start go" {
+  var piece = lesson()
+  piece.move_start(-2)
+  piece.choose_farmaishi()
+  expect piece.inner_gap == 1 and piece.held is :farmaishi and start_and_gap(piece) == (14, 1)
+}
+
+test "a farmaishi stays chosen while there's no tihai, and through keys that do nothing" {
+  var piece = lesson()
+  piece.phrase = []
+  piece.choose_farmaishi()
+  piece.change_outer_gap(1)
+  piece.phrase = [:ti, :ra, :ki, :ta]
+  expect start_and_gap(piece) == (13, 0)
+
+  piece.change_outer_gap(-1)
+  piece.change_outer_gap_in_place(-1)
+  piece.take_nearest_start()
+  expect piece.held is :farmaishi
+}

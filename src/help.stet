@@ -17,7 +17,7 @@ pub fn composing(piece: Composition) {
     ("< >", "tempo"),
   ])
 
-  hints([("L", "lead-in or phrase"), ("C", "chakradar"), (", .", "its gap")])
+  hints([("L", "lead-in or phrase"), ("C", "chakradar"), (", .", "its gap"), ("F", "farmaishi")])
 }
 
 pub const others = [
@@ -39,6 +39,7 @@ const all_keys = [
   ("Tab Shift-Tab", "a longer or shorter one from this start"),
   ("Enter", "take the nearest start that works"),
   ("C  , .", "chakradar on or off, shorter or longer gap"),
+  ("F", "the farmaishi with the shortest pause"),
   ("c", "choose teental or your own cycle"),
   ("1-9  /", "set the pulses in a beat, or type a number"),
   ("Space  < >", "recite or stop, slower, faster"),

@@ -59,6 +59,7 @@ fn browsing_keys(edit piece: Composition) {
   if ui.is_pressed(:tab, mods: :shift) { piece.change_outer_gap_in_place(-1) }
   if ui.is_pressed(:enter) { piece.take_nearest_start() }
   if is_typed('C') { piece.switch_chakradar() }
+  if is_typed('F') { piece.choose_farmaishi() }
   if is_typed(',') { piece.change_inner_gap(-1) }
   if is_typed('.') { piece.change_inner_gap(1) }
 

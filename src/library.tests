@@ -2,6 +2,7 @@ import file_details
 import sim
 import system { FakeDisk, FakeLog }
 import tasks
+import ./composition { Held }
 import ./cycle
 
 with Fs, Disk, FileInfo, FileControl = FakeDisk.new(), Log = FakeLog.new()
@@ -25,7 +26,15 @@ test "a file is read" {
   piece = open(".", "old")
   expect piece.phrase == [:ti, :rest, :dha] and piece.cycle.written() == "2+3+(2)+3"
   expect (piece.subdivision, piece.tempo) == (2, 75) and piece.held == :start(19)
-  expect piece.lead_in.is_empty()
+  expect piece.lead_in.is_empty() and not piece.is_chakradar()
+}
+
+test "a file with a lead-in and a chakradar is read" {
+  (held, written) = each((Held.farmaishi, `"farmaishi"`), (Held.pause(4), `{"pause": 4}`))
+  added = `, "lead_in": ["rest", "ge"], "inner_gap": 2`
+  io.save("./new.json", jhaptal.replace(`{"start": 19}`, written + added))
+  piece = open(".", "new")
+  expect piece.lead_in == [:rest, :ge] and piece.inner_gap == 2 and piece.held == held
 }
 
 test "a file that's been edited out of range is refused" {
@@ -34,6 +43,7 @@ test "a file that's been edited out of range is refused" {
     ("19", "-1"),
     (`"start": 19`, `"gap": -1`),
     (`"start": 19`, `"pause": 1`),
+    (`{"start": 19}`, `"farmaishi"`),
     (`{"start": 19}`, `{"gap": 1}, "inner_gap": 1`),
     (`"tempo"`, `"inner_gap": -1, "tempo"`),
     (`"subdivision": 2`, `"subdivision": 0`),

@@ -104,7 +104,7 @@ test "every kind of change counts as unsaved work" {
   var student = Student.new()
   student.app = App.new()
   _ = student.press(each("", "sa\r"))
-  change = each("d", "Ld", "C", "3", "/7\r", "c7\r", ">", left, down, "p\r")
+  change = each("d", "Ld", "C", "F", "3", "/7\r", "c7\r", ">", left, down, "p\r")
   expect student.press("{change}q").contains("aren't saved")
 }
 

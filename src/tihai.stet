@@ -254,6 +254,15 @@ pub fn Tihai.is_farmaishi(self) -> Bool {
     and @farmaishi_stroke(2) % @plan.cycle_pulses == 0
 }
 
+// Returns the shortest pause that makes a farmaishi of this chakradar. Each of the three strokes is
+// a round, a pause, a phrase and a gap after the one before, so those must add up to whole cycles.
+pub fn Plan.farmaishi_pause(self) -> Gap {
+  proved require @inner_gap is not none
+
+  gap = @inner_gap else panic("it's a chakradar")
+  (-(@round_pulses(gap) + @phrase.size + gap)).floor_mod(@cycle_pulses)
+}
+
 // Whether this is a farmaishi, and the pulse has one of the three strokes that make it so.
 pub fn Tihai.is_farmaishi_at(self, pulse: Int) -> Bool {
   @is_farmaishi() and pulse == @farmaishi_stroke(@round_at(pulse))
@@ -356,4 +365,11 @@ pub proof fn farmaishi_is_three_strokes_on_sam(tihai: Tihai, last_stroke: Size) 
     tihai.is_farmaishi_at(pulse)
       == (tihai.is_farmaishi() and (pulse == first or pulse == second or pulse == third))
   }
+}
+
+// That pause makes a farmaishi, and no shorter one does, from any start.
+pub proof fn farmaishi_pause_is_shortest(tihai: Tihai) {
+  require tihai.plan.is_chakradar()
+  claim if tihai.outer_gap == tihai.plan.farmaishi_pause() { tihai.is_farmaishi() }
+  claim if tihai.is_farmaishi() { tihai.plan.farmaishi_pause() <= tihai.outer_gap }
 }

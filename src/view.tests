@@ -176,8 +176,9 @@ test "a chakradar's start, gap and pause are given in words, and its pauses are 
 }
 
 test "a farmaishi is said to be one however it's reached, and whatever else is being said" {
-  // By its pause, by its start, as the nearest to a start that can't work, and while it's recited.
-  keys = each("", "{left}{right}", "{left}", " ")
+  // By its pause, by asking, by its start, as the nearest to a start that can't work, and while
+  // it's recited.
+  keys = each("", "F", "{left}{right}", "{left}", " ")
   var student = Student.new(each((40, 14), (80, 24)))
   expect student.press("{lesson}{down}C{keys}").contains("★ Farmaishi")
   expect not student.press(up).contains("Farmaishi")
@@ -201,7 +202,7 @@ test "a chakradar is seen to be on even with no tihai, and on a small terminal" 
 }
 
 test "the screen lists the keys for the lead-in and the chakradar" {
-  expect screen_after("").contains(" L lead-in or phrase  C chakradar  , . its gap")
+  expect screen_after("").contains(" L lead-in or phrase  C chakradar  , . its gap  F farmaishi")
 }
 
 test "a digit sets the subdivision, and the phrase stays" {
@@ -338,7 +339,7 @@ test "the playhead takes a new tempo in its stride" {
 test "the tempo stays above 0" { expect screen_after("<".repeat(20)).contains(" 5 bpm") }
 
 test "Space or an edit stops the playhead" {
-  expect not screen_after("{lesson} {each(" ", "n", "Ln", "C", "3", "c7\r", "{down}")}")
+  expect not screen_after("{lesson} {each(" ", "n", "Ln", "C", "F", "3", "c7\r", "{down}")}")
     .contains("▶")
   expect not screen_after("-- ").contains("▶")
 }
@@ -384,6 +385,7 @@ test "a small terminal still has the grid, and the keys are a page away" {
 test "the page of keys fits an ordinary terminal" {
   screen = screen_after("?")
   expect screen.contains("- rest") and screen.contains("Shift-Tab") and screen.contains("back")
+  expect screen.contains("the farmaishi with") and screen.contains("save, open, quit")
 }
 
 test "a screen of any size can be drawn" (columns: u8, rows: u8) {

@@ -43,6 +43,7 @@ pub fn choice(held: Held, tihai: Tihai) -> Text {
     :start(_) => "start"
     :gap(_) => "gap"
     :pause(_) => "pause"
+    :farmaishi => "farmaishi"
   }
 
   stays = "Your {chosen} stays as you edit."
