@@ -1,0 +1,126 @@
+// A teacher's worked examples of lead-ins and chakradars. Pulses are counted from 1, at the start.
+import system { FakeDisk, FakeLog }
+import ./app { App }
+import ./reading { Seen }
+import ./student { Student, down, escape, left, page_up, right, up }
+
+with Fs, Disk, FileInfo, FileControl = FakeDisk.new(), Log = FakeLog.new()
+
+const clear = "\x15"
+
+// Ti te dha in teental, with one pulse to a beat and gaps of 1.
+const lesson = "1ied{down}"
+
+fn in_new_window() -> Student { Student { ..Student.new(), app: App.new() } }
+
+// The pulses on the grid, from the first of the piece to its last.
+fn recited(edit student: Student) -> List<Seen> {
+  seen = reading.whole_grid(edit student).join([])
+  _ = student.press(page_up.repeat(9))
+  seen.filter(pulse => pulse.text != "·")
+}
+
+// The pulses whose dha is in capitals, each of which has to be on sam.
+fn marked_pulses(edit student: Student) -> List<Int> {
+  var marked = List<Int>()
+  for at, pulse in recited(edit student) {
+    if pulse.text != "DHA" { continue }
+    expect pulse.beat == 1
+    marked.push(at + 1)
+  }
+
+  marked
+}
+
+test "a lead-in brings the opening example's start forward" {
+  var student = in_new_window()
+  expect student.press("").contains("✓ From beat 7, with gaps of 3 pulses")
+  expect student.press("Lddie").contains("✓ From beat 5, with gaps of 3 pulses")
+  expect marked_pulses(edit student) == [25]
+}
+
+test "a chosen start stays as the lead-in grows, even when it can't work" {
+  var student = in_new_window()
+  expect student.press("Lddie{right.repeat(4)}").contains("✓ From beat 7, with gaps of 1 pulse,")
+  screen = student.press("n")
+  expect screen.contains("✗ A start on beat 7 can't work")
+  expect screen.contains("the nearest: beat 7+1/2, gap 0. As near: beat 6+1/2, gap 1.")
+  expect student.app.piece.shown() is some(drawn) and (drawn.start, drawn.gap()) == (13, 0)
+}
+
+test "a chakradar is switched on, found to be farmaishi, and switched off" {
+  var student = Student.new()
+  expect student.press(lesson).contains("✓ From beat 7, with gaps of 1 pulse,")
+  expect student.press("C")
+    .contains("✓ Farmaishi from beat 15, with gaps of 1 pulse and pauses of 1 pulse.")
+  expect marked_pulses(edit student) == [3, 19, 35]
+  expect student.press(up).contains("✓ Chakradar from beat 1, with gaps of 1 pulse and no pauses.")
+  expect marked_pulses(edit student) == [33]
+  expect student.press("C").contains("✓ From beat 7, with gaps of 1 pulse,")
+}
+
+test "a chakradar's start is chosen, refused and kept" {
+  var student = Student.new()
+  expect student.press("{lesson}C{left.repeat(6)}")
+    .contains("beat 9, with gaps of 1 pulse and pauses of 4 pulses.")
+  expect student.press("\t").contains("beat 9, with gaps of 1 pulse and pauses of 12 pulses.")
+  screen = student.press(right)
+  expect screen.contains("✗ A start on beat 10 can't work")
+  expect screen.contains("Nearest (Enter): beat 11, pause 3. As near: beat 9, pause 4.")
+  expect student.press("\r.").contains("from beat 11, with gaps of 2 pulses and no pauses.")
+}
+
+test "a farmaishi follows the gap, until a pause is chosen" {
+  var student = Student.new()
+  screen = student.press("{lesson}LddieddunaaiedgF")
+  expect screen.contains("(14)  dha dha ti te dha dha tun na ta ta ti te dha ge")
+  expect screen.contains("✓ Farmaishi from beat 1, with gaps of 1 pulse and pauses of 3 pulses.")
+  expect marked_pulses(edit student) == [17, 49, 81]
+  expect student.press(".")
+    .contains("✓ Farmaishi from beat 1, with gaps of 2 pulses and no pauses.")
+  expect marked_pulses(edit student) == [17, 49, 81]
+  expect student.press(down)
+    .contains("✓ Chakradar from beat 15, with gaps of 2 pulses and pauses of 1 pulse.")
+  expect student.press(down.repeat(15))
+    .contains("✓ Farmaishi from beat 1, with gaps of 2 pulses and pauses of 16 pulses.")
+  expect marked_pulses(edit student) == [17, 65, 113]
+}
+
+const with_rests = "c(3)+2+2\r3ied-L-dgC"
+
+test "a chakradar may begin and end with a rest" {
+  var student = Student.new()
+  expect student.press(with_rests)
+    .contains("✓ Chakradar from beat 7+2/3, with no gaps and no pauses.")
+  expect marked_pulses(edit student) == [44]
+  expect recited(edit student)[44..].map(pulse => pulse.text) == ["-"]
+  expect student.press("F")
+    .contains("✓ Farmaishi from beat 6+1/3, with no gaps and pauses of 2 pulses.")
+  expect marked_pulses(edit student) == [6, 27, 48]
+}
+
+test "a farmaishi reopens as it was, and is still one in another cycle" {
+  var first = Student.new(), second = in_new_window()
+  _ = first.press("{with_rests}FLsrupak\r")
+  saved = first.wait(3s)
+  _ = first.press("q")
+  expect first.session.has_quit()
+
+  expect second.press("o\r") == saved and second.app.piece == first.app.piece
+  screen = second.press("ct\r2")
+  expect screen.contains("Lead-in (3)  - dha ge") and screen.contains("Phrase (4)  ti te dha -")
+  expect screen.contains("✓ Farmaishi from beat 14+1/2, with no gaps and pauses of 13 pulses.")
+  expect marked_pulses(edit second) == [6, 38, 70]
+}
+
+test "a lead-in alone is work, and each line is brought back by itself" {
+  var student = in_new_window()
+  expect student.press("{clear}Ldg").contains("It needs at least one stroke")
+  expect student.press("q").contains("aren't saved")
+  _ = student.press(escape)
+  expect student.press(clear).contains("Lead-in (0)")
+  screen = student.press("z")
+  expect screen.contains("Lead-in (2)  dha ge") and screen.contains("Phrase (0)")
+  whole = student.press("Lz")
+  expect whole.contains("Phrase (5)  ti ra ki ta dha") and whole.contains("✓ From beat 6,")
+}
