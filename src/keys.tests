@@ -1,5 +1,5 @@
 // Presses keys in the program and follows them on paper, by the rules in README.md and NOTES.md.
-import ./paper { ends_on_sam, gaps_that_land, write_out }
+import ./paper { ends_on_sam, farmaishi_strokes, gaps_that_land, write_out }
 import ./student { Student, backspace, down, left, right, shift_left, shift_right, shift_tab, up }
 import ./tihai { Plan }
 
@@ -16,6 +16,11 @@ table Move    | keys: Str {
   erase       | backspace
   slower      | "<"
   faster      | ">"
+  other_line  | "L"
+  chakradar   | "C"
+  narrower    | ","
+  wider       | "."
+  farmaishi   | "F"
 }
 
 type Few = Int where 1 <= it <= 5
@@ -32,23 +37,39 @@ fn Step.keys(self) -> Text {
   }
 }
 
-// The gap counts only if there's no start.
+// `gap` is the pause in a chakradar, which has an `inner_gap`. It counts only if neither a start
+// nor a farmaishi was chosen.
 type Notebook {
+  lead_in: List<Bol> = [],
+  is_in_lead_in: Bool = false,
   bols: List<Bol> = [:ti, :ra, :ki, :ta, :dha],
   beats: Int = 16,
   subdivision: Int = 2,
   tempo: Int = 60,
   start: Int? = none,
   gap: Int = 3,
+  inner_gap: Int? = none,
+  wants_farmaishi: Bool = false,
 }
 
 data Found { start: Int, gap: Int }
 
 fn Notebook.pulses(self) -> Int { @beats * @subdivision }
 
-fn Notebook.plan(self) -> Plan { Plan { phrase: @bols, cycle_pulses: @pulses() } }
+fn Notebook.plan(self) -> Plan {
+  Plan { lead_in: @lead_in, phrase: @bols, cycle_pulses: @pulses(), inner_gap: @inner_gap }
+}
+
+fn Notebook.line(self) -> edit List<Bol> {
+  if @is_in_lead_in { @lead_in } else { @bols }
+}
+
+fn Notebook.is_farmaishi(self, found: Found) -> Bool {
+  not farmaishi_strokes(@plan(), found.start, found.gap).is_empty()
+}
 
 fn Notebook.with_gap(self, gap: Int) -> Found? {
+  if @bols.all(bol => bol == :rest) { return none }
   for start in 0..@pulses() {
     if ends_on_sam(write_out(@plan(), start, gap), @pulses()) { return Found { start, gap } }
   }
@@ -71,17 +92,39 @@ fn Notebook.nearest(self, chosen: Int) -> List<Found> {
   []
 }
 
+fn Notebook.shortest_farmaishi(self) -> Found? {
+  var pause = 0
+  loop {
+    found = try @with_gap(pause)
+    if @is_farmaishi(found) { return found }
+    pause += 1
+  }
+}
+
 fn Notebook.drawn(self) -> Found? {
+  if @wants_farmaishi { return @shortest_farmaishi() }
   if @start is some(chosen) { @nearest(chosen).first() } else { @with_gap(@gap) }
 }
 
 fn Notebook.move_start(edit self, pulses: Int) {
   @start = ((@start else @drawn()?.start else 0) + pulses).floor_mod(@pulses())
+  @wants_farmaishi = false
 }
 
 fn Notebook.change_gap(edit self, pulses: Int) {
   drawn = @drawn() else return
-  if drawn.gap + pulses >= 0 { (@start, @gap) = (none, drawn.gap + pulses) }
+  if drawn.gap + pulses >= 0 {
+    (@start, @gap, @wants_farmaishi) = (none, drawn.gap + pulses, false)
+  }
+}
+
+fn Notebook.switch_chakradar(edit self) {
+  if @inner_gap.take() is some(gap) {
+    (@gap, @wants_farmaishi) = (gap, false)
+  } else {
+    @gap = @drawn()?.gap else if @start is none { @gap } else { 0 }
+    @inner_gap = @gap
+  }
 }
 
 fn Notebook.spacing(self) -> Int {
@@ -92,8 +135,8 @@ fn Notebook.spacing(self) -> Int {
 
 fn Notebook.follow(edit self, step: Step) {
   match step {
-    :stroke(bol) => @bols.push(bol)
-    :rest => @bols.push(:rest)
+    :stroke(bol) => @line().push(bol)
+    :rest => @line().push(:rest)
     :cycle(beats) => {
       before_sam = @start.map(start => @pulses() - start)
       @beats = beats
@@ -112,9 +155,17 @@ fn Notebook.follow(edit self, step: Step) {
     :move(:next_gap) => @change_gap(@spacing())
     :move(:earlier_gap) => @change_gap(-@spacing())
     :move(:nearest) => if @start is not none and @drawn() is some(drawn) { @start = drawn.start }
-    :move(:erase) => _ = @bols.pop()
+    :move(:erase) => _ = @line().pop()
     :move(:slower) => @tempo = max(@tempo - 5, 5)
     :move(:faster) => @tempo += 5
+    :move(:other_line) => @is_in_lead_in = not @is_in_lead_in
+    :move(:chakradar) => @switch_chakradar()
+    :move(:narrower) => @inner_gap = @inner_gap.map(gap => max(gap - 1, 0))
+    :move(:wider) => @inner_gap = @inner_gap.map(gap => gap + 1)
+    :move(:farmaishi) => {
+      if @inner_gap is none { @switch_chakradar() }
+      (@start, @wants_farmaishi) = (none, true)
+    }
   }
 }
 
@@ -130,11 +181,29 @@ fn Notebook.verdict(self, drawn: Found) -> Text {
       + " Enter takes the nearest: {near.join(" As near: ")} ╭"
   }
 
-  gaps = if drawn.gap == 0 { "no gaps" } else { "gaps of {drawn.gap.with_noun("pulse", "pulses")}" }
+  gaps = in_words("gaps", drawn.gap)
   last = @bols.last_where(bol => bol != :rest) else panic("a tihai has a stroke")
   "✓ From {@place(drawn.start)}, with {gaps}, the last {last.name} lands on sam."
     + " Your {if @start is none { "gap" } else { "start" }} stays as you edit."
     + " Tab tries gaps of {drawn.gap + @spacing()} pulse"
+}
+
+fn Notebook.chakradar_verdict(self, drawn: Found, gap: Int) -> Text {
+  if @start is some(chosen) and chosen != drawn.start {
+    near = @nearest(chosen).map(found => "{@place(found.start)}, pause {found.gap}.")
+    return "✗ A start on {@place(chosen)} can't work: with gap {gap}, no pause lands on sam."
+      + " Nearest (Enter): {near.join(" As near: ")} ╭"
+  }
+
+  kind = if @is_farmaishi(drawn) { "Farmaishi" } else { "Chakradar" }
+  held = if @wants_farmaishi { "farmaishi" } else if @start is none { "pause" } else { "start" }
+  "✓ {kind} from {@place(drawn.start)}, with {in_words("gaps", gap)}"
+    + " and {in_words("pauses", drawn.gap)}. Your {held} stays as you edit."
+    + " Tab tries pauses of {drawn.gap + @spacing()} pulse"
+}
+
+fn in_words(silences: Str, pulses: Int) -> Text {
+  if pulses == 0 { "no {silences}" } else { "{silences} of {pulses.with_noun("pulse", "pulses")}" }
 }
 
 fn Notebook.offer(self, gap: Int) -> Text {
@@ -145,23 +214,36 @@ fn Notebook.offer(self, gap: Int) -> Text {
     .filled_by(last, pulse => pulse > found.start and pulse % @pulses() == 0)
     .count(is_crossed => is_crossed)
   crossing = if sams == 0 { "" } else { " crosses {sams.with_noun("sam", "sams")}" }
-  "│ gap {gap} from {@place(found.start)}{crossing} │"
+  name = if @inner_gap is none { "gap" } else if @is_farmaishi(found) { "★ pause" } else { "pause" }
+  "│ {name} {gap} from {@place(found.start)}{crossing} │"
 }
 
 fn Notebook.check(self, screen: Str) {
   text = screen.words().list().join(" ")
+  drawn = @drawn()
+  badge = if drawn is some(found) and @is_farmaishi(found) {
+    " ★ Farmaishi"
+  } else if @inner_gap is not none {
+    " Chakradar"
+  } else {
+    ""
+  }
+
+  lead_in = "Lead-in ({@lead_in.size}) {phrase.written(@lead_in)}"
   expect text.contains(
     " {@beats.with_noun("beat", "beats")} · {@subdivision.with_noun("pulse", "pulses")} a beat"
-      + " · {@tempo} bpm Lead-in (0) Phrase ({@bols.size}) {phrase.written(@bols)}"
+      + " · {@tempo} bpm {lead_in.trim_end()}{badge} Phrase ({@bols.size}) {phrase.written(@bols)}"
   )
 
-  drawn = @drawn() else {
+  found = drawn else {
     expect text.contains("It needs at least one stroke") and not text.contains("from beat")
     return
   }
 
-  expect text.contains(@verdict(drawn))
-  for row in 0..5 { expect text.contains(@offer(max(drawn.gap - 2, 0) + row)) }
+  expect text.contains(
+    if @inner_gap is some(gap) { @chakradar_verdict(found, gap) } else { @verdict(found) }
+  )
+  for row in 0..5 { expect text.contains(@offer(max(found.gap - 2, 0) + row)) }
 }
 
 fn check_against_paper(steps: [Step]) {
@@ -186,5 +268,22 @@ test "any two moves agree with paper, in an even cycle, an odd one and the short
     :move(each(Move.all)),
     :move(each(Move.all)),
     :rest,
+  ])
+}
+
+test "any move agrees with paper in a chakradar with a lead-in, whatever was chosen" {
+  (beats, subdivision) = each((4, 2), (5, 3), (2, 1), (1, 1))
+  check_against_paper([
+    :cycle(beats),
+    :subdivision(subdivision),
+    :move(:other_line),
+    :stroke(:ge),
+    :move(:chakradar),
+    :move(each(Move.longer, :earlier, :beat_back, :farmaishi)),
+    :move(each(Move.all)),
+    :rest,
+    :cycle(3),
+    :subdivision(4),
+    :move(:chakradar),
   ])
 }
