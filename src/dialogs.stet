@@ -12,6 +12,7 @@ const max_list_rows = 10
 pub fn show(edit app: App, folder: Path) {
   claim before saving.open(_, _, _) { (old app).lists_compositions() }
   claim not app.lists_compositions() or (old app).lists_compositions() or saving.leave called
+  claim if (old app).has_cursor_in_line() { app.has_cursor_in_line() }
 
   match app.dialog else return {
     :cycle => choose_cycle(edit app)

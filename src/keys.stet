@@ -9,6 +9,7 @@ const tempo_step = 5
 
 pub fn handle(edit app: App, folder: Path) {
   claim not app.lists_compositions() or (old app).lists_compositions() or saving.leave called
+  claim if (old app).has_cursor_in_line() { app.has_cursor_in_line() }
 
   editing_keys(edit app)
   browsing_keys(edit app.piece)
@@ -26,6 +27,8 @@ pub fn handle(edit app: App, folder: Path) {
 fn is_typed(char: Char) -> Bool { ui.is_pressed(:char(char)) }
 
 fn editing_keys(edit app: App) {
+  claim if (old app).has_cursor_in_line() { app.has_cursor_in_line() }
+
   for bol in Bol.all {
     if is_typed(bol.key) { app.type_bol(bol) }
   }
