@@ -81,7 +81,30 @@ fn edit_the_largest() {
   window.quit("q")
 }
 
+// A million syllables in each line, in a farmaishi whose gap is at the top of its range.
+fn edit_the_largest_chakradar() {
+  bols = List.filled(1_000_000, `"dhin"`).join(",")
+  sections = List.filled(65_535, `{"beats":1}`).join(",")
+  numbers = `"subdivision":65535,"tempo":65535,"inner_gap":4294967295,"held":"farmaishi"`
+  io.save(
+    "songs/chakradar.json",
+    "\{\"lead_in\":[{bols}],\"phrase\":[{bols}],\"cycle\":\{\"sections\":[{sections}]},{numbers}}",
+  )
+
+  var window = Window.open()
+  window.press("o\r", until: "✓ Farmaishi from")
+  window.press(".,", until: "with gap 4294967294")
+  window.press("Ld", until: "Lead-in (1000001)")
+  window.press("\x1b[A", until: "Your pause stays")
+  window.press(" ", until: "Space stops.")
+  window.press("CF1ct\r", until: "Teental, 16 beats · 1 pulse a beat")
+  window.press("", until: "✓ Farmaishi from")
+  window.press("s\r", until: "Saved as chakradar.")
+  window.quit("q")
+}
+
 fn main() {
   compose_recite_and_reopen()
   edit_the_largest()
+  edit_the_largest_chakradar()
 }
