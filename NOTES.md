@@ -38,4 +38,4 @@ None.
 - A composition's name can't be blank, begin with a dot, or have a slash or a control character.
 - A file that's damaged, out of range or has a field that this version doesn't know isn't opened. One from before there were lead-ins opens with none, and no chakradar.
 - To keep the arithmetic from overflowing, the beats in a cycle, the pulses in a beat and the tempo go up to 65,535, and a gap or a pause up to 4,294,967,295. Neither line has a limit.
-- A terminal under 72 by 20 leaves out the title, the list of tihais and the syllables' keys, to keep the grid.
+- A terminal under 72 by 20 leaves out the title, the list of tihais and most of the keys, which `?` still lists, to keep the grid.

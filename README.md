@@ -1,6 +1,6 @@
 # Land the Tihai
 
-A tabla student's composer for the terminal. A tihai is a phrase played three times, with two equal gaps, so that its last stroke lands on sam, the first beat of the cycle. Type a phrase, and this finds the starts and gaps that bring it home, draws each repetition in its own color, and sweeps a silent playhead along for you to recite to.
+A tabla student's composer for the terminal. A tihai is a phrase played three times, with two equal gaps, so that its last stroke lands on sam, the first beat of the cycle. Type a phrase, and this finds the starts and gaps that bring it home, draws each repetition in its own color, and sweeps a silent playhead along for you to recite to. You can put a lead-in before it, and play the whole line three times as a chakradar.
 
     stet build
     tmp/main
@@ -17,18 +17,34 @@ Press Ctrl-U to clear the phrase, `1` for one pulse to a beat, and `i` `e` `d` f
 
 Press → to try beat 8. No gap can land from there, so you're shown beats 7 and 9, and Enter takes beat 9. Press Space to recite it.
 
+## Lead-ins and chakradars
+Press `L` to move to the lead-in, a second line that's played once, straight before the first repetition. The start is then its first pulse.
+
+Press `C` for a chakradar: three *rounds*, each the lead-in and the phrase three times, with two equal *pauses* between them. The pause takes over the gap's keys, and you set the gap yourself with `,` and `.`. From *ti te dha* with a gap of 1, it ends like this:
+
+    ╥1 X★┬2───┬3───┬4───╥5 2─┬6───┬7───┬8───╥9 0─┬10──┬11──┬12──╥13 3┬14──┬15──┬16──
+    2DHA │ ~  │ Ti │ te ║dha │ =  3 Ti │ te ║dha │ ~  │ Ti │ te ║dha │ ~  │ Ti │ te
+    ╥1 X★┬2───┬3───┬4───╥5 2─┬6───┬7───┬8───╥9 0─┬10──┬11──┬12──╥13 3┬14──┬15──┬16──
+    3DHA │ ·  │ ·  │ ·  ║ ·  │ ·  │ ·  │ ·  ║ ·  │ ·  │ ·  │ ·  ║ ·  │ ·  │ ·  │ ·
+
+A gap is `~` and a pause is `=`. Each round has its number where it begins, and on each line that it runs on to. The stars say that this one is *farmaishi*: the first round's first phrase, the second's second and the third's third all end on sam. `F` finds the shortest pause that makes one, and keeps it so as you edit.
+
 ## Keys
 The screen shows the key for each syllable, and `?` lists all the rest. Each syllable lasts one pulse, and so does a rest.
 
 | Keys | What they do |
 |-|-|
 | `d` `t` `n` … `-` | Type dha, tin, na … or a rest |
-| `[` `]` Home End, Backspace Delete | Move in the phrase, and erase |
-| Ctrl-U, `p`, `z` | Clear the phrase, take a starter phrase, or bring back the one that was replaced |
+| `[` `]` Home End, Backspace Delete | Move in the line, and erase |
+| `L` | Move between the phrase and the lead-in |
+| Ctrl-U, `p`, `z` | Clear the line, take a starter phrase, or bring back what the line had |
 | ← → | Choose the start, by a pulse, or by a beat with Shift |
-| ↑ ↓ | Browse the gaps, each with the start that suits it |
-| Tab, Shift-Tab | Take a longer or a shorter gap from the same start |
+| ↑ ↓ | Browse the gaps, or a chakradar's pauses, each with the start that suits it |
+| Tab, Shift-Tab | Take a longer or a shorter gap or pause from the same start |
 | Enter | Take the nearest start that works |
+| `C` | Switch the chakradar on or off |
+| `,` `.` | Shorten or lengthen a chakradar's gap |
+| `F` | Ask for a farmaishi |
 | `c` | Type a cycle and press Enter: `t` for teental, `10`, or `2+3+(2)+3` with khali in parentheses |
 | `1` to `9`, `/` | Set the pulses in a beat, or type a larger number |
 | Space, `<` `>` | Recite or stop, and go slower or faster |
@@ -36,35 +52,38 @@ The screen shows the key for each syllable, and `?` lists all the rest. Each syl
 | `s` `o` `q` | Save, open and quit |
 
 ## What's proved
-Each of these covers every phrase, cycle, subdivision, gap and tempo. They follow the rules in NOTES.md.
+Each of these covers every lead-in, phrase, cycle, subdivision, gap, pause and tempo. They follow the rules in NOTES.md.
 
-**Landing on sam.** Every tihai that the program works out is your phrase three times, with two equal silent gaps, and its last stroke is on sam. A phrase with a stroke in it always gets one, and working it out can't crash. Every pulse has a place on a line of the grid, and a syllable's row is inside its cell. Drawing the cells, their colors, their beat numbers and the cross on a start that can't work is only tested, and so is scrolling.
+**Landing on sam.** Every tihai that the program works out is your lead-in and then your phrase three times, with two equal silent gaps. Every chakradar is that round three times, whole, with two equal silent pauses. The last stroke of either is on sam. A phrase with a stroke in it always gets one, and working it out can't crash. Every pulse has a place on a line of the grid, and a syllable's row is inside its cell. Drawing the cells, their colors, their beat and round numbers and the cross on a start that can't work is only tested, and so is scrolling.
 
-**Your start or gap.** The tihai that's given to the grid and the playhead has the gap that you chose, or the start that you chose with its shortest gap. A start is refused only if no gap of any length lands from it. You then get the tihai from the pulse before or the pulse after, whichever has the shorter gap, and taking the nearest start keeps that same tihai. Going to another gap from the same start doesn't move the start. Which key does which of these, and the words that report them, are only tested.
+**Your start or gap.** The tihai that's given to the grid and the playhead has the gap that you chose, or the start that you chose with its shortest gap. A start is refused only if no gap of any length lands from it. You then get the tihai from the pulse before or the pulse after, whichever has the shorter gap, and taking the nearest start keeps that same tihai. Going to another gap from the same start doesn't move the start. In a chakradar, all of that holds of the pause. Switching it on or off keeps your start or gap as NOTES.md says, and choosing a start, a pause, a farmaishi, a cycle or a subdivision leaves its gap alone. Which key does which of these, and the words that report them, are only tested.
 
-**Your phrase.** The keys that browse or set the subdivision, and the dialogs for the cycle and the subdivision, leave the phrase exactly as it was. The cursor never leaves the phrase. When a phrase of your own is replaced it's set aside, and no starter takes its place there. It's only tested that Ctrl-U and `p` replace it in that way and `z` brings it back, that what you type in a dialog stays there until Enter, and that the cycle or the number is read correctly.
+**Farmaishi.** A chakradar counts as farmaishi exactly when its three strokes are on sam, and the grid is then told to mark those three pulses and no others. If you ask for one and the phrase has a stroke, you get one, and none from any start has a shorter pause. That choice outlasts a change of gap, cycle or subdivision. It's only tested that it outlasts typing, and that the words and the stars are drawn.
+
+**Your phrase and lead-in.** The keys that browse, set the subdivision or work the chakradar, and the dialogs for the cycle and the subdivision, leave both lines exactly as they were. The cursor never leaves its line. When a lead-in or a phrase of your own is replaced it's set aside, and no starter takes its place there. Replacing one line touches neither the other nor what's set aside for it. It's only tested that typing goes to the line with the cursor, that Ctrl-U and `p` replace a line in that way and `z` brings it back, that what you type in a dialog stays there until Enter, and that the cycle or the number is read correctly.
 
 **The playhead.** It starts four beats before the tihai's first beat, waits on the last stroke, and is due to stop exactly a beat after sam. No key or timer leaves it at another tempo than yours. It moves evenly, every minute holds exactly as many beats as the tempo says, and a change of tempo doesn't make it jump. That it's given the real time, and is drawn and stopped promptly, is only tested.
 
-**Saving.** The text that's saved for a composition reads back as the same composition. A save replaces a file only after you press `R`, or if it holds the version that this window last opened or saved. Only a save or an opening marks your composition as saved. One that fails doesn't, and leaves it as it was. Which file a name leads to is only tested, and so are two windows that save at once, a full disk and a power cut.
+**Saving.** The text that's saved for a composition reads back as the same composition. A save replaces a file only after you press `R`, or if it holds the version that this window last opened or saved. Only a save or an opening marks your composition as saved. One that fails doesn't, and leaves it as it was. Which file a name leads to is only tested, and so are files from before there were lead-ins, two windows that save at once, a full disk and a power cut.
 
-**Unsaved work.** When you ask to quit or open with unsaved work, the program goes on only after `D`, or after a save that succeeded. There's no other way to the list that compositions are opened from. If the screen closes because it's interrupted or has lost the terminal, the program tries to save the work, replacing nothing. It's only tested that Ctrl-C and signals close the screen, that a second one doesn't cut the save short, and that work which can't be saved is printed. A terminal that has stopped taking output keeps the screen from closing, and a signal then ends the program with the work unsaved.
+**Unsaved work.** When you ask to quit or open with unsaved work, even a lead-in alone, the program goes on only after `D`, or after a save that succeeded. There's no other way to the list that compositions are opened from. If the screen closes because it's interrupted or has lost the terminal, the program tries to save the work, replacing nothing. It's only tested that Ctrl-C and signals close the screen, that a second one doesn't cut the save short, and that work which can't be saved is printed. A terminal that has stopped taking output keeps the screen from closing, and a signal then ends the program with the work unsaved.
 
 ## What's checked at run time
 Every number that's typed or read from a file, and every name. Outside the working out of a tihai, overflow and indexes are too, and the proofs there are about calls that return. The playhead's count would overflow after about four years at the highest tempo.
 
 ## How the rest is tested
 - src/keys.tests presses generated keys, and compares the verdict and the list of tihais with a search on paper (src/paper.tests).
-- src/grid.tests reads each syllable, color and beat number off terminals from 40 by 14 to 200 by 60, paging to the end (src/reading.tests). Other sizes are only tested not to crash.
+- src/lessons.tests plays a teacher's worked examples of lead-ins and chakradars.
+- src/grid.tests reads each syllable, color, star, and beat and round number off terminals from 40 by 14 to 200 by 60, paging to the end (src/reading.tests). Other sizes are only tested not to crash.
 - src/view.tests follows the playhead to the millisecond, and src/main.tests runs the real main on a fake terminal, clock and disk.
 - src/endings.tests interrupts it twice, in every way, on a simulated machine with a slow disk.
-- test/run.stet drives the built program, with a million syllables too.
+- test/run.stet drives the built program, with a million syllables in each line too.
 
 ## The code
 | In src/ | What it has |
 |-|-|
 | phrase, cycle | Syllables and starter phrases, and cycles |
-| tihai | The arithmetic of landing on sam, and its proofs |
+| tihai | The arithmetic of landing a tihai or a chakradar on sam, and its proofs |
 | composition | What the student has chosen, which is what's saved |
 | playhead | Where the playhead is at a given time |
 | library, saving | The folder of compositions, and the steps of saving and opening |
