@@ -1,7 +1,8 @@
 # Notes
 
 ## Open questions about the spec
-None.
+- What should `_` do with a syllable on the 2nd, 4th, 6th… pulse of its line, which has no pulse of its own at half the subdivision? Dropping it would break rule 6, so `_` is refused. It's refused even where a rest leaves room, as in "dha - - ge", since moving the syllable would change the rhythm, and `+` wouldn't put it back.
+- Should a line have a longest length? None is given, so there's none. But `+` doubles both lines, and some thirty presses, with `1` between them, would use up the memory and lose unsaved work.
 
 ## Rules that must always hold
 1. Every tihai I'm offered puts its last stroke exactly on sam, even if it crosses several cycles or has no gaps.
@@ -9,9 +10,11 @@ None.
 3. Every chakradar I'm offered is the same round three times, whole, with two equal pauses, and its last stroke is on sam.
 4. A chakradar is called farmaishi exactly when three strokes fall on sam: the last of the first round's first phrase, of the second round's second, and of the third round's third.
 5. I'm told that my start can't work only when no gap lands from it, or in a chakradar no pause, and then I'm shown the nearest start that can.
-6. Changing the cycle or the subdivision never drops or changes a syllable of my phrase or my lead-in.
+6. Changing the cycle or the subdivision never drops or changes a syllable of my phrase or my lead-in. `+` and `_` only add and remove rests.
 7. The playhead keeps my tempo, and doesn't drift.
 8. A composition reopens just as I saved it, and none is lost or overwritten without my say.
+9. With a gap, a pause or a farmaishi chosen, `+` leaves every stroke at the same moment.
+10. Where `+` works, `_` straight after it gives back exactly the composition I had.
 
 ## Other rules that a user would notice
 - Any gap or pause counts, so a start that needs a very long one still works.
@@ -26,7 +29,11 @@ None.
 - Whenever the drawn chakradar is farmaishi, however I reached it, the screen says so and the grid marks all three strokes. The list marks those that are, too.
 - A start is a place in the cycle, so moving it past either end brings it round to the other. It's the first pulse of the lead-in, or with none of the phrase, even if that's a rest.
 - In a new cycle, a chosen start stays as far before sam as it was, less any whole cycles. In a new subdivision it stays in its beat, on the last pulse that isn't later.
-- A gap or a pause is counted in pulses, and keeps its count in a new subdivision.
+- A gap or a pause is counted in pulses, and keeps its count in a subdivision that's set with `1` to `9` or `/`.
+- `+` doubles the pulses in a beat, and puts a rest after each syllable or rest of both lines. A chosen gap or pause doubles, and so do a chakradar's gap and the count of pulses before the cursor. A chosen start stays at the same moment.
+- `_` halves the pulses in a beat, and takes the 2nd, 4th, 6th… pulse out of each line. A chosen gap or pause and a chakradar's gap halve, rounding down, and the count of pulses before the cursor halves, rounding up. A chosen start moves as in any new subdivision.
+- With either, whichever I chose stays chosen, and the cursor stays in its line. The cycle, the tempo and what `z` would bring back are left alone, so `z` brings a line back as it was written.
+- `+` is refused if the pulses in a beat, a chosen gap or pause or a chakradar's gap would pass its limit. `_` is refused if the pulses in a beat are odd, or if it would take out a syllable. Then nothing changes, and the foot of the screen says why for three seconds.
 - Typing, clearing and `z` act on the line that has the cursor. Moving to the other line puts the cursor at its end. A starter replaces only the phrase, and takes the cursor there.
 - `z` brings back what was last cleared or replaced in that line, but never a starter in place of a phrase of my own. What it would bring back isn't saved, so it's gone once I quit or open another composition.
 - A phrase that's empty or all rests has no tihai, whatever the lead-in has.
