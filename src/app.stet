@@ -1,5 +1,5 @@
 // The state of the interface, and what the student can do to it. There are no ports here.
-import ./composition { Composition, Line }
+import ./composition { Composition, Line, Refusal }
 import ./cycle { Count, Cycle }
 import ./library { Name }
 import ./phrase { Bol }
@@ -23,6 +23,9 @@ pub type Leaving = quit | open
 // A composition as it was when it was last opened or saved.
 pub data Saved { name: Name, piece: Composition }
 
+// A refusal has the time of its key, so that a second one is shown for as long as the first.
+pub type Notice = saved(Name) | refused(Refusal, at: Duration)
+
 pub data App {
   piece: Composition = Composition.new(),
   saved: Saved? = none,
@@ -38,7 +41,7 @@ pub data App {
   scrolled_to: Int? = none,
   playhead: Playhead? = none,
   // Shown for a moment at the foot of the screen.
-  notice: Text = "",
+  notice: Notice? = none,
   dialog: Dialog? = none,
   // What the student was about to do before stopping to save.
   after_saving: Leaving? = none,
@@ -147,6 +150,15 @@ pub fn App.erase_at_cursor(edit self) {
 
 // The cursor stops at either end of its line.
 pub fn App.move_cursor(edit self, to: Int) { @cursor = to.clamp(0, @piece.bols(@line).size) }
+
+pub fn App.double_grid(edit self, now: Duration) {
+  @piece = @piece.doubled() catch refusal {
+    @notice = :refused(refusal, now)
+    return
+  }
+
+  (@cursor, @notice) = (2 * @cursor, none)
+}
 
 pub spec fn App.plays_in_tempo(self) -> Bool {
   if @playhead is some(running) { running.tempo == @piece.tempo } else { true }

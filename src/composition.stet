@@ -294,3 +294,31 @@ pub fn Composition.set_subdivision(edit self, subdivision: Count) {
   if @held is :start(start) { @held = :start(start * subdivision / @subdivision) }
   @subdivision = subdivision
 }
+
+// Why the grid can't be changed.
+pub type Refusal = too_many_pulses | gap_too_long | pause_too_long
+
+// The same piece at the same speed, with twice the pulses in a beat.
+pub fn Composition.doubled(self) -> Composition {
+  subdivision = Count.of(2 * @subdivision) else fail Refusal.too_many_pulses
+  held: Held = match @held {
+    :start(start) => :start(2 * start)
+    :gap(gap) => :gap(Gap.of(2 * gap) else fail Refusal.gap_too_long)
+    :pause(pause) => :pause(Gap.of(2 * pause) else fail Refusal.pause_too_long)
+    :farmaishi => :farmaishi
+  }
+
+  inner_gap: Gap? = match @inner_gap {
+    some(gap) => Gap.of(2 * gap) else fail Refusal.gap_too_long
+    none => none
+  }
+
+  Composition {
+    ..copy self,
+    lead_in: phrase.spread_out(@lead_in),
+    phrase: phrase.spread_out(@phrase),
+    subdivision,
+    inner_gap,
+    held,
+  }
+}

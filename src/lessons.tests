@@ -1,8 +1,8 @@
 // A teacher's worked examples of lead-ins and chakradars. Pulses are counted from 1, at the start.
 import system { FakeDisk, FakeLog }
 import ./app { App }
-import ./reading { Seen }
-import ./student { Student, down, escape, left, page_up, right, up }
+import ./reading { marked_pulses, recited }
+import ./student { Student, down, escape, left, right, up }
 
 with Fs, Disk, FileInfo, FileControl = FakeDisk.new(), Log = FakeLog.new()
 
@@ -12,25 +12,6 @@ const clear = "\x15"
 const lesson = "1ied{down}"
 
 fn in_new_window() -> Student { Student { ..Student.new(), app: App.new() } }
-
-// The pulses on the grid, from the first of the piece to its last.
-fn recited(edit student: Student) -> List<Seen> {
-  seen = reading.whole_grid(edit student).join([])
-  _ = student.press(page_up.repeat(9))
-  seen.filter(pulse => pulse.text != "·")
-}
-
-// The pulses whose dha is in capitals, each of which has to be on sam.
-fn marked_pulses(edit student: Student) -> List<Int> {
-  var marked = List<Int>()
-  for at, pulse in recited(edit student) {
-    if pulse.text != "DHA" { continue }
-    expect pulse.beat == 1
-    marked.push(at + 1)
-  }
-
-  marked
-}
 
 test "a lead-in brings the opening example's start forward" {
   var student = in_new_window()

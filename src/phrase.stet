@@ -31,6 +31,11 @@ pub fn Bol.written(self) -> Str {
 
 pub fn written(phrase: [Bol]) -> Text { phrase.map(bol => bol.written()).join(" ") }
 
+// The same rhythm at twice the pulses, with a rest after each bol.
+pub fn spread_out(bols: [Bol]) -> List<Bol> {
+  List.filled_by(2 * bols.size, at => if at % 2 == 0 { bols[at / 2] } else { Bol.rest })
+}
+
 // Phrases for a student to begin from, the easiest first.
 pub const starters: List<List<Bol>> = [
   [:ti, :te, :dha],
@@ -51,3 +56,4 @@ test "each bol has a key of its own" {
 }
 
 expect written([:dha, :rest, :tin, :na]) == "dha - tin na"
+expect written(spread_out([:dha, :ge, :rest, :dha])) == "dha - ge - - - dha -"

@@ -1,6 +1,6 @@
 // Reads the grid off the screen as a student would, knowing nothing of how it's laid out.
 import extra/tui { Color, Frame, Style }
-import ./student { Student, page_down }
+import ./student { Student, page_down, page_up }
 
 // What's seen of one pulse. `beat` is the ruler's number, if there's a bar line just before it,
 // and `round` is the number that's beside it.
@@ -90,4 +90,23 @@ pub fn whole_grid(edit student: Student) -> List<List<Seen>> {
   }
 
   lines
+}
+
+// The pulses on the grid, from the first of the piece to its last.
+pub fn recited(edit student: Student) -> List<Seen> {
+  seen = whole_grid(edit student).join([])
+  _ = student.press(page_up.repeat(9))
+  seen.filter(pulse => pulse.text != "·")
+}
+
+// The pulses whose dha is in capitals, each of which has to be on sam.
+pub fn marked_pulses(edit student: Student) -> List<Int> {
+  var marked = List<Int>()
+  for at, pulse in recited(edit student) {
+    if pulse.text != "DHA" { continue }
+    expect pulse.beat == 1
+    marked.push(at + 1)
+  }
+
+  marked
 }

@@ -49,7 +49,7 @@ pub fn save(edit app: App, folder: Path, name: Name, replacing: Replacing) {
   }
 
   app.saved = Saved { name, piece: app.piece }
-  app.notice = "Saved as {name}."
+  app.notice = :saved(name)
   next = app.after_saving
   app.close_dialog()
   if next is some(leaving) { leave(edit app, folder, leaving) }

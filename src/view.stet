@@ -1,7 +1,7 @@
 // The main screen.
 import extra/term_ui as ui
 import extra/tui { Frame }
-import ./app { App }
+import ./app { App, Notice }
 import ./composition { Composition, Line }
 import ./dialogs
 import ./grid { Scene }
@@ -70,7 +70,7 @@ fn screen(edit app: App, playing: Int?, is_roomy: Bool) {
     help.composing(app.piece)
   }
 
-  if app.notice.is_empty() { help.hints(help.others) } else { notice(edit app) }
+  if app.notice is some(latest) { notice(edit app, latest) } else { help.hints(help.others) }
 }
 
 fn header(app: App) {
@@ -217,7 +217,11 @@ fn offers(piece: Composition) {
   )
 }
 
-fn notice(edit app: App) {
-  ui.label(" {app.notice}", style: styles.good)
-  if ui.after(app.notice, notice_time) { app.notice.clear() }
+fn notice(edit app: App, latest: Notice) {
+  ui.column(padding: (1, 0), () => match latest {
+    :saved(name) => ui.label("Saved as {name}.", style: styles.good)
+    :refused(refusal, _) => ui.text(words.refusal(refusal), style: styles.bad)
+  })
+
+  if ui.after("{latest}", notice_time) { app.notice = none }
 }

@@ -1,5 +1,5 @@
 // How the screen speaks of places in the cycle, gaps and tihais.
-import ./composition { Composition, Held }
+import ./composition { Composition, Held, Refusal }
 import ./cycle { Count }
 import ./tihai { Gap, Miss, Tihai }
 
@@ -74,6 +74,15 @@ pub fn nearest(miss: Miss, subdivision: Count) -> Text {
 
 fn start_and_gap(tihai: Tihai, subdivision: Count) -> Text {
   "{place(tihai.start, subdivision)}, {outer_gap(tihai.plan.is_chakradar())} {tihai.outer_gap}"
+}
+
+// Each of these fits on a row of 80 columns, so that it takes none from the grid.
+pub fn refusal(reason: Refusal) -> Text {
+  match reason {
+    :too_many_pulses => "Can't double: a beat can't have more than 65,535 pulses."
+    :gap_too_long => "Can't double: a gap can't have more than 4,294,967,295 pulses."
+    :pause_too_long => "Can't double: a pause can't have more than 4,294,967,295 pulses."
+  }
 }
 
 // What's happening at the playhead.

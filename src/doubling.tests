@@ -1,0 +1,146 @@
+// Doubling the grid, at the keyboard. Pulses are counted from 1, at the start.
+import system { FakeDisk, FakeLog }
+import ./app { App }
+import ./reading { marked_pulses }
+import ./student { Student, backspace, down, escape, home, left, screen_after, up }
+
+with Fs, Disk, FileInfo, FileControl = FakeDisk.new(), Log = FakeLog.new()
+
+const clear = "\x15"
+
+fn in_new_window() -> Student { Student { ..Student.new(), app: App.new() } }
+
+fn expect_to_see(screen: Str, parts: [Str]) {
+  for part in parts { expect screen.contains(part) }
+}
+
+test "the opening example is doubled" {
+  var student = in_new_window()
+  expect_to_see(student.press("+"), [
+    "Teental, 16 beats · 4 pulses a beat · 60 bpm",
+    "Phrase (10)  ti - ra - ki - ta - dha -",
+    "✓ From beat 7, with gaps of 6 pulses",
+    "Your gap stays",
+  ])
+  expect marked_pulses(edit student) == [41]
+}
+
+test "a quick syllable is fitted in at the cursor" {
+  var student = in_new_window()
+  expect_to_see(student.press("{home}]+{backspace}g"), [
+    "Phrase (10)  ti ge ra - ki - ta - dha -",
+    "✓ From beat 7, with gaps of 6 pulses",
+  ])
+}
+
+test "a start that couldn't work stays chosen, and works when it's doubled" {
+  var student = Student.new()
+  expect student.press("1ied{left}").contains("✗ A start on beat 8 can't work")
+  expect_to_see(student.press("+"), [
+    "2 pulses a beat",
+    "Phrase (6)  ti - te - dha -",
+    "✓ From beat 8, with gaps of 1 pulse,",
+    "Your start stays",
+  ])
+}
+
+test "a chakradar's gap and its chosen pause are doubled" {
+  var student = Student.new()
+  expect student.press("1ied{down}C")
+    .contains("✓ Farmaishi from beat 15, with gaps of 1 pulse and pauses of 1 pulse.")
+  expect_to_see(student.press("+"), [
+    "✓ Farmaishi from beat 15, with gaps of 2 pulses and pauses of 2 pulses.",
+    "Your pause stays",
+  ])
+  expect marked_pulses(edit student) == [5, 37, 69]
+}
+
+test "a farmaishi with a lead-in stays chosen when it's doubled" {
+  var student = Student.new()
+  expect student.press("c(3)+2+2\r3ied-L-dgF")
+    .contains("✓ Farmaishi from beat 6+1/3, with no gaps and pauses of 2 pulses.")
+  expect_to_see(student.press("+"), [
+    "7 beats · 6 pulses a beat",
+    "Lead-in (6)  - - dha - ge -",
+    "Phrase (8)  ti - te - dha - - -",
+    "✓ Farmaishi from beat 6+2/6, with no gaps and pauses of 4 pulses.",
+    "Your farmaishi stays",
+  ])
+  expect marked_pulses(edit student) == [11, 53, 95]
+}
+
+test "the cursor stays in the lead-in" {
+  expect_to_see(screen_after("dLgg[+n"), ["Lead-in (5)  ge - na ge -", "Phrase (2)  dha -"])
+}
+
+test "z still brings each line back as it was written" {
+  var student = Student.new()
+  _ = student.press("tn{clear}d-Lgg{clear}k-+")
+  expect_to_see(student.press("zLz"), ["Lead-in (2)  ge ge", "Phrase (2)  tin na"])
+}
+
+test "the playhead stops if the grid changes, and not if that's refused" {
+  expect not screen_after("d- +").contains("▶")
+  expect screen_after("d/40000\r +").contains("▶")
+}
+
+test "in a dialog, the key leaves the grid alone" {
+  var student = Student.new()
+  _ = student.press("d-{each("c", "/", "s", "p", "?", "q", "o")}")
+  before = student.app.piece
+  _ = student.press("+")
+  _ = student.press(escape)
+  expect student.app.piece == before and student.app.dialog is none
+}
+
+// The key changes nothing but the foot of the screen, so the grid keeps its lines.
+fn expect_refusal(edit student: Student, key: Str, reason: Str) {
+  screen = student.press("")
+  before = student.app
+  refused = student.press(key)
+  expect refused.lines()[23].trim() == reason and refused.lines()[..23] == screen.lines()[..23]
+  expect App { ..student.app, notice: none } == before
+}
+
+test "a beat can't be doubled past its limit" {
+  var student = Student.new()
+  _ = student.press("d-d-d[/{each(32_768, 40_000, 65_535)}\r")
+  expect_refusal(edit student, "+", "Can't double: a beat can't have more than 65,535 pulses.")
+  expect student.press("/32767\r+").contains("65,534 pulses a beat")
+}
+
+test "a gap or a pause can't be doubled past its limit" {
+  (is_chakradar, is_inner) = each((false, false), (true, false), (true, true))
+  var student = Student.new()
+  _ = student.press(if is_chakradar { "LgLdC" } else { "LgLd" })
+  if is_inner {
+    student.app.piece.change_inner_gap(2_147_483_648)
+  } else {
+    student.app.piece.change_outer_gap(2_147_483_648)
+  }
+
+  noun = if is_chakradar and not is_inner { "pause" } else { "gap" }
+  reason = "Can't double: a {noun} can't have more than 4,294,967,295 pulses."
+  expect_refusal(edit student, "+", reason)
+  expect student.press(if is_inner { ",+" } else { "{up}+" }).contains("{noun}s of 4,294,967,294")
+}
+
+test "a refusal is shown for three seconds from the latest key" {
+  var student = Student.new()
+  _ = student.press("/40000\r+")
+  _ = student.wait(2s)
+  _ = student.press("+")
+  expect student.wait(2999ms).contains("Can't double")
+  expect student.wait(1ms).contains("? keys")
+}
+
+test "a refusal gives way to a key that works, and to a save" {
+  expect not screen_after("/40000\r+2+").contains("Can't")
+  expect screen_after("/40000\r+sfine\r").contains("Saved as fine.")
+}
+
+test "a small terminal has the whole reason" {
+  var student = Student.new((40, 14))
+  text = student.press("d/40000\r+").words().list().join(" ")
+  expect text.contains("Can't double: a beat can't have more than 65,535 pulses.")
+}
