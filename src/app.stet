@@ -160,6 +160,15 @@ pub fn App.double_grid(edit self, now: Duration) {
   (@cursor, @notice) = (2 * @cursor, none)
 }
 
+pub fn App.halve_grid(edit self, now: Duration) {
+  @piece = @piece.halved() catch refusal {
+    @notice = :refused(refusal, now)
+    return
+  }
+
+  (@cursor, @notice) = (@cursor.ceil_div(2), none)
+}
+
 pub spec fn App.plays_in_tempo(self) -> Bool {
   if @playhead is some(running) { running.tempo == @piece.tempo } else { true }
 }

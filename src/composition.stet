@@ -1,7 +1,7 @@
 // All that a student has chosen, and the tihai that comes of it.
 import json { Json }
 import ./cycle { Count, Cycle }
-import ./phrase { Bol }
+import ./phrase { Bol, InTheWay }
 import ./tihai { CyclePulses, Gap, Outcome, Plan, Tihai }
 
 // A start and an outer gap depend on each other. So only the one that the student chose last is
@@ -296,7 +296,12 @@ pub fn Composition.set_subdivision(edit self, subdivision: Count) {
 }
 
 // Why the grid can't be changed.
-pub type Refusal = too_many_pulses | gap_too_long | pause_too_long
+pub type Refusal =
+  | too_many_pulses
+  | gap_too_long
+  | pause_too_long
+  | odd_pulses(Count)
+  | would_drop(Line, InTheWay)
 
 // The same piece at the same speed, with twice the pulses in a beat.
 pub fn Composition.doubled(self) -> Composition {
@@ -321,4 +326,29 @@ pub fn Composition.doubled(self) -> Composition {
     inner_gap,
     held,
   }
+}
+
+// The same piece at the same speed, with half the pulses in a beat. A start, a gap or a pause that
+// would fall between two of them rounds down.
+pub fn Composition.halved(self) -> Composition {
+  if @subdivision % 2 == 1 { fail Refusal.odd_pulses(@subdivision) }
+  held: Held = match @held {
+    :start(start) => :start(start / 2)
+    :gap(gap) => :gap(gap / 2)
+    :pause(pause) => :pause(pause / 2)
+    :farmaishi => :farmaishi
+  }
+
+  Composition {
+    ..copy self,
+    lead_in: @closed_up(:lead_in),
+    phrase: @closed_up(:phrase),
+    subdivision: @subdivision / 2,
+    inner_gap: if @inner_gap is some(gap) { gap / 2 } else { none },
+    held,
+  }
+}
+
+fn Composition.closed_up(self, line: Line) -> List<Bol> {
+  phrase.close_up(@bols(line)) catch syllable { fail Refusal.would_drop(line, syllable) }
 }

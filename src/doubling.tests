@@ -1,8 +1,9 @@
-// Doubling the grid, at the keyboard. Pulses are counted from 1, at the start.
+// Doubling and halving the grid, at the keyboard. Pulses are counted from 1, at the start.
 import system { FakeDisk, FakeLog }
 import ./app { App }
+import ./composition { Composition }
 import ./reading { marked_pulses }
-import ./student { Student, backspace, down, escape, home, left, screen_after, up }
+import ./student { Student, backspace, down, escape, home, left, right, screen_after, up }
 
 with Fs, Disk, FileInfo, FileControl = FakeDisk.new(), Log = FakeLog.new()
 
@@ -14,8 +15,9 @@ fn expect_to_see(screen: Str, parts: [Str]) {
   for part in parts { expect screen.contains(part) }
 }
 
-test "the opening example is doubled" {
+test "the opening example is doubled, and halved to leave nothing unsaved" {
   var student = in_new_window()
+  opening = student.press("")
   expect_to_see(student.press("+"), [
     "Teental, 16 beats · 4 pulses a beat · 60 bpm",
     "Phrase (10)  ti - ra - ki - ta - dha -",
@@ -23,6 +25,9 @@ test "the opening example is doubled" {
     "Your gap stays",
   ])
   expect marked_pulses(edit student) == [41]
+  expect student.press("_") == opening and student.app == App.new()
+  _ = student.press("q")
+  expect student.session.has_quit()
 }
 
 test "a quick syllable is fitted in at the cursor" {
@@ -44,7 +49,7 @@ test "a start that couldn't work stays chosen, and works when it's doubled" {
   ])
 }
 
-test "a chakradar's gap and its chosen pause are doubled" {
+test "a chakradar's gap and its chosen pause are doubled and halved" {
   var student = Student.new()
   expect student.press("1ied{down}C")
     .contains("✓ Farmaishi from beat 15, with gaps of 1 pulse and pauses of 1 pulse.")
@@ -53,6 +58,8 @@ test "a chakradar's gap and its chosen pause are doubled" {
     "Your pause stays",
   ])
   expect marked_pulses(edit student) == [5, 37, 69]
+  expect student.press("_")
+    .contains("✓ Farmaishi from beat 15, with gaps of 1 pulse and pauses of 1 pulse.")
 }
 
 test "a farmaishi with a lead-in stays chosen when it's doubled" {
@@ -69,26 +76,68 @@ test "a farmaishi with a lead-in stays chosen when it's doubled" {
   expect marked_pulses(edit student) == [11, 53, 95]
 }
 
+test "a line of odd length is halved rounding up, and a chosen gap rounding down" {
+  var student = Student.new()
+  expect student.press("4d-d-d{down.repeat(3)}").contains("✓ From beat 12, with gaps of 3 pulses")
+  expect_to_see(student.press("_"), [
+    "2 pulses a beat",
+    "Phrase (3)  dha dha dha",
+    "✓ From beat 12, with gaps of 1 pulse,",
+    "Your gap stays",
+  ])
+}
+
+test "a chakradar's start that couldn't work stays chosen, and works when it's halved" {
+  var student = Student.new()
+  expect student.press("4a-d-Lg---C...{right.repeat(35)}")
+    .contains("✗ A start on beat 9+3/4 can't work: with gap 3,")
+  expect_to_see(student.press("_"), [
+    "2 pulses a beat",
+    "Lead-in (2)  ge -",
+    "Phrase (2)  ta dha",
+    "✓ Chakradar from beat 9+1/2, with gaps of 1 pulse and pauses of 9 pulses.",
+    "Your start stays",
+  ])
+}
+
+test "the pulses before the cursor are halved, rounding up" {
+  (before, typed) =
+    each((0, "na dha ge"), (1, "dha na ge"), (2, "dha na ge"), (3, "dha ge na"), (4, "dha ge na"))
+  expect screen_after("d-g-{home}{"]".repeat(before)}_n").contains("Phrase (3)  {typed}")
+}
+
+test "halving straight after doubling gives back any composition" (piece: Composition) {
+  var student = Student.new()
+  student.app.piece = piece
+  if not student.press("+").contains("Can't double") {
+    expect student.app.piece.subdivision == 2 * piece.subdivision
+    _ = student.press("_")
+  }
+
+  expect student.app.piece == piece
+}
+
 test "the cursor stays in the lead-in" {
+  expect_to_see(screen_after("d-Lg-g-[[_n"), ["Lead-in (3)  ge na ge", "Phrase (1)  dha"])
   expect_to_see(screen_after("dLgg[+n"), ["Lead-in (5)  ge - na ge -", "Phrase (2)  dha -"])
 }
 
 test "z still brings each line back as it was written" {
   var student = Student.new()
-  _ = student.press("tn{clear}d-Lgg{clear}k-+")
+  _ = student.press("tn{clear}d-Lgg{clear}k-{each("+", "_")}")
   expect_to_see(student.press("zLz"), ["Lead-in (2)  ge ge", "Phrase (2)  tin na"])
 }
 
 test "the playhead stops if the grid changes, and not if that's refused" {
-  expect not screen_after("d- +").contains("▶")
-  expect screen_after("d/40000\r +").contains("▶")
+  expect not screen_after("d- {each("+", "_")}").contains("▶")
+  expect screen_after("d/40000\r +").contains("▶") and screen_after("dd _").contains("▶")
 }
 
-test "in a dialog, the key leaves the grid alone" {
+test "in a dialog, the keys leave the grid alone" {
   var student = Student.new()
   _ = student.press("d-{each("c", "/", "s", "p", "?", "q", "o")}")
   before = student.app.piece
-  _ = student.press("+")
+  _ = student.press(each("+", "_"))
   _ = student.press(escape)
   expect student.app.piece == before and student.app.dialog is none
 }
@@ -125,6 +174,26 @@ test "a gap or a pause can't be doubled past its limit" {
   expect student.press(if is_inner { ",+" } else { "{up}+" }).contains("{noun}s of 4,294,967,294")
 }
 
+test "an odd number of pulses can't be halved" {
+  (keys, pulses) = each(("3", "3 pulses"), ("1", "1 pulse"), ("/65535\r", "65,535 pulses"))
+  var student = Student.new()
+  _ = student.press("d-d-d[{keys}")
+  expect_refusal(edit student, "_", "Can't halve: a beat has {pulses}, which is an odd number.")
+}
+
+test "halving never drops a syllable from either line, or moves one off its moment" {
+  (keys, syllable) = each(
+    ("irkad", "ra on pulse 2 of the phrase"),
+    ("d--g", "ge on pulse 4 of the phrase"),
+    ("-dLg-", "dha on pulse 2 of the phrase"),
+    ("Lg-ghLd-d", "dhin on pulse 4 of the lead-in"),
+    ("Lgg", "ge on pulse 2 of the lead-in"),
+  )
+  var student = Student.new()
+  _ = student.press("{keys}{each("", down, left, "F..")}")
+  expect_refusal(edit student, "_", "Can't halve: it would drop the {syllable}.")
+}
+
 test "a refusal is shown for three seconds from the latest key" {
   var student = Student.new()
   _ = student.press("/40000\r+")
@@ -135,7 +204,7 @@ test "a refusal is shown for three seconds from the latest key" {
 }
 
 test "a refusal gives way to a key that works, and to a save" {
-  expect not screen_after("/40000\r+2+").contains("Can't")
+  expect not screen_after("/40000\r+{each("2+", "_")}").contains("Can't")
   expect screen_after("/40000\r+sfine\r").contains("Saved as fine.")
 }
 
@@ -143,4 +212,8 @@ test "a small terminal has the whole reason" {
   var student = Student.new((40, 14))
   text = student.press("d/40000\r+").words().list().join(" ")
   expect text.contains("Can't double: a beat can't have more than 65,535 pulses.")
+}
+
+test "the page of keys lists both" {
+  expect screen_after("?").contains("+  _              double or halve them, at the same speed")
 }

@@ -42,7 +42,7 @@ const all_keys = [
   ("F", "the farmaishi with the shortest pause"),
   ("c", "choose teental or your own cycle"),
   ("1-9  /", "set the pulses in a beat, or type a number"),
-  ("+", "double them, at the same speed"),
+  ("+  _", "double or halve them, at the same speed"),
   ("Space  < >", "recite or stop, slower, faster"),
   ("PgUp PgDn", "scroll a long tihai"),
   ("s  o  q", "save, open, quit"),

@@ -42,6 +42,7 @@ fn editing_keys(edit app: App) {
   if ui.is_pressed(:char('u'), mods: :ctrl) { app.clear_line() }
   if is_typed('z') { app.bring_back_line() }
   if is_typed('+') { app.double_grid(ui.elapsed()) }
+  if is_typed('_') { app.halve_grid(ui.elapsed()) }
   if is_typed('L') { app.switch_line() }
   if is_typed('p') { app.open_dialog(:starters) }
   if is_typed('[') { app.move_cursor(app.cursor - 1) }

@@ -36,6 +36,18 @@ pub fn spread_out(bols: [Bol]) -> List<Bol> {
   List.filled_by(2 * bols.size, at => if at % 2 == 0 { bols[at / 2] } else { Bol.rest })
 }
 
+// A syllable that would have no pulse of its own if there were half as many.
+pub data InTheWay { bol: Bol, at: Size }
+
+// The same rhythm at half the pulses. Fails rather than drop a syllable or move it in time.
+pub fn close_up(bols: [Bol]) -> List<Bol> {
+  for at, bol in bols {
+    if at % 2 == 1 and bol != :rest { fail InTheWay { bol, at } }
+  }
+
+  List.filled_by(bols.size.ceil_div(2), at => bols[2 * at])
+}
+
 // Phrases for a student to begin from, the easiest first.
 pub const starters: List<List<Bol>> = [
   [:ti, :te, :dha],
@@ -57,3 +69,5 @@ test "each bol has a key of its own" {
 
 expect written([:dha, :rest, :tin, :na]) == "dha - tin na"
 expect written(spread_out([:dha, :ge, :rest, :dha])) == "dha - ge - - - dha -"
+expect written(close_up([:dha, :rest, :ge, :rest, :rest, :rest, :dha])) == "dha ge - dha"
+expect close_up([:dha, :rest, :rest, :ge]) fails InTheWay { bol: :ge, at: 3 }

@@ -82,6 +82,13 @@ pub fn refusal(reason: Refusal) -> Text {
     :too_many_pulses => "Can't double: a beat can't have more than 65,535 pulses."
     :gap_too_long => "Can't double: a gap can't have more than 4,294,967,295 pulses."
     :pause_too_long => "Can't double: a pause can't have more than 4,294,967,295 pulses."
+    :odd_pulses(pulses) =>
+      "Can't halve: a beat has {pulses.with_noun("pulse", "pulses")}, which is an odd number."
+    :would_drop(line, syllable) => {
+      name = if line is :lead_in { "lead-in" } else { "phrase" }
+      pulse = (syllable.at + 1).with_commas()
+      "Can't halve: it would drop the {syllable.bol.name} on pulse {pulse} of the {name}."
+    }
   }
 }
 
