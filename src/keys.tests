@@ -21,6 +21,8 @@ table Move    | keys: Str {
   narrower    | ","
   wider       | "."
   farmaishi   | "F"
+  double      | "+"
+  halve       | "_"
 }
 
 type Few = Int where 1 <= it <= 5
@@ -133,6 +135,31 @@ fn Notebook.spacing(self) -> Int {
   gaps[1] - gaps[0]
 }
 
+fn Notebook.double(edit self) {
+  @subdivision *= 2
+  @lead_in = @lead_in.flat_map(bol => [bol, Bol.rest])
+  @bols = @bols.flat_map(bol => [bol, Bol.rest])
+  (@start, @gap) = (@start.map(start => start * 2), @gap * 2)
+  @inner_gap = @inner_gap.map(gap => gap * 2)
+}
+
+// Keeps the first of each two pulses, if every syllable is still there afterwards.
+fn Notebook.halve(edit self) {
+  lead_in = @lead_in.chunks(2).map(pair => pair[0])
+  bols = @bols.chunks(2).map(pair => pair[0])
+  if @subdivision % 2 == 1 or strokes(lead_in + bols) != strokes(@lead_in + @bols) { return }
+  @set_subdivision(@subdivision / 2)
+  (@lead_in, @bols, @gap) = (lead_in, bols, @gap / 2)
+  @inner_gap = @inner_gap.map(gap => gap / 2)
+}
+
+fn strokes(bols: [Bol]) -> List<Bol> { bols.filter(bol => bol != :rest) }
+
+fn Notebook.set_subdivision(edit self, pulses: Int) {
+  @start = @start.map(start => start * pulses / @subdivision)
+  @subdivision = pulses
+}
+
 fn Notebook.follow(edit self, step: Step) {
   match step {
     :stroke(bol) => @line().push(bol)
@@ -142,10 +169,7 @@ fn Notebook.follow(edit self, step: Step) {
       @beats = beats
       @start = before_sam.map(distance => (-distance).floor_mod(@pulses()))
     }
-    :subdivision(pulses) => {
-      @start = @start.map(start => start * pulses / @subdivision)
-      @subdivision = pulses
-    }
+    :subdivision(pulses) => @set_subdivision(pulses)
     :move(:earlier) => @move_start(-1)
     :move(:later) => @move_start(1)
     :move(:beat_back) => @move_start(-@subdivision)
@@ -166,6 +190,8 @@ fn Notebook.follow(edit self, step: Step) {
       if @inner_gap is none { @switch_chakradar() }
       (@start, @wants_farmaishi) = (none, true)
     }
+    :move(:double) => @double()
+    :move(:halve) => @halve()
   }
 }
 
@@ -246,18 +272,24 @@ fn Notebook.check(self, screen: Str) {
   for row in 0..5 { expect text.contains(@offer(max(found.gap - 2, 0) + row)) }
 }
 
-fn check_against_paper(steps: [Step]) {
-  // The screen is wide enough for the whole phrase.
-  var student = Student.new((150, 20)), notebook = Notebook {}
+// The screen has to be wide enough for the whole phrase.
+fn check_against_paper(steps: [Step], columns: Int = 150) {
+  var student = Student.new((columns, 20)), notebook = Notebook {}, doublings = 0
   student.app = App.new()
   for step in steps {
+    // Each one makes the search on paper four times as long, so a run has just the first two.
+    if step == :move(:double) {
+      doublings += 1
+      if doublings > 2 { continue }
+    }
+
     notebook.follow(step)
     notebook.check(student.press(step.keys()))
   }
 }
 
 test "whatever is pressed, the screen says what's found on paper" (steps: Steps) {
-  check_against_paper(steps.flat_map(((step, move)) => [step, Step.move(move)]))
+  check_against_paper(steps.flat_map(((step, move)) => [step, Step.move(move)]), columns: 200)
 }
 
 test "any two moves agree with paper, in an even cycle, an odd one and the shortest" {
@@ -285,5 +317,21 @@ test "any move agrees with paper in a chakradar with a lead-in, whatever was cho
     :cycle(3),
     :subdivision(4),
     :move(:chakradar),
+  ])
+}
+
+test "any move on a doubled grid, and then halving it, agrees with paper, whatever was chosen" {
+  (beats, subdivision) = each((4, 2), (5, 3), (1, 1))
+  check_against_paper([
+    :cycle(beats),
+    :subdivision(subdivision),
+    :move(:other_line),
+    :stroke(:ge),
+    :move(each(Move.other_line, :chakradar)),
+    :move(each(Move.longer, :earlier, :farmaishi)),
+    :move(:double),
+    :move(each(Move.all)),
+    :move(:halve),
+    :rest,
   ])
 }
