@@ -152,6 +152,13 @@ pub fn App.erase_at_cursor(edit self) {
 pub fn App.move_cursor(edit self, to: Int) { @cursor = to.clamp(0, @piece.bols(@line).size) }
 
 pub fn App.double_grid(edit self, now: Duration) {
+  claim self == App { ..old self, piece: @piece, cursor: @cursor, notice: @notice }
+  claim if (old @piece).can_double() {
+    @piece.is_double_of(old @piece) and @cursor == 2 * old @cursor and @notice is none
+  } else {
+    @piece == old @piece and @cursor == old @cursor and @notice is some(:refused(_, _))
+  }
+
   @piece = @piece.doubled() catch refusal {
     @notice = :refused(refusal, now)
     return
@@ -161,6 +168,13 @@ pub fn App.double_grid(edit self, now: Duration) {
 }
 
 pub fn App.halve_grid(edit self, now: Duration) {
+  claim self == App { ..old self, piece: @piece, cursor: @cursor, notice: @notice }
+  claim if (old @piece).can_halve() {
+    @piece.is_half_of(old @piece) and @cursor == (old @cursor + 1) / 2 and @notice is none
+  } else {
+    @piece == old @piece and @cursor == old @cursor and @notice is some(:refused(_, _))
+  }
+
   @piece = @piece.halved() catch refusal {
     @notice = :refused(refusal, now)
     return

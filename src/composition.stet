@@ -303,8 +303,35 @@ pub type Refusal =
   | odd_pulses(Count)
   | would_drop(Line, InTheWay)
 
+pub spec fn Composition.can_double(self) -> Bool {
+  2 * @subdivision <= 65_535
+    and (if @held is :gap(gap) | :pause(gap) { 2 * gap <= 4_294_967_295 } else { true })
+    and (if @inner_gap is some(gap) { 2 * gap <= 4_294_967_295 } else { true })
+}
+
+pub spec fn Composition.is_double_of(self, before: Composition) -> Bool {
+  @subdivision == 2 * before.subdivision
+    and @cycle == before.cycle
+    and @tempo == before.tempo
+    and phrase.is_spread_out(before.lead_in, @lead_in)
+    and phrase.is_spread_out(before.phrase, @phrase)
+    and match before.inner_gap {
+      some(was) => @inner_gap is some(gap) and gap == 2 * was
+      none => @inner_gap is none
+    }
+    and match before.held {
+      :start(was) => @held is :start(start) and start * before.subdivision == was * @subdivision
+      :gap(was) => @held is :gap(gap) and gap == 2 * was
+      :pause(was) => @held is :pause(pause) and pause == 2 * was
+      :farmaishi => @held is :farmaishi
+    }
+}
+
 // The same piece at the same speed, with twice the pulses in a beat.
 pub fn Composition.doubled(self) -> Composition {
+  claim succeeds == @can_double()
+  claim if succeeds { result.is_double_of(self) }
+
   subdivision = Count.of(2 * @subdivision) else fail Refusal.too_many_pulses
   held: Held = match @held {
     :start(start) => :start(2 * start)
@@ -328,9 +355,35 @@ pub fn Composition.doubled(self) -> Composition {
   }
 }
 
+pub spec fn Composition.can_halve(self) -> Bool {
+  @subdivision % 2 == 0 and phrase.can_close_up(@lead_in) and phrase.can_close_up(@phrase)
+}
+
+pub spec fn Composition.is_half_of(self, before: Composition) -> Bool {
+  2 * @subdivision == before.subdivision
+    and @cycle == before.cycle
+    and @tempo == before.tempo
+    and phrase.is_same_rhythm(@lead_in, before.lead_in)
+    and phrase.is_same_rhythm(@phrase, before.phrase)
+    and match before.inner_gap {
+      some(was) => @inner_gap is some(gap) and gap == was / 2
+      none => @inner_gap is none
+    }
+    and match before.held {
+      :start(was) => @held is :start(start)
+        and start * before.subdivision <= was * @subdivision < (start + 1) * before.subdivision
+      :gap(was) => @held is :gap(gap) and gap == was / 2
+      :pause(was) => @held is :pause(pause) and pause == was / 2
+      :farmaishi => @held is :farmaishi
+    }
+}
+
 // The same piece at the same speed, with half the pulses in a beat. A start, a gap or a pause that
 // would fall between two of them rounds down.
 pub fn Composition.halved(self) -> Composition {
+  claim succeeds == @can_halve()
+  claim if succeeds { result.is_half_of(self) }
+
   if @subdivision % 2 == 1 { fail Refusal.odd_pulses(@subdivision) }
   held: Held = match @held {
     :start(start) => :start(start / 2)
@@ -351,4 +404,33 @@ pub fn Composition.halved(self) -> Composition {
 
 fn Composition.closed_up(self, line: Line) -> List<Bol> {
   phrase.close_up(@bols(line)) catch syllable { fail Refusal.would_drop(line, syllable) }
+}
+
+// A piece that was doubled can always be halved, and is then just as it was.
+pub proof fn halving_undoes_doubling(piece: Composition, double: Composition, half: Composition) {
+  require double.is_double_of(piece)
+  claim double.can_halve()
+  claim if half.is_half_of(double) { half == piece }
+
+  if half.is_half_of(double) {
+    phrase.closes_up_one_way(half.lead_in, piece.lead_in, double.lead_in)
+    phrase.closes_up_one_way(half.phrase, piece.phrase, double.phrase)
+  }
+}
+
+// Unless a start was chosen, each stroke is recited at the same moment, and none is added.
+pub proof fn doubling_moves_no_stroke(piece: Composition, double: Composition, pulse: Int) {
+  require double.is_double_of(piece), piece.held is not :start(_)
+  claim (double.shown() is none) == (piece.shown() is none)
+  claim if piece.shown() is some(before) and double.shown() is some(after) {
+    after.bol_at(pulse) == if pulse % 2 == 0 { before.bol_at(pulse / 2) } else { :rest }
+  }
+
+  phrase.keeps_its_strokes(piece.phrase, double.phrase)
+  if piece.shown() is some(before) and double.shown() is some(after) {
+    prove after.plan.is_double_of(before.plan)
+    if piece.held is :farmaishi { tihai.farmaishi_pause_doubles(before.plan, after.plan) }
+    prove after.outer_gap == 2 * before.outer_gap
+    tihai.strokes_double(before, after, pulse)
+  }
 }

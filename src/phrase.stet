@@ -31,8 +31,27 @@ pub fn Bol.written(self) -> Str {
 
 pub fn written(phrase: [Bol]) -> Text { phrase.map(bol => bol.written()).join(" ") }
 
+// `fine` has each bol of `coarse` at twice its place, and rests between them. It may lack the last
+// rest.
+pub spec fn is_same_rhythm(coarse: [Bol], fine: [Bol]) -> Bool {
+  coarse.size == (fine.size + 1) / 2 and every at in 0..fine.size {
+    fine[at] == if at % 2 == 0 { coarse[at / 2] } else { :rest }
+  }
+}
+
+pub spec fn is_spread_out(coarse: [Bol], fine: [Bol]) -> Bool {
+  fine.size == 2 * coarse.size and is_same_rhythm(coarse, fine)
+}
+
+// Every syllable is on the 1st, 3rd, 5th… pulse.
+pub spec fn can_close_up(bols: [Bol]) -> Bool {
+  every at in 0..bols.size { at % 2 == 0 or bols[at] == :rest }
+}
+
 // The same rhythm at twice the pulses, with a rest after each bol.
 pub fn spread_out(bols: [Bol]) -> List<Bol> {
+  claim is_spread_out(bols, result)
+
   List.filled_by(2 * bols.size, at => if at % 2 == 0 { bols[at / 2] } else { Bol.rest })
 }
 
@@ -41,11 +60,31 @@ pub data InTheWay { bol: Bol, at: Size }
 
 // The same rhythm at half the pulses. Fails rather than drop a syllable or move it in time.
 pub fn close_up(bols: [Bol]) -> List<Bol> {
+  claim succeeds == can_close_up(bols)
+  claim if succeeds { is_same_rhythm(result, bols) }
+
   for at, bol in bols {
     if at % 2 == 1 and bol != :rest { fail InTheWay { bol, at } }
   }
 
   List.filled_by(bols.size.ceil_div(2), at => bols[2 * at])
+}
+
+// A line closes up in only one way.
+pub proof fn closes_up_one_way(one: [Bol], other: [Bol], fine: [Bol]) {
+  require is_same_rhythm(one, fine), is_same_rhythm(other, fine)
+  claim one == other
+
+  prove every at in 0..one.size { one[at] == other[at] } by {
+    prove fine[2 * at] == one[at] and fine[2 * at] == other[at]
+  }
+}
+
+// Every syllable of the one is in the other.
+pub proof fn keeps_its_strokes(coarse: [Bol], fine: [Bol]) {
+  require is_same_rhythm(coarse, fine)
+  claim every at in 0..coarse.size { fine[2 * at] == coarse[at] }
+  claim fine.all(bol => bol == :rest) == coarse.all(bol => bol == :rest)
 }
 
 // Phrases for a student to begin from, the easiest first.
