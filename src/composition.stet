@@ -428,9 +428,7 @@ pub proof fn doubling_moves_no_stroke(piece: Composition, double: Composition, p
 
   phrase.keeps_its_strokes(piece.phrase, double.phrase)
   if piece.shown() is some(before) and double.shown() is some(after) {
-    prove after.plan.is_double_of(before.plan)
     if piece.held is :farmaishi { tihai.farmaishi_pause_doubles(before.plan, after.plan) }
-    prove after.outer_gap == 2 * before.outer_gap
     tihai.strokes_double(before, after, pulse)
   }
 }

@@ -385,21 +385,9 @@ pub spec fn Plan.is_double_of(self, before: Plan) -> Bool {
     }
 }
 
-proof fn remainder_doubles(pulses: Int, length: Int) {
-  require length > 0
-  claim (2 * pulses).floor_mod(2 * length) == 2 * pulses.floor_mod(length)
-}
-
 pub proof fn farmaishi_pause_doubles(before: Plan, after: Plan) {
   require after.is_double_of(before), before.is_chakradar()
   claim after.farmaishi_pause() == 2 * before.farmaishi_pause()
-
-  if before.inner_gap is some(gap) {
-    remainder_doubles(
-      -(before.lead_in.size + 4 * before.phrase.size + 3 * gap),
-      before.cycle_pulses,
-    )
-  }
 }
 
 proof fn start_doubles(before: Tihai, after: Tihai) {
@@ -407,15 +395,6 @@ proof fn start_doubles(before: Tihai, after: Tihai) {
   claim after.last_stroke == 2 * before.last_stroke and after.start == 2 * before.start
 
   phrase.keeps_its_strokes(before.plan.phrase, after.plan.phrase)
-  prove after.plan.phrase[2 * before.last_stroke] != :rest
-  prove after.last_stroke == 2 * before.last_stroke
-
-  // Both land on sam, so their starts are the same moment of the cycle.
-  spec length = before.plan.cycle_pulses
-  spec to_sam = before.landing() - before.start
-  prove before.start == (-to_sam).floor_mod(length)
-  prove after.start == (2 * -to_sam).floor_mod(2 * length)
-  remainder_doubles(-to_sam, length)
 }
 
 // With its outer gap doubled too, a tihai has each stroke at twice its pulse, and no others.
