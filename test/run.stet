@@ -103,8 +103,32 @@ fn edit_the_largest_chakradar() {
   window.quit("q")
 }
 
+// A million syllables in each line, with the subdivision, the gap and the pause as large as can
+// still be doubled.
+fn double_the_largest() {
+  bols = List.filled(1_000_000, `"dhin"`).join(",")
+  sections = List.filled(65_535, `{"beats":1}`).join(",")
+  numbers = `"subdivision":32767,"tempo":65535,"inner_gap":2147483647,"held":{"pause":2147483647}`
+  io.save(
+    "songs/broad.json",
+    "\{\"lead_in\":[{bols}],\"phrase\":[{bols}],\"cycle\":\{\"sections\":[{sections}]},{numbers}}",
+  )
+
+  var window = Window.open()
+  window.press("o\r", until: "Phrase (1000000)")
+  window.press("+", until: "Lead-in (2000000)")
+  window.press("", until: "with gap 4294967294")
+  window.press("+", until: "Can't double")
+  window.press("\x7fg_", until: "drop the ge on pulse 2,000,000 of the phrase")
+  window.press("\x7f_", until: "Phrase (1000000)")
+
+  // It's just as it was opened, so there's no question about saving it.
+  window.quit("q")
+}
+
 fn main() {
   compose_recite_and_reopen()
   edit_the_largest()
   edit_the_largest_chakradar()
+  double_the_largest()
 }
