@@ -29,6 +29,11 @@ Press `C` for a chakradar: three *rounds*, each the lead-in and the phrase three
 
 A gap is `~` and a pause is `=`. Each round has its number where it begins, and on each line that it runs on to. The stars say that this one is *farmaishi*: the first round's first phrase, the second's second and the third's third all end on sam. `F` finds the shortest pause that makes one, and keeps it so as you edit.
 
+## A finer or a coarser grid
+To fit quick syllables into a slower phrase, press `+`. It doubles the pulses in a beat and keeps the speed, so *dha ge - dha* becomes *dha - ge - - - dha -*, and a chosen gap or pause doubles too. Then put your syllables in place of the new rests.
+
+`_` halves them again, rounding a gap or a pause down. It needs an even number of pulses in a beat, and rests on the 2nd, 4th, 6th… pulses of both lines, since it never drops a syllable. If either key can't be carried out, nothing changes and the screen says why.
+
 ## Keys
 The screen shows the key for each syllable, and `?` lists all the rest. Each syllable lasts one pulse, and so does a rest.
 
@@ -47,6 +52,7 @@ The screen shows the key for each syllable, and `?` lists all the rest. Each syl
 | `F` | Ask for a farmaishi |
 | `c` | Type a cycle and press Enter: `t` for teental, `10`, or `2+3+(2)+3` with khali in parentheses |
 | `1` to `9`, `/` | Set the pulses in a beat, or type a larger number |
+| `+` `_` | Double or halve the pulses in a beat, at the same speed |
 | Space, `<` `>` | Recite or stop, and go slower or faster |
 | PgUp PgDn | Scroll a long tihai |
 | `s` `o` `q` | Save, open and quit |
@@ -56,11 +62,13 @@ Each of these covers every lead-in, phrase, cycle, subdivision, gap, pause and t
 
 **Landing on sam.** Every tihai that the program works out is your lead-in and then your phrase three times, with two equal silent gaps. Every chakradar is that round three times, whole, with two equal silent pauses. The last stroke of either is on sam. A phrase with a stroke in it always gets one, and working it out can't crash. Every pulse has a place on a line of the grid, and a syllable's row is inside its cell. Drawing the cells, their colors, their beat and round numbers and the cross on a start that can't work is only tested, and so is scrolling.
 
-**Your start or gap.** The tihai that's given to the grid and the playhead has the gap that you chose, or the start that you chose with its shortest gap. A start is refused only if no gap of any length lands from it. You then get the tihai from the pulse before or the pulse after, whichever has the shorter gap, and taking the nearest start keeps that same tihai. Going to another gap from the same start doesn't move the start. In a chakradar, all of that holds of the pause. Switching it on or off keeps your start or gap as NOTES.md says, and choosing a start, a pause, a farmaishi, a cycle or a subdivision leaves its gap alone. Which key does which of these, and the words that report them, are only tested.
+**Your start or gap.** The tihai that's given to the grid and the playhead has the gap that you chose, or the start that you chose with its shortest gap. A start is refused only if no gap of any length lands from it. You then get the tihai from the pulse before or the pulse after, whichever has the shorter gap, and taking the nearest start keeps that same tihai. Going to another gap from the same start doesn't move the start. In a chakradar, all of that holds of the pause. Switching it on or off keeps your start or gap as NOTES.md says, and choosing a start, a pause, a farmaishi, a cycle or a subdivision (other than by `+` or `_`) leaves its gap alone. Which key does which of these, and the words that report them, are only tested.
 
 **Farmaishi.** A chakradar counts as farmaishi exactly when its three strokes are on sam, and the grid is then told to mark those three pulses and no others. If you ask for one and the phrase has a stroke, you get one, and none from any start has a shorter pause. That choice outlasts a change of gap, cycle or subdivision. It's only tested that it outlasts typing, and that the words and the stars are drawn.
 
-**Your phrase and lead-in.** The keys that browse, set the subdivision or work the chakradar, and the dialogs for the cycle and the subdivision, leave both lines exactly as they were. The cursor never leaves its line. When a lead-in or a phrase of your own is replaced it's set aside, and no starter takes its place there. Replacing one line touches neither the other nor what's set aside for it. It's only tested that typing goes to the line with the cursor, that Ctrl-U and `p` replace a line in that way and `z` brings it back, that what you type in a dialog stays there until Enter, and that the cycle or the number is read correctly.
+**Your phrase and lead-in.** The keys that browse or work the chakradar, the keys `1` to `9`, and the dialogs for the cycle and the subdivision, leave both lines exactly as they were. The cursor never leaves its line. When a lead-in or a phrase of your own is replaced it's set aside, and no starter takes its place there. Replacing one line touches neither the other nor what's set aside for it. It's only tested that typing goes to the line with the cursor, that Ctrl-U and `p` replace a line in that way and `z` brings it back, that what you type in a dialog stays there until Enter, and that the cycle or the number is read correctly.
+
+**Doubling and halving.** With a gap, a pause or a farmaishi chosen, doubling leaves every stroke at the same moment, and adds none. A composition that was just doubled can always be halved, and is then exactly as it was. Both only add or remove rests, keep whichever you chose, move the start, gap, pause and cursor as NOTES.md says, and leave the cycle, the tempo and what's set aside for `z` alone. Each is refused exactly when NOTES.md says, and then the composition and the cursor stay as they were. It's only tested that `+` and `_` are the keys for these, and that the right reason is shown.
 
 **The playhead.** It starts four beats before the tihai's first beat, waits on the last stroke, and is due to stop exactly a beat after sam. No key or timer leaves it at another tempo than yours. It moves evenly, every minute holds exactly as many beats as the tempo says, and a change of tempo doesn't make it jump. That it's given the real time, and is drawn and stopped promptly, is only tested.
 
@@ -74,6 +82,7 @@ Every number that's typed or read from a file, and every name. Outside the worki
 ## How the rest is tested
 - src/keys.tests presses generated keys, and compares the verdict and the list of tihais with a search on paper (src/paper.tests).
 - src/lessons.tests plays a teacher's worked examples of lead-ins and chakradars.
+- src/doubling.tests plays worked examples of `+` and `_`, and each reason for refusing them.
 - src/grid.tests reads each syllable, color, star, and beat and round number off terminals from 40 by 14 to 200 by 60, paging to the end (src/reading.tests). Other sizes are only tested not to crash.
 - src/view.tests follows the playhead to the millisecond, and src/main.tests runs the real main on a fake terminal, clock and disk.
 - src/endings.tests interrupts it twice, in every way, on a simulated machine with a slow disk.
