@@ -58,23 +58,31 @@ The screen shows the key for each syllable, and `?` lists all the rest. Each syl
 | `s` `o` `q` | Save, open and quit |
 
 ## What's proved
-Each of these covers every lead-in, phrase, cycle, subdivision, gap, pause and tempo. They follow the rules in NOTES.md.
+These follow the rules in NOTES.md. Each covers every lead-in, phrase, cycle, subdivision, gap, pause and tempo, as long as there's enough memory. For all of them, it's only tested that each key is tied to the right action, and that the screen draws and words the answer correctly.
 
-**Landing on sam.** Every tihai that the program works out is your lead-in and then your phrase three times, with two equal silent gaps. Every chakradar is that round three times, whole, with two equal silent pauses. The last stroke of either is on sam. A phrase with a stroke in it always gets one, and working it out can't crash. Every pulse has a place on a line of the grid, and a syllable's row is inside its cell. Drawing the cells, their colors, their beat and round numbers and the cross on a start that can't work is only tested, and so is scrolling.
+**Landing on sam.** Every tihai that the program works out is your lead-in and then your phrase three times, with two equal silent gaps. Every chakradar is that round three times, whole, with two equal silent pauses. The last stroke of either is on sam. A phrase with a stroke in it always gets a tihai, and working it out can't crash. Every pulse has a place on a line of the grid.
 
-**Your start or gap.** The tihai that's given to the grid and the playhead has the gap that you chose, or the start that you chose with its shortest gap. A start is refused only if no gap of any length lands from it. You then get the tihai from the pulse before or the pulse after, whichever has the shorter gap, and taking the nearest start keeps that same tihai. Going to another gap from the same start doesn't move the start. In a chakradar, all of that holds of the pause. Switching it on or off keeps your start or gap as NOTES.md says, and choosing a start, a pause, a farmaishi, a cycle or a subdivision (other than by `+` or `_`) leaves its gap alone. Which key does which of these, and the words that report them, are only tested.
+**Your start or gap.** Your tihai has the gap that you chose, or the start that you chose with its shortest gap. A start is refused only if no gap of any length lands from it. You then get the tihai from the pulse before or the pulse after, whichever has the shorter gap, and taking the nearest start keeps that same tihai. Going to another gap from the same start doesn't move the start.
 
-**Farmaishi.** A chakradar counts as farmaishi exactly when its three strokes are on sam, and the grid is then told to mark those three pulses and no others. If you ask for one and the phrase has a stroke, you get one, and none from any start has a shorter pause. That choice outlasts a change of gap, cycle or subdivision. It's only tested that it outlasts typing, and that the words and the stars are drawn.
+In a chakradar, all of that holds of the pause. Switching a chakradar on or off keeps your start or gap as NOTES.md says. Its gap stays when you choose a start, a pause, a farmaishi, a cycle or a subdivision (other than by `+` or `_`).
 
-**Your phrase and lead-in.** The keys that browse or work the chakradar, the keys `1` to `9`, and the dialogs for the cycle and the subdivision, leave both lines exactly as they were. The cursor never leaves its line. When a lead-in or a phrase of your own is replaced it's set aside, and no starter takes its place there. Replacing one line touches neither the other nor what's set aside for it. It's only tested that typing goes to the line with the cursor, that Ctrl-U and `p` replace a line in that way and `z` brings it back, that what you type in a dialog stays there until Enter, and that the cycle or the number is read correctly.
+**Farmaishi.** A chakradar counts as farmaishi exactly when its three strokes are on sam, and only those three are picked for a star. If you ask for one and the phrase has a stroke, you get one, and none from any start has a shorter pause. That choice outlasts a change of gap, cycle or subdivision. It's only tested that it outlasts typing.
 
-**Doubling and halving.** With a gap, a pause or a farmaishi chosen, doubling leaves every stroke at the same moment, and adds none. A composition that was just doubled can always be halved, and is then exactly as it was. Both only add or remove rests, keep whichever you chose, move the start, gap, pause and cursor as NOTES.md says, and leave the cycle, the tempo and what's set aside for `z` alone. Each is refused exactly when NOTES.md says, and then the composition and the cursor stay as they were. It's only tested that `+` and `_` are the keys for these, and that the right reason is shown.
+**Your phrase and lead-in.** Both lines stay exactly as they were when you browse starts and gaps, use the chakradar's keys, or set the cycle or the subdivision (other than by `+` or `_`). The cursor never leaves its line. It's only tested that what you type in a dialog stays there until Enter, and is then read correctly.
 
-**The playhead.** It starts four beats before the tihai's first beat, waits on the last stroke, and is due to stop exactly a beat after sam. No key or timer leaves it at another tempo than yours. It moves evenly, every minute holds exactly as many beats as the tempo says, and a change of tempo doesn't make it jump. That it's given the real time, and is drawn and stopped promptly, is only tested.
+**What's kept for `z`.** When your lead-in or a phrase of your own is replaced, it's kept for `z`. Each line keeps only its latest, and replacing one line touches neither the other nor what's kept for it. An unchanged starter never pushes out your own phrase. But a starter that you've changed, even just by `+` or `_`, counts as your own and does push it out. It's only tested that Ctrl-U and `p` keep a line in this way, and that `z` brings it back.
 
-**Saving.** The text that's saved for a composition reads back as the same composition. A save replaces a file only after you press `R`, or if it holds the version that this window last opened or saved. Only a save or an opening marks your composition as saved. One that fails doesn't, and leaves it as it was. Which file a name leads to is only tested, and so are files from before there were lead-ins, two windows that save at once, a full disk and a power cut.
+**Doubling and halving.** With a gap, a pause or a farmaishi chosen, doubling leaves every stroke at the same moment, and adds none. Strokes can move if you chose a start, since its shortest gap or pause is found again, and when you halve, since that rounds. A composition that was just doubled can always be halved, and is then exactly as it was.
 
-**Unsaved work.** When you ask to quit or open with unsaved work, even a lead-in alone, the program goes on only after `D`, or after a save that succeeded. There's no other way to the list that compositions are opened from. If the screen closes because it's interrupted or has lost the terminal, the program tries to save the work, replacing nothing. It's only tested that Ctrl-C and signals close the screen, that a second one doesn't cut the save short, and that work which can't be saved is printed. A terminal that has stopped taking output keeps the screen from closing, and a signal then ends the program with the work unsaved.
+Neither drops or changes a syllable, and whichever you chose stays chosen. The start, gap, pause and cursor move as NOTES.md says, and the cycle, the tempo and what's kept for `z` are left alone. Each is refused exactly when NOTES.md says, and then the composition and the cursor stay as they were.
+
+**The playhead.** It starts four beats before the tihai's first beat, waits on the last stroke, and is due to stop exactly a beat after sam. It always runs at your tempo. It moves evenly, every minute holds exactly as many beats as the tempo says, and a change of tempo doesn't make it jump. It's only tested that it follows the real clock and stops promptly.
+
+**Saving.** The text that's saved for a composition reads back as the same composition. A save replaces a file only after you press `R`, or if the file holds the version that this window last opened or saved. Only saving or opening marks your composition as saved. If either fails, the composition on the screen stays as it was, and so does whether it counts as saved. Which file a name leads to is only tested, and so are files from before there were lead-ins, two windows that save at once, a full disk and a power cut.
+
+**Unsaved work.** When you ask to quit or open with unsaved work, even a lead-in alone, the program goes on only after you discard it with `D`, or after a save that succeeded. Work counts as saved if it matches what this window last opened or saved. So you aren't asked if that file has since been deleted or replaced, nor about a line that's only kept for `z`.
+
+If the screen closes because it's interrupted or has lost the terminal, the program tries to save unsaved work, replacing nothing. It's only tested that Ctrl-C and signals close the screen, that a second one doesn't cut the save short, and that work which can't be saved is printed. A terminal that has stopped taking output keeps the screen from closing, and a signal then ends the program with the work unsaved.
 
 ## What's checked at run time
 Every number that's typed or read from a file, and every name. Outside the working out of a tihai, overflow and indexes are too, and the proofs there are about calls that return. The playhead's count would overflow after about four years at the highest tempo.
