@@ -128,6 +128,17 @@ test "z still brings each line back as it was written" {
   expect_to_see(student.press("zLz"), ["Lead-in (2)  ge ge", "Phrase (2)  tin na"])
 }
 
+test "a starter that's doubled or halved doesn't push one's own phrase out of z" {
+  keys = each("p\r+p{down}\r", "p\r++p{down}\r", "p{down.repeat(5)}\r_{clear}")
+  var student = in_new_window()
+  expect student.press("{clear}dgtn{keys}z").contains("Phrase (4)  dha ge tin na")
+}
+
+test "a doubled starter with a syllable added is one's own phrase" {
+  var student = in_new_window()
+  expect student.press("{clear}dgtnp\r+g{clear}z").contains("Phrase (7)  ti - te - dha - ge")
+}
+
 test "the playhead stops if the grid changes, and not if that's refused" {
   expect not screen_after("d- {each("+", "_")}").contains("▶")
   expect screen_after("d/40000\r +").contains("▶") and screen_after("dd _").contains("▶")
