@@ -1,0 +1,69 @@
+// Which phrases count as starters, going by whether they push the student's own phrase out of z.
+import ./app { App }
+import ./phrase { Bol }
+import ./student { Student, down }
+
+const clear = "\x15"
+const own: List<Bol> = [:dha, :ge, :tin, :na]
+
+type Row = Int where 0 <= it < 10
+type Try = starter(Row) | double | halve | four_pulses | clear
+type Tries = List<Try> where it.size <= 12
+
+test "however starters are tried, doubled and halved, z has one's own phrase" (
+  first: Row,
+  tries: Tries,
+) {
+  var student = Student.new()
+  _ = student.press("dgtnp{down.repeat(first)}\r")
+  for step in tries {
+    _ = student.press(match step {
+      :starter(row) => "p{down.repeat(row)}\r"
+      :double => "+"
+      :halve => "_"
+      :four_pulses => "4"
+      :clear => clear
+    })
+  }
+
+  expect student.press("{clear}z").contains("Phrase (4)  dha ge tin na")
+}
+
+// The starters, and every phrase up to this size that doubling and halving make from them.
+fn made_from_starters(max_size: Size) -> List<List<Bol>> {
+  var made = copy phrase.starters, next = 0
+  while next < made.size {
+    for is_doubling in [true, false] {
+      var app = App {}
+      app.replace_phrase(made[next])
+      if is_doubling { app.double_grid(0s) } else { app.halve_grid(0s) }
+      if app.piece.phrase.size <= max_size { made.push_unique(app.piece.phrase) }
+    }
+
+    next += 1
+  }
+
+  made
+}
+
+// The phrase, and those that are a little different from it.
+fn near(bols: [Bol]) -> List<List<Bol>> {
+  var found: List<List<Bol>> = [bols, bols + [Bol.rest], bols + bols, bols[..bols.size - 1]]
+  for at in 0..bols.size {
+    for bol in [Bol.rest, :ge] { found.push(bols[..at] + [bol] + bols[at + 1..]) }
+  }
+
+  found
+}
+
+test "a phrase counts as a starter exactly if doubling and halving can make it from one" {
+  starters = made_from_starters(128)
+  for bols in made_from_starters(64).flat_map(made => near(made)) {
+    var app = App {}
+    app.replace_phrase(own)
+    app.replace_phrase(bols)
+    app.clear_line()
+    app.bring_back_line()
+    expect app.piece.phrase == if starters.has(bols) { own } else { bols }
+  }
+}
