@@ -15,6 +15,7 @@
 8. A composition reopens just as I saved it, and none is lost or overwritten without my say.
 9. With a gap, a pause or a farmaishi chosen, `+` leaves every stroke at the same moment.
 10. Where `+` works, `_` straight after it gives back exactly the composition I had.
+11. However I try starters, double them and halve them, they never push my own phrase out of `z`.
 
 ## Other rules that a user would notice
 - Any gap or pause counts, so a start that needs a very long one still works.
@@ -35,7 +36,8 @@
 - With either, whichever I chose stays chosen, and the cursor stays in its line. The cycle, the tempo and what `z` would bring back are left alone, so `z` brings a line back as it was written.
 - `+` is refused if the pulses in a beat, a chosen gap or pause or a chakradar's gap would pass its limit. `_` is refused if the pulses in a beat are odd, or if it would take out a syllable. Then nothing changes, and the foot of the screen says why for three seconds.
 - Typing, clearing and `z` act on the line that has the cursor. Moving to the other line puts the cursor at its end. A starter replaces only the phrase, and takes the cursor there.
-- `z` brings back what was last cleared or replaced in that line, but never a starter in place of a phrase of my own. What it would bring back isn't saved, so it's gone once I quit or open another composition.
+- `z` brings back what was last cleared or replaced in that line, except that a starter doesn't push out a phrase of my own. It still swaps my phrase with a starter that it holds. What it would bring back isn't saved, so it's gone once I quit or open another composition.
+- Any phrase that `+` and `_` alone can make from a starter counts as a starter, even if I typed it. Any other phrase is my own, and so is every lead-in.
 - A phrase that's empty or all rests has no tihai, whatever the lead-in has.
 - The grid scrolls from the lead-in to the end of the last repetition, including any rests after sam.
 - The playhead counts in for four beats, plays the tihai that's drawn (the nearest, if my start can't work), and stops a beat after sam. Any change but the tempo stops it.

@@ -73,8 +73,12 @@ pub fn App.has_unsaved_work(self) -> Bool {
   not (@piece.phrase.is_empty() and @piece.lead_in.is_empty()) and @piece != App.new().piece
 }
 
-// The phrase can't be had again from the list of starters.
-spec fn is_own(bols: [Bol]) -> Bool { bols.size > 0 and not phrase.starters.has(bols) }
+// The phrase can't be had again from the list of starters, even by doubling or halving one.
+fn is_own(bols: [Bol]) -> Bool {
+  claim result == (bols.size > 0 and not phrase.counts_as_starter(bols))
+
+  not bols.is_empty() and not phrase.counts_as_starter(bols)
+}
 
 // The cursor comes to the phrase, so that z can undo this.
 pub fn App.replace_phrase(edit self, take bols: List<Bol>) {
@@ -94,9 +98,8 @@ pub fn App.replace_phrase(edit self, take bols: List<Bol>) {
   (@line, @cursor) = (:phrase, bols.size)
   replaced = replace(edit @piece.phrase, bols)
   if replaced.is_empty() { return }
-  has_own_aside =
-    @phrase_aside is some(kept) and not kept.is_empty() and not phrase.starters.has(kept)
-  if not (has_own_aside and phrase.starters.has(replaced)) { @phrase_aside = replaced }
+  has_own_aside = @phrase_aside is some(kept) and is_own(kept)
+  if is_own(replaced) or not has_own_aside { @phrase_aside = replaced }
 }
 
 // Every lead-in is the student's own, even one that's the same as a starter.

@@ -101,6 +101,26 @@ pub const starters: List<List<Bol>> = [
   [:dha, :rest, :ti, :ra, :ki, :ta, :ta, :ka, :ta, :rest, :ti, :ra, :ki, :ta, :dha],
 ]
 
+// What halving makes of the starters, once or more.
+const halved_starters: List<List<Bol>> = starters.flat_map(starter => halvings(starter))
+
+fn halvings(bols: [Bol]) -> List<List<Bol>> {
+  if bols.size < 2 { return [] }
+  half = close_up(bols) catch _ { return [] }
+  halvings(half) + [half]
+}
+
+// Doubling and halving alone can make this phrase from a starter. Halving undoes doubling, so it's
+// enough to think of all the halving as coming first.
+pub fn counts_as_starter(bols: [Bol]) -> Bool {
+  claim if starters.has(bols) { result }
+
+  if starters.has(bols) or halved_starters.has(bols) { return true }
+  if bols.is_empty() or bols.size % 2 == 1 { return false }
+  half = close_up(bols) catch _ { return false }
+  counts_as_starter(half)
+}
+
 test "each bol has a key of its own" {
   bol = each(Bol.all)
   expect Bol.all.count(other => other.key == bol.key) == 1
