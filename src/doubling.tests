@@ -3,13 +3,13 @@ import system { FakeDisk, FakeLog }
 import ./app { App }
 import ./composition { Composition }
 import ./reading { marked_pulses }
-import ./student { Student, backspace, down, escape, home, left, right, screen_after, up }
+import ./student {
+  Student, backspace, down, escape, home, in_new_window, left, right, screen_after, up,
+}
 
 with Fs, Disk, FileInfo, FileControl = FakeDisk.new(), Log = FakeLog.new()
 
 const clear = "\x15"
-
-fn in_new_window() -> Student { Student { ..Student.new(), app: App.new() } }
 
 fn expect_to_see(screen: Str, parts: [Str]) {
   for part in parts { expect screen.contains(part) }

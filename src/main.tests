@@ -52,6 +52,35 @@ test "Ctrl-C keeps a lead-in that has no phrase yet" {
   expect main() == 130 and library.open("songs", "unsaved 1").lead_in == [:dha, :ge]
 }
 
+test "Ctrl-C keeps the screen, and then a copy with the phrase that only z has" {
+  run_as_written()
+  Stdin.after(1s, "\x15dgtnp\r\x03")
+  expect main() == 130 and library.names("songs") == ["unsaved 1", "unsaved 2"]
+  screen = library.open("songs", "unsaved 1")
+  expect screen.phrase == [:ti, :te, :dha] and screen.subdivision == 2 and screen.held == :gap(3)
+
+  var put_back = copy screen
+  put_back.phrase = [:dha, :ge, :tin, :na]
+  expect library.open("songs", "unsaved 2") == put_back
+  expect Log.lines.size == 2
+  expect Log.lines[0].contains("unsaved 1") and Log.lines[1].contains("unsaved 2")
+}
+
+test "if the screen has no changes, Ctrl-C keeps just the copy" {
+  run_as_written()
+  Stdin.after(1s, "\x15dgtnz\x03")
+  expect main() == 130 and library.names("songs") == ["unsaved 1"]
+  expect library.open("songs", "unsaved 1").phrase == [:dha, :ge, :tin, :na]
+}
+
+test "the screen and the copy are both printed if they can't be kept" {
+  run_as_written()
+  Fs.free_bytes = 0
+  Stdin.after(1s, "\x15u\x15h\x03")
+  expect main() == 130 and Stdout.out.contains(`"dhin"`) and Stdout.out.contains(`"tun"`)
+  expect Log.lines.count(line => line.contains("printed above")) == 2
+}
+
 test "unsaved work that can't be kept is printed" {
   run_as_written()
   Fs.free_bytes = 0

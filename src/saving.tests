@@ -1,9 +1,11 @@
 import system { FakeDisk, FakeLog }
-import ./student { Student, down, escape, left, screen_after }
+import ./student { Student, down, escape, in_new_window, left, screen_after }
 
 with Fs, Disk, FileInfo, FileControl = FakeDisk.new(), Log = FakeLog.new()
 
 const clear_input = "\x15"
+const clear = "\x15"
+const z_warning = "z has a line which saving won't keep."
 
 test "a composition reopens in a later sitting just as it was" {
   var student = Student.new()
@@ -136,4 +138,33 @@ test "opening another composition asks about unsaved work too" {
   expect student.press("D\r").contains("(1)  dha")
   expect student.press("hos{clear_input}b\r\r").contains("(1)  dha")
   expect library.open("songs", "b").phrase == [:dha, :dhin]
+}
+
+test "quitting and opening ask about a line that only z has" {
+  (keys, line) = each(
+    ("{clear}dgtnz", "Phrase (4)  dha ge tin na"),
+    ("{clear}dgtn{clear}", "Phrase (4)  dha ge tin na"),
+    ("Lg{clear}", "Lead-in (1)  ge"),
+    ("Lied{clear}", "Lead-in (3)  ti te dha"),
+  )
+  var student = in_new_window()
+  expect student.press(keys + each("q", "o")).contains(z_warning)
+  expect not student.session.has_quit()
+  _ = student.press(escape)
+  expect student.press("z").contains(line)
+}
+
+test "a line that only z has is let go after D, or after saving the screen" {
+  var student = in_new_window()
+  expect student.press("{clear}dgtnzq").contains(z_warning)
+  _ = student.press(each("D", "sa\r"))
+  expect student.session.has_quit()
+}
+
+test "q doesn't ask if z has a starter, a line from before the save, or the line that was saved" {
+  var student = in_new_window()
+  _ = student.press(
+    each("{clear}q", "+{clear}q", "{clear}dgtn{clear}nnstwo\rq", "{clear}dgstwo\r{clear}dgq")
+  )
+  expect student.session.has_quit()
 }

@@ -26,6 +26,9 @@ pub fn Student.new(size: (Int, Int) = (80, 24)) -> Student {
   Student { app: App {}, session: ui.Session.new(size) }
 }
 
+// The student begins with the opening example.
+pub fn in_new_window() -> Student { Student { ..Student.new(), app: App.new() } }
+
 pub fn Student.frame(edit self) -> Frame {
   @session.render((edit provider) => with ui.View = edit provider { view.show(edit @app, "songs") })
 }
