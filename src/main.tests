@@ -3,6 +3,8 @@ import sockets { FakeSignals }
 import system { FakeDisk, FakeEnv, FakeLog, FakeStdin, FakeStdout }
 import unix { FakeTerminal, SignalKind }
 import extra/tui
+import ./ledger { Ledger, Step, Steps, each_short_run }
+import ./student { in_new_window }
 
 with Env = FakeEnv { vars: Map(), arguments: ["songs"] },
   Fs, Disk, FileInfo, FileControl = FakeDisk.new(),
@@ -118,6 +120,24 @@ test "unsaved work is kept if the input ends" {
   run_as_written()
   (Stdin.input, Stdin.stays_open) = ("\x15h", false)
   expect main() == 130 and library.open("songs", "unsaved 1").phrase == [:dhin]
+}
+
+fn check_stopping(steps: [Step]) {
+  run_as_written()
+  var student = in_new_window()
+  record = Ledger.new(edit student, steps)
+  keep_unsaved_work(student.app, "songs")
+  kept = library.names("songs").filter(name => name.starts_with("unsaved"))
+  expect kept.map(name => library.open("songs", name)) == record.at_stake()
+  expect Log.lines.size == kept.size
+}
+
+test "whatever is pressed, stopping keeps exactly the work that would be lost" (steps: Steps) {
+  check_stopping(steps)
+}
+
+test "after any three steps, stopping keeps exactly the work that would be lost" {
+  check_stopping(each_short_run())
 }
 
 test "work that the student discards isn't kept" {

@@ -1,4 +1,5 @@
 import system { FakeDisk, FakeLog }
+import ./ledger { Ledger, Step, Steps, each_short_run }
 import ./student { Student, down, escape, in_new_window, left, screen_after }
 
 with Fs, Disk, FileInfo, FileControl = FakeDisk.new(), Log = FakeLog.new()
@@ -167,4 +168,20 @@ test "q doesn't ask if z has a starter, a line from before the save, or the line
     each("{clear}q", "+{clear}q", "{clear}dgtn{clear}nnstwo\rq", "{clear}dgstwo\r{clear}dgq")
   )
   expect student.session.has_quit()
+}
+
+fn check_quitting(steps: [Step]) {
+  var student = in_new_window()
+  record = Ledger.new(edit student, steps)
+  screen = student.press("q")
+  expect student.session.has_quit() == record.at_stake().is_empty()
+  expect screen.contains(z_warning) == not record.lines_at_stake().is_empty()
+}
+
+test "whatever is pressed, q and o ask exactly when work would be lost" (steps: Steps) {
+  check_quitting(steps)
+}
+
+test "after any three steps, q and o ask exactly when work would be lost" {
+  check_quitting(each_short_run())
 }
