@@ -16,6 +16,7 @@
 9. With a gap, a pause or a farmaishi chosen, `+` leaves every stroke at the same moment.
 10. Where `+` works, `_` straight after it gives back exactly the composition I had.
 11. However I try starters, double them and halve them, they never push my own phrase out of `z`.
+12. Quitting, opening or stopping never lets unsaved work go without my say, whether it's on the screen or only `z` has it. The known gaps, at `kill -9` and a stuck terminal, are below.
 
 ## Other rules that a user would notice
 - Any gap or pause counts, so a start that needs a very long one still works.
@@ -36,7 +37,7 @@
 - With either, whichever I chose stays chosen, and the cursor stays in its line. The cycle, the tempo and what `z` would bring back are left alone, so `z` brings a line back as it was written.
 - `+` is refused if the pulses in a beat, a chosen gap or pause or a chakradar's gap would pass its limit. `_` is refused if the pulses in a beat are odd, or if it would take out a syllable. Then nothing changes, and the foot of the screen says why for three seconds.
 - Typing, clearing and `z` act on the line that has the cursor. Moving to the other line puts the cursor at its end. A starter replaces only the phrase, and takes the cursor there.
-- `z` brings back what was last cleared or replaced in that line, except that a starter doesn't push out a phrase of my own. It still swaps my phrase with a starter that it holds. What it would bring back isn't saved, so it's gone once I quit or open another composition.
+- `z` brings back what was last cleared or replaced in that line, except that a starter doesn't push out a phrase of my own. It still swaps my phrase with a starter that it holds.
 - Any phrase that `+` and `_` alone can make from a starter counts as a starter, even if I typed it. Any other phrase is my own, and so is every lead-in.
 - A phrase that's empty or all rests has no tihai, whatever the lead-in has.
 - The grid scrolls from the lead-in to the end of the last repetition, including any rests after sam.
@@ -44,6 +45,8 @@
 - The tempo begins at 60 beats a minute and moves in fives.
 - A save asks before it replaces anything but the version that this window last opened or saved.
 - Quitting and opening ask about unsaved changes. After Ctrl-C, a signal or a closed window, they're saved as "unsaved 1", or the next number that no file has, and printed if that fails. Another Ctrl-C or signal doesn't cut that short. The opening example, and two empty lines that were never saved, don't count as changes, but a lead-in alone does.
+- What `z` holds, for either line, is unsaved work if it's my own, was put aside since I last saved or opened, and isn't that line as it was saved or opened. The question then says that `z` has a line which saving won't keep.
+- When the program is stopped, it saves the screen's composition if that's changed, and then one copy of it with all of `z`'s unsaved lines put back, under the next free "unsaved" name. Each is reported, or printed if it can't be saved.
 - A composition's name can't be blank, begin with a dot, or have a slash or a control character.
 - A file that's damaged, out of range or has a field that this version doesn't know isn't opened. One from before there were lead-ins opens with none, and no chakradar.
 - To keep the arithmetic from overflowing, the beats in a cycle, the pulses in a beat and the tempo go up to 65,535, and a gap or a pause up to 4,294,967,295. Neither line has a limit.

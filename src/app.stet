@@ -23,6 +23,9 @@ pub type Leaving = quit | open
 // A composition as it was when it was last opened or saved.
 pub data Saved { name: Name, piece: Composition }
 
+// A line that z would bring back. It's new if it was put aside since the last save.
+pub data Aside { bols: List<Bol>, is_new: Bool = true }
+
 // A refusal has the time of its key, so that a second one is shown for as long as the first.
 pub type Notice = saved(Name) | refused(Refusal, at: Duration)
 
@@ -34,9 +37,9 @@ pub data App {
   cursor: Size = 0,
   // The phrase that was last cleared or replaced, in case that was a slip. A starter doesn't take
   // the place of the student's own.
-  phrase_aside: List<Bol>? = none,
+  phrase_aside: Aside? = none,
   // The lead-in that was last cleared or replaced.
-  lead_in_aside: List<Bol>? = none,
+  lead_in_aside: Aside? = none,
   // A pulse on the grid's top line, if the student has scrolled it by hand.
   scrolled_to: Int? = none,
   playhead: Playhead? = none,
@@ -62,7 +65,9 @@ pub fn App.new() -> App {
   app
 }
 
-pub fn App.has_unsaved_work(self) -> Bool {
+pub fn App.has_unsaved_work(self) -> Bool { @has_unsaved_screen() or @has_unsaved_aside() }
+
+pub fn App.has_unsaved_screen(self) -> Bool {
   // Nothing is let go unasked but what was saved, two empty lines or the opening example.
   claim result or match @saved {
     some(saved) => @piece == saved.piece
@@ -71,6 +76,51 @@ pub fn App.has_unsaved_work(self) -> Bool {
 
   if @saved is some(saved) { return @piece != saved.piece }
   not (@piece.phrase.is_empty() and @piece.lead_in.is_empty()) and @piece != App.new().piece
+}
+
+pub fn App.has_unsaved_aside(self) -> Bool {
+  @unsaved_aside(:lead_in) is not none or @unsaved_aside(:phrase) is not none
+}
+
+fn App.aside(self, line: Line) -> edit Aside? {
+  if line is :lead_in { @lead_in_aside } else { @phrase_aside }
+}
+
+// What z has for this line, if that's unsaved work.
+fn App.unsaved_aside(self, line: Line) -> [Bol]? {
+  // Nothing is let go unasked but a starter, a line from before the save, or the one that was
+  // saved.
+  claim if @aside(line) is some(kept) {
+    is_let_go = (line is :phrase and not is_own(kept.bols))
+      or not kept.is_new
+      or (@saved is some(saved) and saved.piece.bols(line) == kept.bols)
+    if is_let_go { result is none } else { result is some(bols) and bols == kept.bols }
+  } else {
+    result is none
+  }
+
+  kept = try @aside(line)
+  if not kept.is_new or (line is :phrase and not is_own(kept.bols)) { return none }
+  if @saved is some(saved) and saved.piece.bols(line) == kept.bols { return none }
+  kept.bols
+}
+
+// The composition on the screen, with each unsaved line that z has in place of its own.
+pub fn App.with_asides_put_back(self) -> Composition {
+  claim result.lead_in == (@unsaved_aside(:lead_in) else @piece.lead_in)
+  claim result.phrase == (@unsaved_aside(:phrase) else @piece.phrase)
+
+  var piece = copy @piece
+  if @unsaved_aside(:lead_in) is some(bols) { piece.lead_in = bols }
+  if @unsaved_aside(:phrase) is some(bols) { piece.phrase = bols }
+  piece
+}
+
+// z keeps its lines, but the student has chosen to save without them.
+pub fn App.mark_saved(edit self, name: Name) {
+  @saved = Saved { name, piece: @piece }
+  if edit @lead_in_aside is some(kept) { kept.is_new = false }
+  if edit @phrase_aside is some(kept) { kept.is_new = false }
 }
 
 // The phrase can't be had again from the list of starters, even by doubling or halving one.
@@ -87,31 +137,35 @@ pub fn App.replace_phrase(edit self, take bols: List<Bol>) {
 
   // However many starters are tried or cleared, z still has the student's latest phrase.
   claim if is_own(old @piece.phrase) {
-    @phrase_aside == old @piece.phrase
-  } else if old @phrase_aside is some(kept) and is_own(kept) {
+    @phrase_aside == Aside { bols: old @piece.phrase, is_new: true }
+  } else if old @phrase_aside is some(kept) and is_own(kept.bols) {
     @phrase_aside == kept
+  } else if (old @piece.phrase).is_empty() {
+    @phrase_aside == old @phrase_aside
   } else {
-    @phrase_aside
-      == if (old @piece.phrase).is_empty() { old @phrase_aside } else { old @piece.phrase }
+    @phrase_aside == Aside { bols: old @piece.phrase, is_new: true }
   }
 
   (@line, @cursor) = (:phrase, bols.size)
   replaced = replace(edit @piece.phrase, bols)
   if replaced.is_empty() { return }
-  has_own_aside = @phrase_aside is some(kept) and is_own(kept)
-  if is_own(replaced) or not has_own_aside { @phrase_aside = replaced }
+  has_own_aside = @phrase_aside is some(kept) and is_own(kept.bols)
+  if is_own(replaced) or not has_own_aside { @phrase_aside = Aside { bols: replaced } }
 }
 
 // Every lead-in is the student's own, even one that's the same as a starter.
 fn App.replace_lead_in(edit self, take bols: List<Bol>) {
   claim @piece.lead_in == old bols and @line is :lead_in and @cursor == @piece.lead_in.size
   claim @piece.phrase == old @piece.phrase and @phrase_aside == old @phrase_aside
-  claim @lead_in_aside
-    == if (old @piece.lead_in).is_empty() { old @lead_in_aside } else { old @piece.lead_in }
+  claim if (old @piece.lead_in).is_empty() {
+    @lead_in_aside == old @lead_in_aside
+  } else {
+    @lead_in_aside == Aside { bols: old @piece.lead_in, is_new: true }
+  }
 
   (@line, @cursor) = (:lead_in, bols.size)
   replaced = replace(edit @piece.lead_in, bols)
-  if not replaced.is_empty() { @lead_in_aside = replaced }
+  if not replaced.is_empty() { @lead_in_aside = Aside { bols: replaced } }
 }
 
 pub fn App.clear_line(edit self) {
@@ -123,8 +177,8 @@ pub fn App.clear_line(edit self) {
 
 pub fn App.bring_back_line(edit self) {
   match @line {
-    :lead_in => if @lead_in_aside.take() is some(bols) { @replace_lead_in(bols) }
-    :phrase => if @phrase_aside.take() is some(bols) { @replace_phrase(bols) }
+    :lead_in => if @lead_in_aside.take() is some(kept) { @replace_lead_in(kept.bols) }
+    :phrase => if @phrase_aside.take() is some(kept) { @replace_phrase(kept.bols) }
   }
 }
 

@@ -106,6 +106,7 @@ fn confirm_leaving(edit app: App, folder: Path, leaving: Leaving) {
 
   dialog(edit app, "Not saved", (edit open) => {
     ui.text("This composition has changes that aren't saved.")
+    if open.has_unsaved_aside() { ui.text("z has a line which saving won't keep.") }
     if ui.is_pressed(:char('s'), help: "save first") {
       open.ask_for_name()
       open.after_saving = leaving

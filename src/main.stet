@@ -9,6 +9,7 @@ import sockets
 import terminal
 import extra/term_ui as ui
 import ./app { App }
+import ./composition { Composition }
 import ./dialogs
 import ./library
 import ./saving
@@ -60,15 +61,24 @@ fn run_on_screen(edit app: App, folder: Path) -> ui.Ending {
 
 // For an ending that gave no chance to ask, such as Ctrl-C or a window that was closed.
 fn keep_unsaved_work(app: App, folder: Path) {
-  claim if app.has_unsaved_work() { library.rescue(piece: app.piece) called }
+  claim if app.has_unsaved_screen() { keep(piece: app.piece) called }
+  claim if app.has_unsaved_aside() { keep(piece: app.with_asides_put_back()) called }
 
-  if not app.has_unsaved_work() { return }
-  name = library.rescue(folder, app.piece) catch e {
-    Console.print(library.encode(app.piece))
-    return Log.line("tihai: can't save your composition, so it's printed above: {e}")
+  if app.has_unsaved_screen() { keep(folder, app.piece, "your composition") }
+  if app.has_unsaved_aside() {
+    keep(folder, app.with_asides_put_back(), "a copy with what z had")
+  }
+}
+
+fn keep(folder: Path, piece: Composition, description: LogLine) {
+  claim library.rescue(piece: piece) called
+
+  name = library.rescue(folder, piece) catch e {
+    Console.print(library.encode(piece))
+    return Log.line("tihai: can't save {description}, so it's printed above: {e}")
   }
 
-  Log.line("tihai: your composition was saved as {name}")
+  Log.line("tihai: {description} was saved as {name}")
 }
 
 fn compose(folder: Path) -> u8 {

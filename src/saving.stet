@@ -38,6 +38,8 @@ pub fn save(edit app: App, folder: Path, name: Name, replacing: Replacing) {
   claim before leave(_, _, _) { library.save returned _ }
   claim app.saved
     == if library.save returned _ { Saved { name, piece: app.piece } } else { old app.saved }
+  claim library.save returned _
+    or (app.lead_in_aside == old app.lead_in_aside and app.phrase_aside == old app.phrase_aside)
 
   library.save(folder, name, app.piece, replacing) catch e {
     match e {
@@ -48,7 +50,7 @@ pub fn save(edit app: App, folder: Path, name: Name, replacing: Replacing) {
     return
   }
 
-  app.saved = Saved { name, piece: app.piece }
+  app.mark_saved(name)
   app.notice = :saved(name)
   next = app.after_saving
   app.close_dialog()
