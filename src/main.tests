@@ -1,6 +1,7 @@
 // These tests run the real main on a fake terminal. Time is simulated, so waiting takes no time.
 import sockets { FakeSignals }
 import system { FakeDisk, FakeEnv, FakeLog, FakeStdin, FakeStdout }
+import tasks
 import unix { FakeTerminal, SignalKind }
 import extra/tui
 import ./ledger { Ledger, Step, Steps, each_short_run }
@@ -73,6 +74,22 @@ test "if the screen has no changes, Ctrl-C keeps just the copy" {
   Stdin.after(1s, "\x15dgtnz\x03")
   expect main() == 130 and library.names("songs") == ["unsaved 1"]
   expect library.open("songs", "unsaved 1").phrase == [:dha, :ge, :tin, :na]
+}
+
+test "Ctrl-C keeps saved work whose file has been deleted" {
+  run_as_written()
+  Stdin.after(1s, "gsone\r")
+  Stdin.after(3s, "\x03")
+  _ = tasks.all(
+    () => main(),
+    () => {
+      _ = tasks.sleep(2s)
+      io.remove("songs/one.json")
+    },
+  )
+
+  expect library.names("songs") == ["unsaved 1"]
+  expect library.open("songs", "unsaved 1").phrase == [:ti, :ra, :ki, :ta, :dha, :ge]
 }
 
 test "the screen and the copy are both printed if they can't be kept" {

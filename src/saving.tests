@@ -170,6 +170,41 @@ test "q doesn't ask if z has a starter, a line from before the save, or the line
   expect student.session.has_quit()
 }
 
+test "if the file is deleted, q asks, and saving writes it again" {
+  var student = in_new_window()
+  _ = student.press("gsone\r")
+  io.remove("songs/one.json")
+  expect student.press("q").contains("Its file is missing.") and not student.session.has_quit()
+  _ = student.press("s\r")
+  expect student.session.has_quit() and library.open("songs", "one") == student.app.piece
+}
+
+test "if another window has replaced the file, q asks, and so does saving over it" {
+  var first = in_new_window(), second = in_new_window()
+  _ = first.press("gsone\r")
+  _ = second.press("o\rns\r")
+  expect first.press("q").contains("Its file now holds something else.")
+  expect first.press("s\r").contains("already saved as one.") and not first.session.has_quit()
+  _ = second.press("q")
+  expect second.session.has_quit() and library.open("songs", "one") == second.app.piece
+}
+
+test "if the file can't be read, q and o ask and say why" {
+  var student = in_new_window()
+  _ = student.press("gsone\r")
+  Fs.denied = ["songs/one.json"]
+  expect student.press(each("q", "o")).contains("Its file can't be read: access is denied.")
+}
+
+test "opening asks if the file goes while the list is up" {
+  _ = screen_after("hsa\r")
+  var student = in_new_window()
+  _ = student.press(each("gsone\ro", "gosone\r"))
+  io.remove("songs/one.json")
+  expect student.press("\r").contains("Its file is missing.") and student.app.piece.phrase.has(:ge)
+  expect student.press("D\r").contains("Phrase (1)  dhin")
+}
+
 fn check_quitting(steps: [Step]) {
   var student = in_new_window()
   record = Ledger.new(edit student, steps)
