@@ -1,5 +1,8 @@
 // A student's own record of what would be lost by leaving, by the rules in NOTES.md. It's kept as
 // keys are pressed, and takes nothing from the program but the composition on the screen.
+import file_details
+import io
+import json
 import ./app { App }
 import ./composition { Composition, Line }
 import ./phrase { Bol }
@@ -18,12 +21,17 @@ pub table Step | keys: Str {
 
 pub type Steps = List<Step> where it.size <= 12
 
+// What becomes of the student's file after the last step. A reformatted one has the same
+// composition in other bytes.
+pub type Fate = untouched | reformatted | deleted | replaced | damaged | unreadable | folder_gone
+
 // What z has for one line.
 data Kept { bols: List<Bol> = [], is_new: Bool = false }
 
 pub type Ledger {
   screen: Composition = App.new().piece,
   saved: Composition? = none,
+  is_file_lost: Bool = false,
   line: Line = :phrase,
   lead_in: Kept = Kept {},
   phrase: Kept = Kept {},
@@ -70,22 +78,43 @@ fn Ledger.follow(edit self, step: Step, edit student: Student) {
   @screen = student.app.piece
 }
 
+fn Ledger.meet(edit self, fate: Fate) {
+  piece = @saved else return
+  file: Path = "songs/one.json"
+  match fate {
+    :untouched => {}
+    :reformatted => io.save(file, json.encode(piece))
+    :deleted => io.remove(file)
+    :replaced => {
+      var faster = copy piece
+      faster.change_tempo(5)
+      io.save(file, json.encode(faster))
+    }
+    :damaged => io.save(file, "milk")
+    :unreadable => file_details.chmod(file, 0)
+    :folder_gone => io.remove_tree("songs")
+  }
+
+  @is_file_lost = fate is not :untouched | :reformatted
+}
+
 // The student has to be in a new window, with an empty folder.
-pub fn Ledger.new(edit student: Student, steps: [Step]) -> Ledger {
+pub fn Ledger.new(edit student: Student, steps: [Step], fate: Fate) -> Ledger {
   var ledger = Ledger {}
   for step in steps { ledger.follow(step, edit student) }
+  ledger.meet(fate)
   ledger
 }
 
 fn Ledger.is_screen_at_stake(self) -> Bool {
-  if @saved is some(saved) { return @screen != saved }
+  if @saved is some(saved) { return @is_file_lost or @screen != saved }
   @screen != App.new().piece and @screen.lead_in.size + @screen.phrase.size > 0
 }
 
 pub fn Ledger.lines_at_stake(self) -> List<Line> {
   Line.all.filter(line => {
     kept = @kept(line)
-    is_in_file = @saved is some(saved) and saved.bols(line) == kept.bols
+    is_in_file = not @is_file_lost and @saved is some(saved) and saved.bols(line) == kept.bols
     is_own(kept.bols) and kept.is_new and not is_in_file
   })
 }
@@ -99,8 +128,11 @@ pub fn Ledger.at_stake(self) -> List<Composition> {
   pieces
 }
 
+// These leave a line of the student's own in the lead-in and the phrase, and save them.
+pub const saved_work: List<Step> = [:type_ge, :other_line, :type_ge, :save]
+
 // Every three steps, from a new window and from one whose work has been saved.
 pub fn each_short_run() -> List<Step> {
-  first: List<Step> = each([], [:type_ge, :other_line, :type_ge, :save])
+  first: List<Step> = each([], saved_work)
   first + [each(Step.all), each(Step.all), each(Step.all)]
 }

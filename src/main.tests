@@ -4,7 +4,7 @@ import system { FakeDisk, FakeEnv, FakeLog, FakeStdin, FakeStdout }
 import tasks
 import unix { FakeTerminal, SignalKind }
 import extra/tui
-import ./ledger { Ledger, Step, Steps, each_short_run }
+import ./ledger { Fate, Ledger, Step, Steps, each_short_run, saved_work }
 import ./student { in_new_window }
 
 with Env = FakeEnv { vars: Map(), arguments: ["songs"] },
@@ -139,22 +139,29 @@ test "unsaved work is kept if the input ends" {
   expect main() == 130 and library.open("songs", "unsaved 1").phrase == [:dhin]
 }
 
-fn check_stopping(steps: [Step]) {
+fn check_stopping(steps: [Step], fate: Fate) {
   run_as_written()
   var student = in_new_window()
-  record = Ledger.new(edit student, steps)
+  record = Ledger.new(edit student, steps, fate)
   keep_unsaved_work(student.app, "songs")
   kept = library.names("songs").filter(name => name.starts_with("unsaved"))
   expect kept.map(name => library.open("songs", name)) == record.at_stake()
   expect Log.lines.size == kept.size
 }
 
-test "whatever is pressed, stopping keeps exactly the work that would be lost" (steps: Steps) {
-  check_stopping(steps)
+test "whatever is pressed, stopping keeps exactly the work that would be lost" (
+  steps: Steps,
+  fate: Fate,
+) {
+  check_stopping(steps, fate)
 }
 
 test "after any three steps, stopping keeps exactly the work that would be lost" {
-  check_stopping(each_short_run())
+  check_stopping(each_short_run(), :untouched)
+}
+
+test "whatever becomes of the file, stopping keeps exactly the work that would be lost" {
+  check_stopping(saved_work + [each(Step.all), each(Step.all)], each(Fate.all))
 }
 
 test "work that the student discards isn't kept" {

@@ -1,5 +1,5 @@
 import system { FakeDisk, FakeLog }
-import ./ledger { Ledger, Step, Steps, each_short_run }
+import ./ledger { Fate, Ledger, Step, Steps, each_short_run, saved_work }
 import ./student { Student, down, escape, in_new_window, left, screen_after }
 
 with Fs, Disk, FileInfo, FileControl = FakeDisk.new(), Log = FakeLog.new()
@@ -205,18 +205,22 @@ test "opening asks if the file goes while the list is up" {
   expect student.press("D\r").contains("Phrase (1)  dhin")
 }
 
-fn check_quitting(steps: [Step]) {
+fn check_quitting(steps: [Step], fate: Fate) {
   var student = in_new_window()
-  record = Ledger.new(edit student, steps)
+  record = Ledger.new(edit student, steps, fate)
   screen = student.press("q")
   expect student.session.has_quit() == record.at_stake().is_empty()
   expect screen.contains(z_warning) == not record.lines_at_stake().is_empty()
 }
 
-test "whatever is pressed, q and o ask exactly when work would be lost" (steps: Steps) {
-  check_quitting(steps)
+test "whatever is pressed, q and o ask exactly when work would be lost" (steps: Steps, fate: Fate) {
+  check_quitting(steps, fate)
 }
 
 test "after any three steps, q and o ask exactly when work would be lost" {
-  check_quitting(each_short_run())
+  check_quitting(each_short_run(), :untouched)
+}
+
+test "whatever becomes of the file, q asks exactly when work would be lost" {
+  check_quitting(saved_work + [each(Step.all), each(Step.all)], each(Fate.all))
 }
