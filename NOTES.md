@@ -16,7 +16,7 @@
 9. With a gap, a pause or a farmaishi chosen, `+` leaves every stroke at the same moment.
 10. Where `+` works, `_` straight after it gives back exactly the composition I had.
 11. However I try starters, double them and halve them, they never push my own phrase out of `z`.
-12. Quitting, opening or stopping never lets unsaved work go without my say, whether it's on the screen or only `z` has it. The known gaps, at `kill -9` and a stuck terminal, are below.
+12. Quitting, opening or stopping never lets unsaved work go without my say, whether it's on the screen, only `z` has it, or its file no longer does. The known gaps, at `kill -9` and a stuck terminal, are below.
 
 ## Other rules that a user would notice
 - Any gap or pause counts, so a start that needs a very long one still works.
@@ -46,6 +46,8 @@
 - A save asks before it replaces anything but the version that this window last opened or saved.
 - Quitting and opening ask about unsaved changes. After Ctrl-C, a signal or a closed window, they're saved as "unsaved 1", or the next number that no file has, and printed if that fails. Another Ctrl-C or signal doesn't cut that short. The opening example, and two empty lines that were never saved, don't count as changes, but a lead-in alone does.
 - What `z` holds, for either line, is unsaved work if it's my own, was put aside since I last saved or opened, and isn't that line as it was saved or opened. The question then says that `z` has a line which saving won't keep.
+- When I quit or open, or the program is stopped, work counts as saved only if its file still holds it. If that's missing, unreadable or holds anything else, the screen counts as changed, and `z`'s line no longer counts as saved in it. The question says why, but the title doesn't notice.
+- Opening looks at my file again when I choose from the list, unless I've just discarded my work with `D`.
 - When the program is stopped, it saves the screen's composition if that's changed, and then one copy of it with all of `z`'s unsaved lines put back, under the next free "unsaved" name. Each is reported, or printed if it can't be saved.
 - A composition's name can't be blank, begin with a dot, or have a slash or a control character.
 - A file that's damaged, out of range or has a field that this version doesn't know isn't opened. One from before there were lead-ins opens with none, and no chakradar.

@@ -1,7 +1,7 @@
 // The state of the interface, and what the student can do to it. There are no ports here.
 import ./composition { Composition, Line, Refusal }
 import ./cycle { Count, Cycle }
-import ./library { Name }
+import ./library { FileFault, Name }
 import ./phrase { Bol }
 import ./playhead { Playhead, ticks_per_beat }
 
@@ -14,8 +14,9 @@ pub type Dialog =
   | help
   | save
   | replace(Name)
-  | open(List<Name>)
-  | unsaved(Leaving)
+  // `is_discarding` if the student came to the list by choosing to discard their work.
+  | open(List<Name>, is_discarding: Bool)
+  | unsaved(Leaving, FileFault?)
 
 // The ways to leave the composition that's on the screen.
 pub type Leaving = quit | open
@@ -65,21 +66,25 @@ pub fn App.new() -> App {
   app
 }
 
-pub fn App.has_unsaved_work(self) -> Bool { @has_unsaved_screen() or @has_unsaved_aside() }
+// Work is saved only while its file holds it. So these take the `fault` that was just found with
+// that file, if any.
+pub fn App.has_unsaved_work(self, fault: FileFault?) -> Bool {
+  @has_unsaved_screen(fault) or @has_unsaved_aside(fault)
+}
 
-pub fn App.has_unsaved_screen(self) -> Bool {
-  // Nothing is let go unasked but what was saved, two empty lines or the opening example.
+pub fn App.has_unsaved_screen(self, fault: FileFault?) -> Bool {
+  // Nothing is let go unasked but what's in its file, two empty lines or the opening example.
   claim result or match @saved {
-    some(saved) => @piece == saved.piece
+    some(saved) => fault is none and @piece == saved.piece
     none => (@piece.phrase.size == 0 and @piece.lead_in.size == 0) or @piece == App.new().piece
   }
 
-  if @saved is some(saved) { return @piece != saved.piece }
+  if @saved is some(saved) { return fault is not none or @piece != saved.piece }
   not (@piece.phrase.is_empty() and @piece.lead_in.is_empty()) and @piece != App.new().piece
 }
 
-pub fn App.has_unsaved_aside(self) -> Bool {
-  @unsaved_aside(:lead_in) is not none or @unsaved_aside(:phrase) is not none
+pub fn App.has_unsaved_aside(self, fault: FileFault?) -> Bool {
+  @unsaved_aside(:lead_in, fault) is not none or @unsaved_aside(:phrase, fault) is not none
 }
 
 fn App.aside(self, line: Line) -> edit Aside? {
@@ -87,13 +92,12 @@ fn App.aside(self, line: Line) -> edit Aside? {
 }
 
 // What z has for this line, if that's unsaved work.
-fn App.unsaved_aside(self, line: Line) -> [Bol]? {
-  // Nothing is let go unasked but a starter, a line from before the save, or the one that was
-  // saved.
+fn App.unsaved_aside(self, line: Line, fault: FileFault?) -> [Bol]? {
+  // Nothing is let go unasked but a starter, a line from before the save, or the one in the file.
   claim if @aside(line) is some(kept) {
     is_let_go = (line is :phrase and not is_own(kept.bols))
       or not kept.is_new
-      or (@saved is some(saved) and saved.piece.bols(line) == kept.bols)
+      or (fault is none and @saved is some(saved) and saved.piece.bols(line) == kept.bols)
     if is_let_go { result is none } else { result is some(bols) and bols == kept.bols }
   } else {
     result is none
@@ -101,18 +105,18 @@ fn App.unsaved_aside(self, line: Line) -> [Bol]? {
 
   kept = try @aside(line)
   if not kept.is_new or (line is :phrase and not is_own(kept.bols)) { return none }
-  if @saved is some(saved) and saved.piece.bols(line) == kept.bols { return none }
+  if fault is none and @saved is some(saved) and saved.piece.bols(line) == kept.bols { return none }
   kept.bols
 }
 
 // The composition on the screen, with each unsaved line that z has in place of its own.
-pub fn App.with_asides_put_back(self) -> Composition {
-  claim result.lead_in == (@unsaved_aside(:lead_in) else @piece.lead_in)
-  claim result.phrase == (@unsaved_aside(:phrase) else @piece.phrase)
+pub fn App.with_asides_put_back(self, fault: FileFault?) -> Composition {
+  claim result.lead_in == (@unsaved_aside(:lead_in, fault) else @piece.lead_in)
+  claim result.phrase == (@unsaved_aside(:phrase, fault) else @piece.phrase)
 
   var piece = copy @piece
-  if @unsaved_aside(:lead_in) is some(bols) { piece.lead_in = bols }
-  if @unsaved_aside(:phrase) is some(bols) { piece.phrase = bols }
+  if @unsaved_aside(:lead_in, fault) is some(bols) { piece.lead_in = bols }
+  if @unsaved_aside(:phrase, fault) is some(bols) { piece.phrase = bols }
   piece
 }
 
@@ -309,7 +313,7 @@ pub fn App.stop_a_beat_after_sam(edit self, now: Duration) {
   }
 }
 
-pub spec fn App.lists_compositions(self) -> Bool { @dialog is some(:open(_)) }
+pub spec fn App.lists_compositions(self) -> Bool { @dialog is some(:open(_, _)) }
 
 pub fn App.open_dialog(edit self, take dialog: Dialog) {
   (@dialog, @typed, @problem, @selected) = (dialog, "", "", 0)

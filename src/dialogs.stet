@@ -2,10 +2,11 @@
 import extra/term_ui as ui
 import ./app { App, Leaving }
 import ./help
-import ./library { Name }
+import ./library { FileFault, Name }
 import ./phrase
 import ./saving
 import ./styles
+import ./words
 
 const max_list_rows = 10
 
@@ -21,8 +22,8 @@ pub fn show(edit app: App, folder: Path) {
     :help => dialog(edit app, "Keys", (edit _open) => help.page())
     :save => ask_for_name(edit app, folder)
     :replace(name) => confirm_replacing(edit app, folder, name)
-    :unsaved(leaving) => confirm_leaving(edit app, folder, leaving)
-    :open(names) => choose_saved(edit app, folder, names)
+    :unsaved(leaving, fault) => confirm_leaving(edit app, folder, leaving, fault)
+    :open(names, is_discarding) => choose_saved(edit app, folder, names, is_discarding)
   }
 }
 
@@ -101,22 +102,27 @@ fn confirm_replacing(edit app: App, folder: Path, name: Name) {
 }
 
 // This key is a capital for the same reason.
-fn confirm_leaving(edit app: App, folder: Path, leaving: Leaving) {
-  claim before saving.leave(_, _, _) { last ui.is_pressed(key) returned true and key == :char('D') }
+fn confirm_leaving(edit app: App, folder: Path, leaving: Leaving, fault: FileFault?) {
+  claim before saving.leave(_, _, _, _) {
+    last ui.is_pressed(key) returned true and key == :char('D')
+  }
 
   dialog(edit app, "Not saved", (edit open) => {
     ui.text("This composition has changes that aren't saved.")
-    if open.has_unsaved_aside() { ui.text("z has a line which saving won't keep.") }
+    if fault is some(found) { ui.text(words.file_fault(found)) }
+    if open.has_unsaved_aside(fault) { ui.text("z has a line which saving won't keep.") }
     if ui.is_pressed(:char('s'), help: "save first") {
       open.ask_for_name()
       open.after_saving = leaving
     }
 
-    if ui.is_pressed(:char('D'), help: "discard them") { saving.leave(edit open, folder, leaving) }
+    if ui.is_pressed(:char('D'), help: "discard them") {
+      saving.leave(edit open, folder, leaving, is_discarding: true)
+    }
   })
 }
 
-fn choose_saved(edit app: App, folder: Path, names: [Name]) {
+fn choose_saved(edit app: App, folder: Path, names: [Name], is_discarding: Bool) {
   dialog(edit app, "Open", (edit open) => {
     if names.is_empty() {
       if open.problem.is_empty() { ui.text("Nothing has been saved yet.") }
@@ -126,6 +132,8 @@ fn choose_saved(edit app: App, folder: Path, names: [Name]) {
     height = ui.Length.fixed(min(names.size, max_list_rows))
     open.selected =
       ui.list("saved", names.size, open.selected, height: height, row => { ui.label(names[row]) })
-    if ui.is_pressed(:enter, help: "open") { saving.open(edit open, folder, names[open.selected]) }
+    if ui.is_pressed(:enter, help: "open") {
+      saving.ask_to_open(edit open, folder, names[open.selected], is_discarding)
+    }
   })
 }

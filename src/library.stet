@@ -1,6 +1,7 @@
 // The folder of saved compositions, which has a JSON file for each.
 import io
 import json
+import system { FsError }
 import ./composition { Composition }
 
 const extension = ".json"
@@ -82,6 +83,24 @@ pub fn open(folder: Path, name: Name) -> Composition {
   }
 
   decode(io.read("{folder}/{name}{extension}"))
+}
+
+// Why a file can't be relied on for the composition that was saved in it.
+pub type FileFault = missing | unreadable(FsError) | replaced
+
+// Returns none if the file still holds this composition.
+pub fn check(folder: Path, name: Name, piece: Composition) -> FileFault? {
+  claim (result is none) == any open(_, opened) returned found { opened == name and found == piece }
+
+  found = open(folder, name) catch e {
+    return match e {
+      io.Error(failure) if failure.reason is :missing => :missing
+      io.Error(failure) => :unreadable(failure.reason)
+      json.Error(_) => :replaced
+    }
+  }
+
+  if found == piece { none } else { :replaced }
 }
 
 // The folder isn't there until the first save.

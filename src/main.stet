@@ -36,7 +36,8 @@ claim never uses library.save except [
 ]
 
 claim never uses ui.quit except [saving.leave]
-claim never uses saving.open except [dialogs.choose_saved]
+claim never uses saving.open except [saving.ask_to_open]
+claim never uses saving.ask_to_open except [dialogs.choose_saved]
 claim never uses saving.leave except [saving.ask_to_leave, saving.save, dialogs.confirm_leaving]
 
 fn library_folder(options: Options) -> Path {
@@ -61,12 +62,16 @@ fn run_on_screen(edit app: App, folder: Path) -> ui.Ending {
 
 // For an ending that gave no chance to ask, such as Ctrl-C or a window that was closed.
 fn keep_unsaved_work(app: App, folder: Path) {
-  claim if app.has_unsaved_screen() { keep(piece: app.piece) called }
-  claim if app.has_unsaved_aside() { keep(piece: app.with_asides_put_back()) called }
+  claim any saving.file_fault(checked, _) returned fault {
+    checked == app
+      and (not app.has_unsaved_screen(fault) or keep(piece: app.piece) called)
+      and (not app.has_unsaved_aside(fault) or keep(piece: app.with_asides_put_back(fault)) called)
+  }
 
-  if app.has_unsaved_screen() { keep(folder, app.piece, "your composition") }
-  if app.has_unsaved_aside() {
-    keep(folder, app.with_asides_put_back(), "a copy with what z had")
+  fault = saving.file_fault(app, folder)
+  if app.has_unsaved_screen(fault) { keep(folder, app.piece, "your composition") }
+  if app.has_unsaved_aside(fault) {
+    keep(folder, app.with_asides_put_back(fault), "a copy with what z had")
   }
 }
 

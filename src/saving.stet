@@ -4,7 +4,7 @@ import io
 import json
 import extra/term_ui as ui
 import ./app { App, Leaving, Saved }
-import ./library { Name, NameTaken, Replacing }
+import ./library { FileFault, Name, NameTaken, Replacing }
 
 // Saves under the name that was typed. If that would replace anything but the version that this
 // window last opened or saved, it asks first.
@@ -35,7 +35,7 @@ pub fn save(edit app: App, folder: Path, name: Name, replacing: Replacing) {
   }
 
   // Work isn't left, or counted as saved, until it has been.
-  claim before leave(_, _, _) { library.save returned _ }
+  claim before leave(_, _, _, is_discarding) { library.save returned _ and not is_discarding }
   claim app.saved
     == if library.save returned _ { Saved { name, piece: app.piece } } else { old app.saved }
   claim library.save returned _
@@ -57,32 +57,64 @@ pub fn save(edit app: App, folder: Path, name: Name, replacing: Replacing) {
   if next is some(leaving) { leave(edit app, folder, leaving) }
 }
 
+// Looks at whether the file that was last opened or saved still holds that version.
+pub fn file_fault(app: App, folder: Path) -> FileFault? {
+  claim if app.saved is some(saved) {
+    any library.check(_, name, piece) returned fault {
+      name == saved.name and piece == saved.piece and result == fault
+    }
+  }
+
+  saved = try app.saved
+  library.check(folder, saved.name, saved.piece)
+}
+
+// Returns true if there's unsaved work, and so the question is now on the screen.
+fn ask_if_unsaved(edit app: App, folder: Path, leaving: Leaving) -> Bool {
+  claim app.piece == old app.piece
+  claim any file_fault(checked, _) returned fault {
+    checked == old app
+      and result == (old app).has_unsaved_work(fault)
+      and if result { app.dialog == :unsaved(leaving, fault) } else { app == old app }
+  }
+
+  fault = file_fault(app, folder)
+  if not app.has_unsaved_work(fault) { return false }
+  app.open_dialog(:unsaved(leaving, fault))
+  true
+}
+
 pub fn ask_to_leave(edit app: App, folder: Path, leaving: Leaving) {
   claim app.piece == old app.piece
-  claim if (old app).has_unsaved_work() { leave never called and app.dialog == :unsaved(leaving) }
+  claim before leave(_, _, _, is_discarding) { ask_if_unsaved returned false and not is_discarding }
 
-  if app.has_unsaved_work() {
-    app.open_dialog(:unsaved(leaving))
-  } else {
-    leave(edit app, folder, leaving)
-  }
+  if not ask_if_unsaved(edit app, folder, leaving) { leave(edit app, folder, leaving) }
 }
 
-pub fn leave(edit app: App, folder: Path, leaving: Leaving) {
+pub fn leave(edit app: App, folder: Path, leaving: Leaving, is_discarding: Bool = false) {
   match leaving {
     :quit => ui.quit()
-    :open => list(edit app, folder)
+    :open => list(edit app, folder, is_discarding)
   }
 }
 
-fn list(edit app: App, folder: Path) {
+fn list(edit app: App, folder: Path, is_discarding: Bool) {
+  claim app.dialog is some(:open(_, listed)) and listed == is_discarding
+
   names = library.names(folder) catch e {
-    app.open_dialog(:open([]))
+    app.open_dialog(:open([], is_discarding))
     app.problem = "Can't list the compositions: {e}"
     return
   }
 
-  app.open_dialog(:open(names))
+  app.open_dialog(:open(names, is_discarding))
+}
+
+// The list may have been up for a long time, so the work's file is looked at again.
+pub fn ask_to_open(edit app: App, folder: Path, name: Name, is_discarding: Bool) {
+  claim before open(_, _, _) { is_discarding or ask_if_unsaved returned false }
+
+  if is_discarding or not ask_if_unsaved(edit app, folder, :open) { open(edit app, folder, name) }
 }
 
 pub fn open(edit app: App, folder: Path, name: Name) {

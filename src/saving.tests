@@ -205,6 +205,15 @@ test "opening asks if the file goes while the list is up" {
   expect student.press("D\r").contains("Phrase (1)  dhin")
 }
 
+test "a small terminal has the whole question" {
+  var student = Student.new((40, 14))
+  _ = student.press("gsone\r{clear}")
+  Fs.denied = ["songs/one.json"]
+  text = student.press("q").replace("│", "").words().list().join(" ")
+  expect text.contains("aren't saved. Its file can't be read: access is denied. {z_warning}")
+  expect text.contains("s save first") and text.contains("shift+d discard them")
+}
+
 fn check_quitting(steps: [Step], fate: Fate) {
   var student = in_new_window()
   record = Ledger.new(edit student, steps, fate)

@@ -1,6 +1,7 @@
 // How the screen speaks of places in the cycle, gaps and tihais.
 import ./composition { Composition, Held, Refusal }
 import ./cycle { Count }
+import ./library { FileFault }
 import ./tihai { Gap, Miss, Tihai }
 
 pub const ordinals = ["1st", "2nd", "3rd"]
@@ -89,6 +90,14 @@ pub fn refusal(reason: Refusal) -> Text {
       pulse = (syllable.at + 1).with_commas()
       "Can't halve: it would drop the {syllable.bol.name} on pulse {pulse} of the {name}."
     }
+  }
+}
+
+pub fn file_fault(fault: FileFault) -> Text {
+  match fault {
+    :missing => "Its file is missing."
+    :unreadable(reason) => "Its file can't be read: {reason}."
+    :replaced => "Its file now holds something else."
   }
 }
 
