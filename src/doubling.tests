@@ -205,6 +205,27 @@ test "halving never drops a syllable from either line, or moves one off its mome
   expect_refusal(edit student, "_", "Can't halve: it would drop the {syllable}.")
 }
 
+test "a lead-in of odd length can't be halved until it's made even" {
+  var student = in_new_window()
+  _ = student.press("{clear}d-dLg")
+  expect_refusal(edit student, "_", "Can't halve: the lead-in has an odd number of pulses.")
+  expect_to_see(student.press("-_"), [
+    "1 pulse a beat",
+    "Lead-in (1)  ge",
+    "Phrase (2)  dha dha",
+    "✓ From beat 9, with gaps of 1 pulse,",
+  ])
+}
+
+test "with a lead-in of odd length, any other reason not to halve comes first" {
+  (keys, reason) = each(
+    ("3d-dLg", "a beat has 3 pulses, which is an odd number"),
+    ("dnLg", "it would drop the na on pulse 2 of the phrase"),
+    ("d-dLgng", "it would drop the na on pulse 2 of the lead-in"),
+  )
+  expect screen_after("{keys}_").contains("Can't halve: {reason}.")
+}
+
 test "a refusal is shown for three seconds from the latest key" {
   var student = Student.new()
   _ = student.press("/40000\r+")
