@@ -378,11 +378,21 @@ pub spec fn Composition.is_half_of(self, before: Composition) -> Bool {
     }
 }
 
+// Each stroke of the finer lead-in is in this one, as many beats before the first repetition.
+spec fn Composition.keeps_lead_in_timing_of(self, fine: Composition) -> Bool {
+  every at in 0..fine.lead_in.size {
+    fine.lead_in[at] == :rest
+      or (@lead_in.get(at / 2) == fine.lead_in[at]
+        and (@lead_in.size - at / 2) * fine.subdivision == (fine.lead_in.size - at) * @subdivision)
+  }
+}
+
 // The same piece at the same speed, with half the pulses in a beat. A start, a gap or a pause that
 // would fall between two of them rounds down.
 pub fn Composition.halved(self) -> Composition {
   claim succeeds == @can_halve()
   claim if succeeds { result.is_half_of(self) }
+  claim if succeeds { result.keeps_lead_in_timing_of(self) }
 
   if @subdivision % 2 == 1 { fail Refusal.odd_pulses(@subdivision) }
   held: Held = match @held {
