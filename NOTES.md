@@ -17,6 +17,7 @@
 10. Where `+` works, `_` straight after it gives back exactly the composition I had.
 11. However I try starters, double them and halve them, they never push my own phrase out of `z`.
 12. Quitting, opening or stopping never lets unsaved work go without my say, whether it's on the screen, only `z` has it, or its file no longer does. The known gaps, at `kill -9` and a stuck terminal, are below.
+13. `_` never changes the time from a stroke of my lead-in to the start of the first repetition.
 
 ## Other rules that a user would notice
 - Any gap or pause counts, so a start that needs a very long one still works.
@@ -33,9 +34,9 @@
 - In a new cycle, a chosen start stays as far before sam as it was, less any whole cycles. In a new subdivision it stays in its beat, on the last pulse that isn't later.
 - A gap or a pause is counted in pulses, and keeps its count in a subdivision that's set with `1` to `9` or `/`.
 - `+` doubles the pulses in a beat, and puts a rest after each syllable or rest of both lines. A chosen gap or pause doubles, and so do a chakradar's gap and the count of pulses before the cursor. A chosen start stays at the same moment.
-- `_` halves the pulses in a beat, and takes the 2nd, 4th, 6th… pulse out of each line. A chosen gap or pause and a chakradar's gap halve, rounding down, and the count of pulses before the cursor halves, rounding up. A chosen start moves as in any new subdivision.
+- `_` halves the pulses in a beat, and takes the 2nd, 4th, 6th… pulse out of each line, so a phrase of odd length rounds up. A chosen gap or pause and a chakradar's gap halve, rounding down, and the count of pulses before the cursor halves, rounding up. A chosen start moves as in any new subdivision.
 - With either, whichever I chose stays chosen, and the cursor stays in its line. The cycle, the tempo and what `z` would bring back are left alone, so `z` brings a line back as it was written.
-- `+` is refused if the pulses in a beat, a chosen gap or pause or a chakradar's gap would pass its limit. `_` is refused if the pulses in a beat are odd, or if it would take out a syllable. Then nothing changes, and the foot of the screen says why for three seconds.
+- `+` is refused if the pulses in a beat, a chosen gap or pause or a chakradar's gap would pass its limit. `_` is refused if the pulses in a beat are odd, or else if it would take out a syllable, or else if the lead-in has an odd number of pulses. Then nothing changes, and the foot of the screen says why for three seconds.
 - Typing, clearing and `z` act on the line that has the cursor. Moving to the other line puts the cursor at its end. A starter replaces only the phrase, and takes the cursor there.
 - `z` brings back what was last cleared or replaced in that line, except that a starter doesn't push out a phrase of my own. It still swaps my phrase with a starter that it holds.
 - Any phrase that `+` and `_` alone can make from a starter counts as a starter, even if I typed it. Any other phrase is my own, and so is every lead-in.

@@ -302,6 +302,7 @@ pub type Refusal =
   | pause_too_long
   | odd_pulses(Count)
   | would_drop(Line, InTheWay)
+  | odd_lead_in
 
 pub spec fn Composition.can_double(self) -> Bool {
   2 * @subdivision <= 65_535
@@ -356,7 +357,10 @@ pub fn Composition.doubled(self) -> Composition {
 }
 
 pub spec fn Composition.can_halve(self) -> Bool {
-  @subdivision % 2 == 0 and phrase.can_close_up(@lead_in) and phrase.can_close_up(@phrase)
+  @subdivision % 2 == 0
+    and phrase.can_close_up(@lead_in)
+    and phrase.can_close_up(@phrase)
+    and @lead_in.size % 2 == 0
 }
 
 pub spec fn Composition.is_half_of(self, before: Composition) -> Bool {
@@ -402,10 +406,14 @@ pub fn Composition.halved(self) -> Composition {
     :farmaishi => :farmaishi
   }
 
+  (half_lead_in, half_phrase) = (@closed_up(:lead_in), @closed_up(:phrase))
+
+  // Rounding a lead-in up would move its strokes away from the first repetition.
+  if @lead_in.size % 2 == 1 { fail Refusal.odd_lead_in }
   Composition {
     ..copy self,
-    lead_in: @closed_up(:lead_in),
-    phrase: @closed_up(:phrase),
+    lead_in: half_lead_in,
+    phrase: half_phrase,
     subdivision: @subdivision / 2,
     inner_gap: if @inner_gap is some(gap) { gap / 2 } else { none },
     held,

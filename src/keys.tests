@@ -143,10 +143,12 @@ fn Notebook.double(edit self) {
   @inner_gap = @inner_gap.map(gap => gap * 2)
 }
 
-// Keeps the first of each two pulses, if every syllable is still there afterwards.
+// Keeps the first of each two pulses, if the lead-in is whole pairs and every syllable is still
+// there afterwards.
 fn Notebook.halve(edit self) {
   lead_in = @lead_in.chunks(2).map(pair => pair[0])
   bols = @bols.chunks(2).map(pair => pair[0])
+  if @lead_in.size % 2 == 1 { return }
   if @subdivision % 2 == 1 or strokes(lead_in + bols) != strokes(@lead_in + @bols) { return }
   @set_subdivision(@subdivision / 2)
   (@lead_in, @bols, @gap) = (lead_in, bols, @gap / 2)

@@ -90,6 +90,7 @@ pub fn refusal(reason: Refusal) -> Text {
       pulse = (syllable.at + 1).with_commas()
       "Can't halve: it would drop the {syllable.bol.name} on pulse {pulse} of the {name}."
     }
+    :odd_lead_in => "Can't halve: the lead-in has an odd number of pulses."
   }
 }
 
