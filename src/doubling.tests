@@ -2,6 +2,7 @@
 import system { FakeDisk, FakeLog }
 import ./app { App }
 import ./composition { Composition }
+import ./phrase { Bol }
 import ./reading { marked_pulses }
 import ./student {
   Student, backspace, down, escape, home, in_new_window, left, right, screen_after, up,
@@ -183,6 +184,24 @@ test "a gap or a pause can't be doubled past its limit" {
   reason = "Can't double: a {noun} can't have more than 4,294,967,295 pulses."
   expect_refusal(edit student, "+", reason)
   expect student.press(if is_inner { ",+" } else { "{up}+" }).contains("{noun}s of 4,294,967,294")
+}
+
+test "a phrase can't be doubled without end by setting the pulses back" {
+  var student = in_new_window()
+  _ = student.press("g{"+".repeat(14)}2")
+  expect_to_see(student.press("++++"), ["32 pulses a beat", "Phrase (1572864)"])
+  expect_refusal(edit student, "+", "Can't double: a line can't have more than 2,000,000 pulses.")
+}
+
+test "either line can be doubled up to its limit and no further, but can be typed past it" {
+  var student = Student.new()
+  _ = student.press(each("", "L"))
+  line = student.app.line
+  student.app.piece.bols(line) = List.filled(1_000_000, Bol.rest)
+  _ = student.press("g")
+  expect_refusal(edit student, "+", "Can't double: a line can't have more than 2,000,000 pulses.")
+  expect student.press("{backspace}+").contains("(2000000)")
+  expect student.press("g").contains("(2000001)")
 }
 
 test "an odd number of pulses can't be halved" {
