@@ -220,6 +220,10 @@ pub fn App.double_grid(edit self, now: Duration) {
     @piece == old @piece and @cursor == old @cursor and @notice is some(:refused(_, _))
   }
 
+  // However often it's pressed, it can't use up the memory.
+  claim @piece.lead_in.size <= max(old @piece.lead_in.size, 2_000_000)
+  claim @piece.phrase.size <= max(old @piece.phrase.size, 2_000_000)
+
   @piece = @piece.doubled() catch refusal {
     @notice = :refused(refusal, now)
     return
