@@ -2,7 +2,6 @@
 
 ## Open questions about the spec
 - What should `_` do with a syllable on the 2nd, 4th, 6th… pulse of its line, which has no pulse of its own at half the subdivision? Dropping it would break rule 6, so `_` is refused. It's refused even where a rest leaves room, as in "dha - - ge", since moving the syllable would change the rhythm, and `+` wouldn't put it back.
-- Should a line have a longest length? None is given, so there's none. But `+` doubles both lines, and some thirty presses, with `1` between them, would use up the memory and lose unsaved work.
 
 ## Rules that must always hold
 1. Every tihai I'm offered puts its last stroke exactly on sam, even if it crosses several cycles or has no gaps.
@@ -36,7 +35,7 @@
 - `+` doubles the pulses in a beat, and puts a rest after each syllable or rest of both lines. A chosen gap or pause doubles, and so do a chakradar's gap and the count of pulses before the cursor. A chosen start stays at the same moment.
 - `_` halves the pulses in a beat, and takes the 2nd, 4th, 6th… pulse out of each line, so a phrase of odd length rounds up. A chosen gap or pause and a chakradar's gap halve, rounding down, and the count of pulses before the cursor halves, rounding up. A chosen start moves as in any new subdivision.
 - With either, whichever I chose stays chosen, and the cursor stays in its line. The cycle, the tempo and what `z` would bring back are left alone, so `z` brings a line back as it was written.
-- `+` is refused if the pulses in a beat, a chosen gap or pause or a chakradar's gap would pass its limit. `_` is refused if the pulses in a beat are odd, or else if it would take out a syllable, or else if the lead-in has an odd number of pulses. Then nothing changes, and the foot of the screen says why for three seconds.
+- `+` is refused if the pulses in a beat, a chosen gap or pause or a chakradar's gap would pass its limit, or else if either line would have more than 2,000,000 pulses. `_` is refused if the pulses in a beat are odd, or else if it would take out a syllable, or else if the lead-in has an odd number of pulses. Then nothing changes, and the foot of the screen says why for three seconds.
 - Typing, clearing and `z` act on the line that has the cursor. Moving to the other line puts the cursor at its end. A starter replaces only the phrase, and takes the cursor there.
 - `z` brings back what was last cleared or replaced in that line, except that a starter doesn't push out a phrase of my own. It still swaps my phrase with a starter that it holds.
 - Any phrase that `+` and `_` alone can make from a starter counts as a starter, even if I typed it. Any other phrase is my own, and so is every lead-in.
@@ -52,5 +51,5 @@
 - When the program is stopped, it saves the screen's composition if that's changed, and then one copy of it with all of `z`'s unsaved lines put back, under the next free "unsaved" name. Each is reported, or printed if it can't be saved.
 - A composition's name can't be blank, begin with a dot, or have a slash or a control character.
 - A file that's damaged, out of range or has a field that this version doesn't know isn't opened. One from before there were lead-ins opens with none, and no chakradar.
-- To keep the arithmetic from overflowing, the beats in a cycle, the pulses in a beat and the tempo go up to 65,535, and a gap or a pause up to 4,294,967,295. Neither line has a limit.
+- To keep the arithmetic from overflowing, the beats in a cycle, the pulses in a beat and the tempo go up to 65,535, and a gap or a pause up to 4,294,967,295. Typing and opening put no limit on either line.
 - A terminal under 72 by 20 leaves out the title, the list of tihais and most of the keys, which `?` still lists, to keep the grid.

@@ -30,7 +30,7 @@ Press `C` for a chakradar: three *rounds*, each the lead-in and the phrase three
 A gap is `~` and a pause is `=`. Each round has its number where it begins, and on each line that it runs on to. The stars say that this one is *farmaishi*: the first round's first phrase, the second's second and the third's third all end on sam. `F` finds the shortest pause that makes one, and keeps it so as you edit.
 
 ## A finer or a coarser grid
-To fit quick syllables into a slower phrase, press `+`. It doubles the pulses in a beat and keeps the speed, so *dha ge - dha* becomes *dha - ge - - - dha -*, and a chosen gap or pause doubles too. Then put your syllables in place of the new rests.
+To fit quick syllables into a slower phrase, press `+`. It doubles the pulses in a beat and keeps the speed, so *dha ge - dha* becomes *dha - ge - - - dha -*, and a chosen gap or pause doubles too. Then put your syllables in place of the new rests. `+` is refused if either line would have more than 2,000,000 pulses. Typing and opening have no such limit.
 
 `_` halves them again, rounding a gap or a pause down. It needs an even number of pulses in a beat, and rests on the 2nd, 4th, 6th… pulses of both lines, since it never drops a syllable. If either key can't be carried out, nothing changes and the screen says why.
 

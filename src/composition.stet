@@ -295,11 +295,15 @@ pub fn Composition.set_subdivision(edit self, subdivision: Count) {
   @subdivision = subdivision
 }
 
+// Doubling alone has this limit, since a few presses of its key could use up the memory.
+const max_doubled_line = 2_000_000
+
 // Why the grid can't be changed.
 pub type Refusal =
   | too_many_pulses
   | gap_too_long
   | pause_too_long
+  | line_too_long
   | odd_pulses(Count)
   | would_drop(Line, InTheWay)
   | odd_lead_in
@@ -308,6 +312,8 @@ pub spec fn Composition.can_double(self) -> Bool {
   2 * @subdivision <= 65_535
     and (if @held is :gap(gap) | :pause(gap) { 2 * gap <= 4_294_967_295 } else { true })
     and (if @inner_gap is some(gap) { 2 * gap <= 4_294_967_295 } else { true })
+    and 2 * @lead_in.size <= 2_000_000
+    and 2 * @phrase.size <= 2_000_000
 }
 
 pub spec fn Composition.is_double_of(self, before: Composition) -> Bool {
@@ -346,6 +352,7 @@ pub fn Composition.doubled(self) -> Composition {
     none => none
   }
 
+  if 2 * max(@lead_in.size, @phrase.size) > max_doubled_line { fail Refusal.line_too_long }
   Composition {
     ..copy self,
     lead_in: phrase.spread_out(@lead_in),

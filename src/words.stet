@@ -83,6 +83,7 @@ pub fn refusal(reason: Refusal) -> Text {
     :too_many_pulses => "Can't double: a beat can't have more than 65,535 pulses."
     :gap_too_long => "Can't double: a gap can't have more than 4,294,967,295 pulses."
     :pause_too_long => "Can't double: a pause can't have more than 4,294,967,295 pulses."
+    :line_too_long => "Can't double: a line can't have more than 2,000,000 pulses."
     :odd_pulses(pulses) =>
       "Can't halve: a beat has {pulses.with_noun("pulse", "pulses")}, which is an odd number."
     :would_drop(line, syllable) => {
