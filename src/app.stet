@@ -122,6 +122,16 @@ pub fn App.with_asides_put_back(self, fault: FileFault?) -> Composition {
 
 // z keeps its lines, but the student has chosen to save without them.
 pub fn App.mark_saved(edit self, name: Name) {
+  claim self == App {
+    ..old self,
+    saved: Saved { name, piece: old @piece },
+    lead_in_aside: @lead_in_aside,
+    phrase_aside: @phrase_aside,
+  }
+
+  claim @lead_in_aside?.bols == old @lead_in_aside?.bols
+  claim @phrase_aside?.bols == old @phrase_aside?.bols
+
   @saved = Saved { name, piece: @piece }
   if edit @lead_in_aside is some(kept) { kept.is_new = false }
   if edit @phrase_aside is some(kept) { kept.is_new = false }

@@ -12,8 +12,13 @@ const max_list_rows = 10
 
 pub fn show(edit app: App, folder: Path) {
   claim before saving.open(_, _, _) { (old app).lists_compositions() }
+  claim before saving.ask_to_open(_, _, _, is_discarding) {
+    old app.dialog is some(:open(_, has_discarded)) and is_discarding == has_discarded
+  }
+
   claim not app.lists_compositions() or (old app).lists_compositions() or saving.leave called
   claim if (old app).has_cursor_in_line() { app.has_cursor_in_line() }
+  claim app.playhead is none or app.playhead == old app.playhead
 
   match app.dialog else return {
     :cycle => choose_cycle(edit app)
@@ -39,6 +44,7 @@ fn dialog(edit app: App, title: Str, content: fn(edit App)) {
 
 fn choose_cycle(edit app: App) {
   claim app.piece.has_lines_of(old app.piece)
+  claim app.dialog is none or app.dialog == old app.dialog
 
   dialog(edit app, "Cycle", (edit open) => {
     ui.text("Type t for teental, or a cycle of your own, and press Enter.")
@@ -55,6 +61,7 @@ fn choose_cycle(edit app: App) {
 
 fn choose_subdivision(edit app: App) {
   claim app.piece.has_lines_of(old app.piece)
+  claim app.dialog is none or app.dialog == old app.dialog
 
   dialog(edit app, "Subdivision", (edit open) => {
     ui.text("Type how many pulses each beat divides into, and press Enter.")

@@ -10,6 +10,9 @@ const tempo_step = 5
 pub fn handle(edit app: App, folder: Path) {
   claim not app.lists_compositions() or (old app).lists_compositions() or saving.leave called
   claim if (old app).has_cursor_in_line() { app.has_cursor_in_line() }
+  claim if (old app).plays_in_tempo() and app.playhead is some(running) {
+    running.tempo == old app.piece.tempo
+  }
 
   editing_keys(edit app)
   browsing_keys(edit app.piece)

@@ -29,7 +29,8 @@ pub fn save_as_typed(edit app: App, folder: Path) {
 }
 
 pub fn save(edit app: App, folder: Path, name: Name, replacing: Replacing) {
-  claim app.piece == old app.piece
+  claim app.piece == old app.piece and app.playhead == old app.playhead
+  claim not app.lists_compositions() or (old app).lists_compositions() or leave called
   claim before library.save(_, saved_name, piece, allowed) {
     saved_name == name and piece == old app.piece and allowed == replacing
   }
@@ -71,7 +72,7 @@ pub fn file_fault(app: App, folder: Path) -> FileFault? {
 
 // Returns true if there's unsaved work, and so the question is now on the screen.
 fn ask_if_unsaved(edit app: App, folder: Path, leaving: Leaving) -> Bool {
-  claim app.piece == old app.piece
+  claim app.piece == old app.piece and app.playhead == old app.playhead
   claim any file_fault(checked, _) returned fault {
     checked == old app
       and result == (old app).has_unsaved_work(fault)
@@ -85,13 +86,17 @@ fn ask_if_unsaved(edit app: App, folder: Path, leaving: Leaving) -> Bool {
 }
 
 pub fn ask_to_leave(edit app: App, folder: Path, leaving: Leaving) {
-  claim app.piece == old app.piece
+  claim app.piece == old app.piece and app.playhead == old app.playhead
   claim before leave(_, _, _, is_discarding) { ask_if_unsaved returned false and not is_discarding }
 
   if not ask_if_unsaved(edit app, folder, leaving) { leave(edit app, folder, leaving) }
 }
 
 pub fn leave(edit app: App, folder: Path, leaving: Leaving, is_discarding: Bool = false) {
+  claim if leaving is :open {
+    app.dialog is some(:open(_, listed)) and listed == is_discarding
+  }
+
   match leaving {
     :quit => ui.quit()
     :open => list(edit app, folder, is_discarding)
@@ -99,8 +104,6 @@ pub fn leave(edit app: App, folder: Path, leaving: Leaving, is_discarding: Bool 
 }
 
 fn list(edit app: App, folder: Path, is_discarding: Bool) {
-  claim app.dialog is some(:open(_, listed)) and listed == is_discarding
-
   names = library.names(folder) catch e {
     app.open_dialog(:open([], is_discarding))
     app.problem = "Can't list the compositions: {e}"

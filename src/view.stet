@@ -26,8 +26,8 @@ pub fn show(edit app: App, folder: Path) {
   // The rules on replacing a file and on unsaved work trust this, so nothing else may change it.
   claim app.saved == old app.saved or saving.save called or saving.open called
 
-  // Opening doesn't ask about unsaved work, so its list mustn't appear except by way of the
-  // question.
+  // The list of compositions knows whether the student chose to discard their work, so it mustn't
+  // appear except by way of the question.
   claim not app.lists_compositions() or (old app).lists_compositions() or saving.leave called
 
   now = ui.elapsed()
