@@ -1,6 +1,6 @@
 // These tests run the real main on a simulated machine, where a signal that isn't caught ends it.
 import server/scenarios {
-  HostProcess, becomes_true, read_file, set_disk_fault, start_command, wait,
+  HostProcess, becomes_true, read_file, remove_file, set_disk_fault, start_command, wait,
 }
 import unix { SignalKind }
 import ./main
@@ -61,5 +61,23 @@ test "however it's interrupted, no signal ends it before the work is kept" with 
     wait(delay)
     window.signal(second)
     expect window.wait_for_exit(10s) is not none and has_kept_work()
+  })
+}
+
+test "every interruption keeps z's line too, though it was saved, if the file has gone"
+    with scenarios {
+  interruption = each(interruptions)
+  scenarios.run(main.main, autostart: false, () => {
+    window = window_with_unsaved_work()
+    window.type_text("sone\r\x15h")
+    expect becomes_true(1s, () => window.terminal_output().contains("dhin lands"))
+    remove_file("songs/one.json")
+    set_disk_fault(:slow(100ms))
+    interrupt(window, interruption)
+    wait(300ms)
+    window.signal(:term)
+    expect window.wait_for_exit(20s) is not none
+    expect read_file("songs/unsaved 1.json") is some(screen) and screen.contains(`"dhin"`)
+    expect read_file("songs/unsaved 2.json") is some(put_back) and put_back.contains(`"tun"`)
   })
 }

@@ -34,13 +34,14 @@ fn Window.press(edit self, keys: Str, until: Str) {
   }
 }
 
-fn Window.quit(edit self, keys: Str) {
+fn Window.quit(edit self, keys: Str, exit_code: Int = 0) {
   terminal = Exec.stream(@child, :input) else panic("it has no terminal")
   terminal.add(keys.bytes)
 
   // Read to the end, since it can't end while the terminal's buffer is full.
   while tasks.limit_waits(20s, () => terminal.next()) is not none {}
-  if not exec.wait_for_end(@child) is :exited(0) { panic("it didn't end cleanly") }
+  :exited(code) = exec.wait_for_end(@child) else panic("it didn't end cleanly")
+  if code != exit_code { panic("it ended with {code}") }
 }
 
 fn compose_recite_and_reopen() {
@@ -126,9 +127,23 @@ fn double_the_largest() {
   window.quit("q")
 }
 
+// Both lines are doubled as far as they can be, saved and put aside, and then the file is deleted.
+fn rescue_the_longest() {
+  var window = Window.open()
+  window.press("gLgggggg{"+".repeat(14)}2++++", until: "Lead-in (1572864)")
+  window.press("+", until: "a line can't have more than 2,000,000 pulses")
+  window.press("slong\r", until: "Saved as long.")
+  saved = io.read("songs/long.json")
+  io.remove("songs/long.json")
+  window.press("\x15L\x15q", until: "Its file is missing.")
+  window.quit("\x03", exit_code: 130)
+  if io.read("songs/unsaved 2.json") != saved { panic("z's lines weren't kept") }
+}
+
 fn main() {
   compose_recite_and_reopen()
   edit_the_largest()
   edit_the_largest_chakradar()
   double_the_largest()
+  rescue_the_longest()
 }
