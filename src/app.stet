@@ -69,6 +69,9 @@ pub fn App.new() -> App {
 // Work is saved only while its file holds it. So these take the `fault` that was just found with
 // that file, if any.
 pub fn App.has_unsaved_work(self, fault: FileFault?) -> Bool {
+  claim result
+    or (not @has_unsaved_screen(fault) and every line: Line { @unsaved_aside(line, fault) is none })
+
   @has_unsaved_screen(fault) or @has_unsaved_aside(fault)
 }
 
@@ -84,6 +87,8 @@ pub fn App.has_unsaved_screen(self, fault: FileFault?) -> Bool {
 }
 
 pub fn App.has_unsaved_aside(self, fault: FileFault?) -> Bool {
+  claim result or every line: Line { @unsaved_aside(line, fault) is none }
+
   @unsaved_aside(:lead_in, fault) is not none or @unsaved_aside(:phrase, fault) is not none
 }
 
