@@ -1,7 +1,8 @@
 # Notes
 
 ## Open questions about the spec
-- What should `_` do with a syllable on the 2nd, 4th, 6th… pulse of its line, which has no pulse of its own at half the subdivision? Dropping it would break rule 6, so `_` is refused. It's refused even where a rest leaves room, as in "dha - - ge", since moving the syllable would change the rhythm, and `+` wouldn't put it back.
+- If `z` has an unsaved line for both the lead-in and the phrase, does stopping save one copy or two? "A copy with each such line put back" is read as one, with both.
+- Is `z`'s line unsaved work if the screen has the same line? The rule makes no exception, so it is. Stopping may then save the same composition twice.
 
 ## Rules that must always hold
 1. Every tihai I'm offered puts its last stroke exactly on sam, even if it crosses several cycles or has no gaps.
@@ -15,13 +16,14 @@
 9. With a gap, a pause or a farmaishi chosen, `+` leaves every stroke at the same moment.
 10. Where `+` works, `_` straight after it gives back exactly the composition I had.
 11. However I try starters, double them and halve them, they never push my own phrase out of `z`.
-12. Quitting, opening or stopping never lets unsaved work go without my say, whether it's on the screen, only `z` has it, or its file no longer does. The known gaps, at `kill -9` and a stuck terminal, are below.
+12. Quitting, opening or stopping never lets unsaved work go without my say, whether it's on the screen, only `z` has it, or its file no longer does. The known gaps, such as `kill -9` and a stuck terminal, are below.
 13. `_` never changes the time from a stroke of my lead-in to the start of the first repetition.
 
 ## Other rules that a user would notice
 - Any gap or pause counts, so a start that needs a very long one still works.
 - The pulses on both sides of a start that can't work always can. Both are named, and the one with the shorter gap, or in a chakradar the shorter pause, is drawn.
 - Either line may have rests. The "last stroke" is the phrase's last syllable that sounds, so rests at the end of the phrase fall after sam.
+- "A signal" means SIGINT, SIGTERM, SIGHUP or SIGQUIT. Any other that ends the program loses unsaved work.
 - Work isn't saved as it's typed, but when I ask, or as the program is stopped. So unsaved work is lost at a `kill -9` or a power cut. It's also lost if a signal stops the program while the terminal isn't taking output, as over a dead SSH link.
 - Whichever I chose last, the start or the gap, stays as I edit, and the other is worked out again. A chosen start gets its shortest gap. In a chakradar the pause does this job, with the same keys.
 - A chakradar's gap changes only by its own two keys, a pulse at a time from zero. They do nothing outside a chakradar.
@@ -36,6 +38,7 @@
 - `_` halves the pulses in a beat, and takes the 2nd, 4th, 6th… pulse out of each line, so a phrase of odd length rounds up. A chosen gap or pause and a chakradar's gap halve, rounding down, and the count of pulses before the cursor halves, rounding up. A chosen start moves as in any new subdivision.
 - With either, whichever I chose stays chosen, and the cursor stays in its line. The cycle, the tempo and what `z` would bring back are left alone, so `z` brings a line back as it was written.
 - `+` is refused if the pulses in a beat, a chosen gap or pause or a chakradar's gap would pass its limit, or else if either line would have more than 2,000,000 pulses. `_` is refused if the pulses in a beat are odd, or else if it would take out a syllable, or else if the lead-in has an odd number of pulses. Then nothing changes, and the foot of the screen says why for three seconds.
+- `_` never moves a syllable to make room for it, so it's refused for "dha - - ge".
 - Typing, clearing and `z` act on the line that has the cursor. Moving to the other line puts the cursor at its end. A starter replaces only the phrase, and takes the cursor there.
 - `z` brings back what was last cleared or replaced in that line, except that a starter doesn't push out a phrase of my own. It still swaps my phrase with a starter that it holds.
 - Any phrase that `+` and `_` alone can make from a starter counts as a starter, even if I typed it. Any other phrase is my own, and so is every lead-in.

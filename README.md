@@ -32,7 +32,12 @@ A gap is `~` and a pause is `=`. Each round has its number where it begins, and 
 ## A finer or a coarser grid
 To fit quick syllables into a slower phrase, press `+`. It doubles the pulses in a beat and keeps the speed, so *dha ge - dha* becomes *dha - ge - - - dha -*, and a chosen gap or pause doubles too. Then put your syllables in place of the new rests. `+` is refused if either line would have more than 2,000,000 pulses. Typing and opening have no such limit.
 
-`_` halves them again, rounding a gap or a pause down. It needs an even number of pulses in a beat, and rests on the 2nd, 4th, 6th… pulses of both lines, since it never drops a syllable. If either key can't be carried out, nothing changes and the screen says why.
+`_` halves them again, rounding a gap or a pause down. It needs an even number of pulses in a beat, and rests on the 2nd, 4th, 6th… pulses of both lines, since it never drops a syllable. The lead-in needs an even number of pulses too, so that its strokes stay as far before the phrase. If either key can't be carried out, nothing changes and the screen says why.
+
+## Unsaved work
+`q` and `o` ask before they let go of unsaved work. That's a change on the screen, a line of your own that only `z` has, or a composition whose file has since been deleted or replaced, or can't be read. Saving keeps just the screen, so press `z` first if you want its line.
+
+Ctrl-C, a closed window, SIGINT, SIGTERM, SIGHUP and SIGQUIT leave no time to ask. An unsaved screen is then saved as "unsaved 1", or the next number that's free, and after it a copy with `z`'s unsaved lines put back.
 
 ## Keys
 The screen shows the key for each syllable, and `?` lists all the rest. Each syllable lasts one pulse, and so does a rest.
@@ -70,9 +75,9 @@ In a chakradar, all of that holds of the pause. Switching a chakradar on or off 
 
 **Your phrase and lead-in.** Both lines stay exactly as they were when you browse starts and gaps, use the chakradar's keys, or set the cycle or the subdivision (other than by `+` or `_`). The cursor never leaves its line. It's only tested that what you type in a dialog stays there until Enter, and is then read correctly.
 
-**What's kept for `z`.** When your lead-in or a phrase of your own is replaced, it's kept for `z`. Each line keeps only its latest, and replacing one line touches neither the other nor what's kept for it. An unchanged starter never pushes out your own phrase. But a starter that you've changed, even just by `+` or `_`, counts as your own and does push it out. It's only tested that Ctrl-U and `p` keep a line in this way, and that `z` brings it back.
+**What's kept for `z`.** When your lead-in or a phrase of your own is replaced, it's kept for `z`. Each line keeps only its latest, and replacing one line touches neither the other nor what's kept for it. A phrase that counts as a starter never pushes out your own, and every listed starter counts. It's only tested that the others which count are exactly those that `+` and `_` can make from one. It's also only tested that Ctrl-U and `p` keep a line in this way, and that `z` brings it back.
 
-**Doubling and halving.** With a gap, a pause or a farmaishi chosen, doubling leaves every stroke at the same moment, and adds none. Strokes can move if you chose a start, since its shortest gap or pause is found again, and when you halve, since that rounds. A composition that was just doubled can always be halved, and is then exactly as it was.
+**Doubling and halving.** With a gap, a pause or a farmaishi chosen, doubling leaves every stroke at the same moment, and adds none. Strokes can move if you chose a start, since its shortest gap or pause is found again, and when you halve, since that rounds. A composition that was just doubled can always be halved, and is then exactly as it was. Halving never changes the time from a stroke of the lead-in to the first repetition, and doubling never makes a line longer than 2,000,000 pulses.
 
 Neither drops or changes a syllable, and whichever you chose stays chosen. The start, gap, pause and cursor move as NOTES.md says, and the cycle, the tempo and what's kept for `z` are left alone. Each is refused exactly when NOTES.md says, and then the composition and the cursor stay as they were.
 
@@ -80,9 +85,9 @@ Neither drops or changes a syllable, and whichever you chose stays chosen. The s
 
 **Saving.** The text that's saved for a composition reads back as the same composition. A save replaces a file only after you press `R`, or if the file holds the version that this window last opened or saved. Only saving or opening marks your composition as saved. If either fails, the composition on the screen stays as it was, and so does whether it counts as saved. Which file a name leads to is only tested, and so are files from before there were lead-ins, two windows that save at once, a full disk and a power cut.
 
-**Unsaved work.** When you ask to quit or open with unsaved work, even a lead-in alone, the program goes on only after you discard it with `D`, or after a save that succeeded. Work counts as saved if it matches what this window last opened or saved. So you aren't asked if that file has since been deleted or replaced, nor about a line that's only kept for `z`.
+**Unsaved work.** When you ask to quit or open with unsaved work, even a lead-in alone, the program goes on only after you discard it with `D`, or after a save that succeeded. The screen counts as saved only if it matches what this window last opened or saved, and that file has just been read and still holds it. Unless you pressed `D`, that's checked again when you choose what to open. What `z` has for either line is unsaved work exactly when NOTES.md says, given whether it was put aside since the last save. It's only tested that this is kept track of from key to key, and that the question gives the right reason.
 
-If the screen closes because it's interrupted or has lost the terminal, the program tries to save unsaved work, replacing nothing. It's only tested that Ctrl-C and signals close the screen, that a second one doesn't cut the save short, and that work which can't be saved is printed. A terminal that has stopped taking output keeps the screen from closing, and a signal then ends the program with the work unsaved.
+If the screen closes because it's interrupted or has lost the terminal, the program tries to save an unsaved screen, and a copy with `z`'s unsaved lines put back, replacing nothing. It's only tested that Ctrl-C, SIGINT, SIGTERM, SIGHUP and SIGQUIT close the screen, that a second one doesn't cut the saves short, that the screen is saved first, that the copy is otherwise the same, and that work which can't be saved is printed. A terminal that has stopped taking output keeps the screen from closing, and a signal then ends the program with the work unsaved.
 
 ## What's checked at run time
 Every number that's typed or read from a file, and every name. Outside the working out of a tihai, overflow and indexes are too, and the proofs there are about calls that return. The playhead's count would overflow after about four years at the highest tempo.
@@ -91,6 +96,8 @@ Every number that's typed or read from a file, and every name. Outside the worki
 - src/keys.tests presses generated keys, and compares the verdict and the list of tihais with a search on paper (src/paper.tests).
 - src/lessons.tests plays a teacher's worked examples of lead-ins and chakradars.
 - src/doubling.tests plays worked examples of `+` and `_`, and each reason for refusing them.
+- src/starters.tests doubles and halves every starter, and checks which phrases push your own out of `z`.
+- src/saving.tests and src/main.tests press generated keys, delete or spoil the file, and then quit or stop. They compare what's asked and saved with a student's own record (src/ledger.tests).
 - src/grid.tests reads each syllable, color, star, and beat and round number off terminals from 40 by 14 to 200 by 60, paging to the end (src/reading.tests). Other sizes are only tested not to crash.
 - src/view.tests follows the playhead to the millisecond, and src/main.tests runs the real main on a fake terminal, clock and disk.
 - src/endings.tests interrupts it twice, in every way, on a simulated machine with a slow disk.
