@@ -30,6 +30,7 @@ pub fn handle(edit app: App, folder: Path) {
 fn is_typed(char: Char) -> Bool { ui.is_pressed(:char(char)) }
 
 fn editing_keys(edit app: App) {
+  claim not app.lists_compositions() or (old app).lists_compositions()
   claim if (old app).has_cursor_in_line() { app.has_cursor_in_line() }
 
   for bol in Bol.all {

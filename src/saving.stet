@@ -87,6 +87,7 @@ fn ask_if_unsaved(edit app: App, folder: Path, leaving: Leaving) -> Bool {
 
 pub fn ask_to_leave(edit app: App, folder: Path, leaving: Leaving) {
   claim app.piece == old app.piece and app.playhead == old app.playhead
+  claim not app.lists_compositions() or leave called
   claim before leave(_, _, _, is_discarding) { ask_if_unsaved returned false and not is_discarding }
 
   if not ask_if_unsaved(edit app, folder, leaving) { leave(edit app, folder, leaving) }
