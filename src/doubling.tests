@@ -5,12 +5,11 @@ import ./composition { Composition }
 import ./phrase { Bol }
 import ./reading { marked_pulses }
 import ./student {
-  Student, backspace, down, escape, home, in_new_window, left, right, screen_after, up,
+  Student, backspace, ctrl_u, down, escape, flattened, home, in_new_window, left, right,
+  screen_after, up,
 }
 
 with Fs, Disk, FileInfo, FileControl = FakeDisk.new(), Log = FakeLog.new()
-
-const clear = "\x15"
 
 fn expect_to_see(screen: Str, parts: [Str]) {
   for part in parts { expect screen.contains(part) }
@@ -125,19 +124,19 @@ test "the cursor stays in the lead-in" {
 
 test "z still brings each line back as it was written" {
   var student = Student.new()
-  _ = student.press("tn{clear}d-Lgg{clear}k-{each("+", "_")}")
+  _ = student.press("tn{ctrl_u}d-Lgg{ctrl_u}k-{each("+", "_")}")
   expect_to_see(student.press("zLz"), ["Lead-in (2)  ge ge", "Phrase (2)  tin na"])
 }
 
 test "a starter that's doubled or halved doesn't push one's own phrase out of z" {
-  keys = each("p\r+p{down}\r", "p\r++p{down}\r", "p{down.repeat(5)}\r_{clear}")
+  keys = each("p\r+p{down}\r", "p\r++p{down}\r", "p{down.repeat(5)}\r_{ctrl_u}")
   var student = in_new_window()
-  expect student.press("{clear}dgtn{keys}z").contains("Phrase (4)  dha ge tin na")
+  expect student.press("{ctrl_u}dgtn{keys}z").contains("Phrase (4)  dha ge tin na")
 }
 
 test "a doubled starter with a syllable added is one's own phrase" {
   var student = in_new_window()
-  expect student.press("{clear}dgtnp\r+g{clear}z").contains("Phrase (7)  ti - te - dha - ge")
+  expect student.press("{ctrl_u}dgtnp\r+g{ctrl_u}z").contains("Phrase (7)  ti - te - dha - ge")
 }
 
 test "the playhead stops if the grid changes, and not if that's refused" {
@@ -226,7 +225,7 @@ test "halving never drops a syllable from either line, or moves one off its mome
 
 test "a lead-in of odd length can't be halved until it's made even" {
   var student = in_new_window()
-  _ = student.press("{clear}d-dLg")
+  _ = student.press("{ctrl_u}d-dLg")
   expect_refusal(edit student, "_", "Can't halve: the lead-in has an odd number of pulses.")
   expect_to_see(student.press("-_"), [
     "1 pulse a beat",
@@ -261,7 +260,7 @@ test "a refusal gives way to a key that works, and to a save" {
 
 test "a small terminal has the whole reason" {
   var student = Student.new((40, 14))
-  text = student.press("d/40000\r+").words().list().join(" ")
+  text = flattened(student.press("d/40000\r+"))
   expect text.contains("Can't double: a beat can't have more than 65,535 pulses.")
 }
 

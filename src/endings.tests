@@ -4,11 +4,12 @@ import server/scenarios {
 }
 import unix { SignalKind }
 import ./main
+import ./student { ctrl_c, ctrl_u }
 
 fn window_with_unsaved_work() -> HostProcess {
   window = start_command("songs", has_terminal: true)
   expect becomes_true(1s, () => window.terminal_output().contains("lands on sam"))
-  window.type_text("\x15u")
+  window.type_text("{ctrl_u}u")
   expect becomes_true(1s, () => window.terminal_output().contains("last tun"))
   window
 }
@@ -21,7 +22,7 @@ test "Ctrl-C twice keeps unsaved work, on a slow disk too" with scenarios {
   scenarios.run(main.main, autostart: false, () => {
     window = window_with_unsaved_work()
     set_disk_fault(:slow(50ms))
-    window.type_text("\x03")
+    window.type_text(ctrl_c)
     wait(100ms)
 
     // The terminal has been put back by now, and so it sends Ctrl-C as a signal.
@@ -44,7 +45,7 @@ const interruptions: List<Interruption> = [
 
 fn interrupt(window: HostProcess, interruption: Interruption) {
   match interruption {
-    :ctrl_c => window.type_text("\x03")
+    :ctrl_c => window.type_text(ctrl_c)
     :end_of_input => window.close_input()
     :signal(kind) => window.signal(kind)
   }
@@ -69,7 +70,7 @@ test "every interruption keeps z's line too, though it was saved, if the file ha
   interruption = each(interruptions)
   scenarios.run(main.main, autostart: false, () => {
     window = window_with_unsaved_work()
-    window.type_text("sone\r\x15h")
+    window.type_text("sone\r{ctrl_u}h")
     expect becomes_true(1s, () => window.terminal_output().contains("dhin lands"))
     remove_file("songs/one.json")
     set_disk_fault(:slow(100ms))

@@ -1,14 +1,11 @@
 import ./paper
 import ./phrase { Bol }
 import ./reading { Seen }
-import ./student { Student, down, left, page_down, page_up, right, screen_after }
+import ./student { Student, down, left, lesson, page_down, page_up, right, screen_after }
 import ./tihai { Plan }
 
 type Few = Int where 1 <= it <= 9
 type ShortPhrase = List<Bol> where it.size <= 12
-
-// Ti te dha, with one pulse to a beat.
-const lesson = "1ied"
 
 test "the lesson's tihai is drawn under its beats" {
   expect screen_after(lesson + down).lines()[3..7].map(line => line.trim_end()) == [

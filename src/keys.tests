@@ -1,6 +1,8 @@
 // Presses keys in the program and follows them on paper, by the rules in README.md and NOTES.md.
 import ./paper { ends_on_sam, farmaishi_strokes, gaps_that_land, write_out }
-import ./student { Student, backspace, down, left, right, shift_left, shift_right, shift_tab, up }
+import ./student {
+  backspace, down, flattened, in_new_window, left, right, shift_left, shift_right, shift_tab, up,
+}
 import ./tihai { Plan }
 
 table Move    | keys: Str {
@@ -247,7 +249,7 @@ fn Notebook.offer(self, gap: Int) -> Text {
 }
 
 fn Notebook.check(self, screen: Str) {
-  text = screen.words().list().join(" ")
+  text = flattened(screen)
   drawn = @drawn()
   badge = if drawn is some(found) and @is_farmaishi(found) {
     " ★ Farmaishi"
@@ -276,8 +278,7 @@ fn Notebook.check(self, screen: Str) {
 
 // The screen has to be wide enough for the whole phrase.
 fn check_against_paper(steps: [Step], columns: Int = 150) {
-  var student = Student.new((columns, 20)), notebook = Notebook {}, doublings = 0
-  student.app = App.new()
+  var student = in_new_window((columns, 20)), notebook = Notebook {}, doublings = 0
   for step in steps {
     // Each one makes the search on paper four times as long, so a run has just the first two.
     if step == :move(:double) {

@@ -6,16 +6,16 @@ import json
 import ./app { App }
 import ./composition { Composition, Line }
 import ./phrase { Bol }
-import ./student { Student }
+import ./student { Student, ctrl_u }
 
 pub table Step | keys: Str {
   type_ge      | "g"
-  clear        | "\x15"
+  clear        | ctrl_u
   bring_back   | "z"
   other_line   | "L"
   starter      | "p\r"
   double       | "+"
-  save         | "s\x15one\r"
+  save         | "s{ctrl_u}one\r"
   reopen       | "o"
 }
 

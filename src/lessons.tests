@@ -1,17 +1,9 @@
 // A teacher's worked examples of lead-ins and chakradars. Pulses are counted from 1, at the start.
 import system { FakeDisk, FakeLog }
-import ./app { App }
 import ./reading { marked_pulses, recited }
-import ./student { Student, down, escape, left, right, up }
+import ./student { Student, ctrl_u, down, escape, in_new_window, left, lesson, right, up }
 
 with Fs, Disk, FileInfo, FileControl = FakeDisk.new(), Log = FakeLog.new()
-
-const clear = "\x15"
-
-// Ti te dha in teental, with one pulse to a beat and gaps of 1.
-const lesson = "1ied{down}"
-
-fn in_new_window() -> Student { Student { ..Student.new(), app: App.new() } }
 
 test "a lead-in brings the opening example's start forward" {
   var student = in_new_window()
@@ -31,7 +23,7 @@ test "a chosen start stays as the lead-in grows, even when it can't work" {
 
 test "a chakradar is switched on, found to be farmaishi, and switched off" {
   var student = Student.new()
-  expect student.press(lesson).contains("✓ From beat 7, with gaps of 1 pulse,")
+  expect student.press(lesson + down).contains("✓ From beat 7, with gaps of 1 pulse,")
   expect student.press("C")
     .contains("✓ Farmaishi from beat 15, with gaps of 1 pulse and pauses of 1 pulse.")
   expect marked_pulses(edit student) == [3, 19, 35]
@@ -42,7 +34,7 @@ test "a chakradar is switched on, found to be farmaishi, and switched off" {
 
 test "a chakradar's start is chosen, refused and kept" {
   var student = Student.new()
-  expect student.press("{lesson}C{left.repeat(6)}")
+  expect student.press("{lesson}{down}C{left.repeat(6)}")
     .contains("beat 9, with gaps of 1 pulse and pauses of 4 pulses.")
   expect student.press("\t").contains("beat 9, with gaps of 1 pulse and pauses of 12 pulses.")
   screen = student.press(right)
@@ -53,7 +45,7 @@ test "a chakradar's start is chosen, refused and kept" {
 
 test "a farmaishi follows the gap, until a pause is chosen" {
   var student = Student.new()
-  screen = student.press("{lesson}LddieddunaaiedgF")
+  screen = student.press("{lesson}{down}LddieddunaaiedgF")
   expect screen.contains("(14)  dha dha ti te dha dha tun na ta ta ti te dha ge")
   expect screen.contains("✓ Farmaishi from beat 1, with gaps of 1 pulse and pauses of 3 pulses.")
   expect marked_pulses(edit student) == [17, 49, 81]
@@ -96,10 +88,10 @@ test "a farmaishi reopens as it was, and is still one in another cycle" {
 
 test "a lead-in alone is work, and each line is brought back by itself" {
   var student = in_new_window()
-  expect student.press("{clear}Ldg").contains("It needs at least one stroke")
+  expect student.press("{ctrl_u}Ldg").contains("It needs at least one stroke")
   expect student.press("q").contains("aren't saved")
   _ = student.press(escape)
-  expect student.press(clear).contains("Lead-in (0)")
+  expect student.press(ctrl_u).contains("Lead-in (0)")
   screen = student.press("z")
   expect screen.contains("Lead-in (2)  dha ge") and screen.contains("Phrase (0)")
   whole = student.press("Lz")

@@ -5,7 +5,7 @@ import tasks
 import unix { FakeTerminal, SignalKind }
 import extra/tui
 import ./ledger { Fate, Ledger, Step, Steps, each_short_run, saved_work }
-import ./student { in_new_window }
+import ./student { ctrl_c, ctrl_u, home, in_new_window }
 
 with Env = FakeEnv { vars: Map(), arguments: ["songs"] },
   Fs, Disk, FileInfo, FileControl = FakeDisk.new(),
@@ -33,13 +33,13 @@ test "q quits, and the terminal is put back" {
 
 test "Ctrl-C isn't a success" {
   run_as_written()
-  Stdin.after(1s, "\x03")
+  Stdin.after(1s, ctrl_c)
   expect main() == 130
 }
 
 test "Ctrl-C keeps unsaved work, and replaces nothing" {
   run_as_written()
-  for keys in ["\x03", "\x15d\x03", "\x15n\x03"] {
+  for keys in [ctrl_c, "{ctrl_u}d{ctrl_c}", "{ctrl_u}n{ctrl_c}"] {
     Stdin.after(1s, keys)
     _ = main()
   }
@@ -51,13 +51,13 @@ test "Ctrl-C keeps unsaved work, and replaces nothing" {
 
 test "Ctrl-C keeps a lead-in that has no phrase yet" {
   run_as_written()
-  Stdin.after(1s, "\x15Ldg\x03")
+  Stdin.after(1s, "{ctrl_u}Ldg{ctrl_c}")
   expect main() == 130 and library.open("songs", "unsaved 1").lead_in == [:dha, :ge]
 }
 
 test "Ctrl-C keeps the screen, and then a copy with the phrase that only z has" {
   run_as_written()
-  Stdin.after(1s, "\x15dgtnp\r\x03")
+  Stdin.after(1s, "{ctrl_u}dgtnp\r{ctrl_c}")
   expect main() == 130 and library.names("songs") == ["unsaved 1", "unsaved 2"]
   screen = library.open("songs", "unsaved 1")
   expect screen.phrase == [:ti, :te, :dha] and screen.subdivision == 2 and screen.held == :gap(3)
@@ -71,7 +71,7 @@ test "Ctrl-C keeps the screen, and then a copy with the phrase that only z has" 
 
 test "if the screen has no changes, Ctrl-C keeps just the copy" {
   run_as_written()
-  Stdin.after(1s, "\x15dgtnz\x03")
+  Stdin.after(1s, "{ctrl_u}dgtnz{ctrl_c}")
   expect main() == 130 and library.names("songs") == ["unsaved 1"]
   expect library.open("songs", "unsaved 1").phrase == [:dha, :ge, :tin, :na]
 }
@@ -79,7 +79,7 @@ test "if the screen has no changes, Ctrl-C keeps just the copy" {
 test "Ctrl-C keeps saved work whose file has been deleted" {
   run_as_written()
   Stdin.after(1s, "gsone\r")
-  Stdin.after(3s, "\x03")
+  Stdin.after(3s, ctrl_c)
   _ = tasks.all(
     () => main(),
     () => {
@@ -95,7 +95,7 @@ test "Ctrl-C keeps saved work whose file has been deleted" {
 test "the screen and the copy are both printed if they can't be kept" {
   run_as_written()
   Fs.free_bytes = 0
-  Stdin.after(1s, "\x15u\x15h\x03")
+  Stdin.after(1s, "{ctrl_u}u{ctrl_u}h{ctrl_c}")
   expect main() == 130 and Stdout.out.contains(`"dhin"`) and Stdout.out.contains(`"tun"`)
   expect Log.lines.count(line => line.contains("printed above")) == 2
 }
@@ -103,7 +103,7 @@ test "the screen and the copy are both printed if they can't be kept" {
 test "unsaved work that can't be kept is printed" {
   run_as_written()
   Fs.free_bytes = 0
-  Stdin.after(1s, "u\x03")
+  Stdin.after(1s, "u{ctrl_c}")
   expect main() == 130 and Stdout.out.contains(`"tun"`)
   expect Log.lines.any(line => line.contains("printed above"))
 
@@ -114,7 +114,7 @@ test "unsaved work that can't be kept is printed" {
 
 test "after SIGTERM or SIGHUP the terminal is put back, and unsaved work is kept" {
   run_as_written()  // If the signal were lost, the program would rightly keep running.
-  Stdin.after(500ms, "\x15h")
+  Stdin.after(500ms, "{ctrl_u}h")
   signal = each(SignalKind.term, :hup)
   Signals.after(1s, signal)
   _ = main()
@@ -129,13 +129,13 @@ test "it says so if there's no terminal" {
 
 test "Ctrl-C keeps unsaved work from under any dialog" {
   run_as_written()
-  Stdin.after(1s, "\x15h{each("q", "o", "sa", "c7", "/", "p", "?", " ")}\x03")
+  Stdin.after(1s, "{ctrl_u}h{each("q", "o", "sa", "c7", "/", "p", "?", " ")}{ctrl_c}")
   expect main() == 130 and library.open("songs", "unsaved 1").phrase == [:dhin]
 }
 
 test "unsaved work is kept if the input ends" {
   run_as_written()
-  (Stdin.input, Stdin.stays_open) = ("\x15h", false)
+  (Stdin.input, Stdin.stays_open) = ("{ctrl_u}h".bytes, false)
   expect main() == 130 and library.open("songs", "unsaved 1").phrase == [:dhin]
 }
 
@@ -172,11 +172,11 @@ test "work that the student discards isn't kept" {
 
 test "the playhead moves by the clock, from the moment that Space is pressed" {
   run_as_written()
-  Stdin.after(1s, "\x151ied{">".repeat(12)}")
+  Stdin.after(1s, "{ctrl_u}1ied{">".repeat(12)}")
   Stdin.after(1m, " ")
 
   // Four beats to count in, three of the phrase, three of the opening gap, and one and a half more.
-  Stdin.after(1m + 5750ms, "\x03")
+  Stdin.after(1m + 5750ms, ctrl_c)
   _ = main()
   expect last_screen().contains("▶ 2nd time: te")
 }

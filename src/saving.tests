@@ -1,11 +1,9 @@
 import system { FakeDisk, FakeLog }
 import ./ledger { Fate, Ledger, Step, Steps, each_short_run, saved_work }
-import ./student { Student, down, escape, in_new_window, left, screen_after }
+import ./student { Student, ctrl_u, down, escape, flattened, in_new_window, left, screen_after }
 
 with Fs, Disk, FileInfo, FileControl = FakeDisk.new(), Log = FakeLog.new()
 
-const clear_input = "\x15"
-const clear = "\x15"
 const z_warning = "z has a line which saving won't keep."
 
 test "a composition reopens in a later sitting just as it was" {
@@ -26,10 +24,10 @@ test "saving again under one's own name doesn't ask" {
 test "another composition is replaced only after R" {
   _ = screen_after("dsa\r")
   var student = Student.new()
-  expect student.press("nsb\rs{clear_input}a\r").contains("already saved as a.")
+  expect student.press("nsb\rs{ctrl_u}a\r").contains("already saved as a.")
   _ = student.press("ry\r{escape}")
   expect library.open("songs", "a").phrase == [:dha]
-  _ = student.press("s{clear_input}a\rR")
+  _ = student.press("s{ctrl_u}a\rR")
   expect library.open("songs", "a").phrase == [:na]
 }
 
@@ -89,8 +87,7 @@ test "a folder that can't be listed is reported" {
 }
 
 test "with nothing to lose, q quits at once" {
-  var student = Student.new()
-  student.app = App.new()
+  var student = in_new_window()
   _ = student.press(each("q", " q", "dsa\rq"))
   expect student.session.has_quit()
 }
@@ -104,8 +101,7 @@ test "unsaved work is left only after D" {
 }
 
 test "every kind of change counts as unsaved work" {
-  var student = Student.new()
-  student.app = App.new()
+  var student = in_new_window()
   _ = student.press(each("", "sa\r"))
   change = each("d", "Ld", "C", "F", "3", "/7\r", "c7\r", ">", left, down, "p\r")
   expect student.press("{change}q").contains("aren't saved")
@@ -116,7 +112,7 @@ test "a lead-in alone counts as unsaved work" {
 }
 
 test "clearing a saved composition's phrase counts as unsaved work" {
-  expect screen_after("dsa\r\x15q").contains("aren't saved")
+  expect screen_after("dsa\r{ctrl_u}q").contains("aren't saved")
 }
 
 test "work can be saved on the way out" {
@@ -137,16 +133,16 @@ test "opening another composition asks about unsaved work too" {
   var student = Student.new()
   expect student.press("dsa\rno").contains("aren't saved")
   expect student.press("D\r").contains("(1)  dha")
-  expect student.press("hos{clear_input}b\r\r").contains("(1)  dha")
+  expect student.press("hos{ctrl_u}b\r\r").contains("(1)  dha")
   expect library.open("songs", "b").phrase == [:dha, :dhin]
 }
 
 test "quitting and opening ask about a line that only z has" {
   (keys, line) = each(
-    ("{clear}dgtnz", "Phrase (4)  dha ge tin na"),
-    ("{clear}dgtn{clear}", "Phrase (4)  dha ge tin na"),
-    ("Lg{clear}", "Lead-in (1)  ge"),
-    ("Lied{clear}", "Lead-in (3)  ti te dha"),
+    ("{ctrl_u}dgtnz", "Phrase (4)  dha ge tin na"),
+    ("{ctrl_u}dgtn{ctrl_u}", "Phrase (4)  dha ge tin na"),
+    ("Lg{ctrl_u}", "Lead-in (1)  ge"),
+    ("Lied{ctrl_u}", "Lead-in (3)  ti te dha"),
   )
   var student = in_new_window()
   expect student.press(keys + each("q", "o")).contains(z_warning)
@@ -157,7 +153,7 @@ test "quitting and opening ask about a line that only z has" {
 
 test "a line that only z has is let go after D, or after saving the screen" {
   var student = in_new_window()
-  expect student.press("{clear}dgtnzq").contains(z_warning)
+  expect student.press("{ctrl_u}dgtnzq").contains(z_warning)
   _ = student.press(each("D", "sa\r"))
   expect student.session.has_quit()
 }
@@ -165,7 +161,7 @@ test "a line that only z has is let go after D, or after saving the screen" {
 test "q doesn't ask if z has a starter, a line from before the save, or the line that was saved" {
   var student = in_new_window()
   _ = student.press(
-    each("{clear}q", "+{clear}q", "{clear}dgtn{clear}nnstwo\rq", "{clear}dgstwo\r{clear}dgq")
+    each("{ctrl_u}q", "+{ctrl_u}q", "{ctrl_u}dgtn{ctrl_u}nnstwo\rq", "{ctrl_u}dgstwo\r{ctrl_u}dgq")
   )
   expect student.session.has_quit()
 }
@@ -207,9 +203,9 @@ test "opening asks if the file goes while the list is up" {
 
 test "a small terminal has the whole question" {
   var student = Student.new((40, 14))
-  _ = student.press("gsone\r{clear}")
+  _ = student.press("gsone\r{ctrl_u}")
   Fs.denied = ["songs/one.json"]
-  text = student.press("q").replace("│", "").words().list().join(" ")
+  text = flattened(student.press("q").replace("│", ""))
   expect text.contains("aren't saved. Its file can't be read: access is denied. {z_warning}")
   expect text.contains("s save first") and text.contains("shift+d discard them")
 }

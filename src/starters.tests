@@ -1,9 +1,8 @@
 // Which phrases count as starters, going by whether they push the student's own phrase out of z.
 import ./app { App }
 import ./phrase { Bol }
-import ./student { Student, down }
+import ./student { Student, ctrl_u, down }
 
-const clear = "\x15"
 const own: List<Bol> = [:dha, :ge, :tin, :na]
 
 type Row = Int where 0 <= it < 10
@@ -22,11 +21,11 @@ test "however starters are tried, doubled and halved, z has one's own phrase" (
       :double => "+"
       :halve => "_"
       :four_pulses => "4"
-      :clear => clear
+      :clear => ctrl_u
     })
   }
 
-  expect student.press("{clear}z").contains("Phrase (4)  dha ge tin na")
+  expect student.press("{ctrl_u}z").contains("Phrase (4)  dha ge tin na")
 }
 
 // The starters, and every phrase up to this size that doubling and halving make from them.

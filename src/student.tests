@@ -18,6 +18,11 @@ pub const page_down = "\x1b[6~"
 pub const escape = "\x1b"
 pub const home = "\x1b[H"
 pub const end = "\x1b[F"
+pub const ctrl_c = "\x03"
+pub const ctrl_u = "\x15"
+
+// From an empty phrase, these keys give ti te dha, with one pulse to a beat and no gaps.
+pub const lesson = "1ied"
 
 pub data Student { app: App, session: ui.Session }
 
@@ -27,7 +32,9 @@ pub fn Student.new(size: (Int, Int) = (80, 24)) -> Student {
 }
 
 // The student begins with the opening example.
-pub fn in_new_window() -> Student { Student { ..Student.new(), app: App.new() } }
+pub fn in_new_window(size: (Int, Int) = (80, 24)) -> Student {
+  Student { ..Student.new(size), app: App.new() }
+}
 
 pub fn Student.frame(edit self) -> Frame {
   @session.render((edit provider) => with ui.View = edit provider { view.show(edit @app, "songs") })
@@ -49,3 +56,6 @@ pub fn screen_after(keys: Str) -> Text {
   var student = Student.new()
   student.press(keys)
 }
+
+// The screen's words with one space between them, so that a sentence is found even if it wraps.
+pub fn flattened(screen: Str) -> Text { screen.words().list().join(" ") }

@@ -1,7 +1,8 @@
 import system { FakeDisk, FakeLog }
 import ./reading
 import ./student {
-  Student, backspace, delete, down, end, home, left, right, screen_after, shift_left, shift_tab, up,
+  Student, backspace, ctrl_u, delete, down, end, home, in_new_window, left, lesson, right,
+  screen_after, shift_left, shift_tab, up,
 }
 
 fn phrase_after(keys: Str) -> Text { screen_after(keys).lines()[2].trim() }
@@ -74,8 +75,8 @@ test "the lead-in is edited like the phrase, and leaves the phrase alone" {
     "dtn{home}{delete}]d{end}h",
     "d]]{delete}n",
     "d[[{backspace}n",
-    "hh\x15\x15zn",
-    "hh\x15nzz",
+    "hh{ctrl_u}{ctrl_u}zn",
+    "hh{ctrl_u}nzz",
   )
   expect lead_in_after("iedL{keys}") == phrase_after(keys).replace("Phrase", "Lead-in")
   expect phrase_after("iedL{keys}") == "Phrase (3)  ti te dha"
@@ -101,9 +102,6 @@ test "a long lead-in scrolls to the cursor, and is shown from its beginning with
   expect lead_in_after("{keys}L").starts_with("Lead-in (62)  dhin na")
   expect lead_in_after("{keys}L").ends_with("…")
 }
-
-// Ti te dha, with one pulse to a beat.
-const lesson = "1ied"
 
 test "a phrase with no stroke has no tihai" {
   screen = screen_after(each("", "--", "{down}{left}\t\r"))
@@ -406,8 +404,7 @@ test "any composition that a file can hold is drawn and played" (piece: Composit
 test "whatever is pressed, the cursor stays in its line and only a tihai is played" (
   choices: List<u8>,
 ) with Fs, Disk, FileInfo, FileControl = FakeDisk.new(), Log = FakeLog.new() {
-  var student = Student.new()
-  student.app = App.new()
+  var student = in_new_window()
   _ = student.frame()
   for choice in choices.first_items(40) {
     events = student.session.active_events()
