@@ -6,6 +6,10 @@ import settings
 import tasks
 import extra/tui
 
+// A script can't import these from src/student.tests.
+const ctrl_c = "\x03"
+const ctrl_u = "\x15"
+
 // The program, and an emulator of the terminal that it draws on.
 type Window { child: exec.Child, screen: tui.Pane }
 
@@ -46,7 +50,7 @@ fn Window.quit(edit self, keys: Str, exit_code: Int = 0) {
 
 fn compose_recite_and_reopen() {
   var first = Window.open()
-  first.press("\x15dtn", until: "(3)  dha tin na")
+  first.press("{ctrl_u}dtn", until: "(3)  dha tin na")
   first.press("1{">".repeat(36)}", until: "240 bpm")
 
   // That's four beats to count in and eight more to sam. A busy machine can only make it later.
@@ -63,16 +67,21 @@ fn compose_recite_and_reopen() {
   second.quit("q")
 }
 
+// Writes a composition with the longest cycle, and a million syllables in each of these lines. It's
+// left as the only one in the folder, so that o and Enter open it.
+fn write_largest(name: Str, lines: [Str], numbers: Str) {
+  for file in io.list_names("songs") { io.remove("songs/{file}") }
+
+  bols = List.filled(1_000_000, `"dhin"`).join(",")
+  fields = lines.map(line => "\"{line}\":[{bols}]").join(",")
+  sections = List.filled(65_535, `{"beats":1}`).join(",")
+  io.save("songs/{name}.json", "\{{fields},\"cycle\":\{\"sections\":[{sections}]},{numbers}}")
+}
+
 // A million syllables, with every number at the top of its range.
 fn edit_the_largest() {
-  bols = List.filled(1_000_000, `"dhin"`).join(",")
-  sections = List.filled(65_535, `{"beats":1}`).join(",")
   numbers = `"subdivision":65535,"tempo":65535,"held":{"gap":4294967295}`
-  io.save(
-    "songs/huge.json",
-    "\{\"phrase\":[{bols}],\"cycle\":\{\"sections\":[{sections}]},{numbers}}",
-  )
-
+  write_largest("huge", ["phrase"], numbers)
   var window = Window.open()
   window.press("o\r", until: "gaps of 4,294,967,295 pulses")
   window.press("d", until: "Phrase (1000001)")
@@ -84,14 +93,8 @@ fn edit_the_largest() {
 
 // A million syllables in each line, in a farmaishi whose gap is at the top of its range.
 fn edit_the_largest_chakradar() {
-  bols = List.filled(1_000_000, `"dhin"`).join(",")
-  sections = List.filled(65_535, `{"beats":1}`).join(",")
   numbers = `"subdivision":65535,"tempo":65535,"inner_gap":4294967295,"held":"farmaishi"`
-  io.save(
-    "songs/chakradar.json",
-    "\{\"lead_in\":[{bols}],\"phrase\":[{bols}],\"cycle\":\{\"sections\":[{sections}]},{numbers}}",
-  )
-
+  write_largest("chakradar", ["lead_in", "phrase"], numbers)
   var window = Window.open()
   window.press("o\r", until: "✓ Farmaishi from")
   window.press(".,", until: "with gap 4294967294")
@@ -107,14 +110,8 @@ fn edit_the_largest_chakradar() {
 // A million syllables in each line, with the subdivision, the gap and the pause as large as can
 // still be doubled.
 fn double_the_largest() {
-  bols = List.filled(1_000_000, `"dhin"`).join(",")
-  sections = List.filled(65_535, `{"beats":1}`).join(",")
   numbers = `"subdivision":32767,"tempo":65535,"inner_gap":2147483647,"held":{"pause":2147483647}`
-  io.save(
-    "songs/broad.json",
-    "\{\"lead_in\":[{bols}],\"phrase\":[{bols}],\"cycle\":\{\"sections\":[{sections}]},{numbers}}",
-  )
-
+  write_largest("broad", ["lead_in", "phrase"], numbers)
   var window = Window.open()
   window.press("o\r", until: "Phrase (1000000)")
   window.press("+", until: "Lead-in (2000000)")
@@ -135,8 +132,8 @@ fn rescue_the_longest() {
   window.press("slong\r", until: "Saved as long.")
   saved = io.read("songs/long.json")
   io.remove("songs/long.json")
-  window.press("\x15L\x15q", until: "Its file is missing.")
-  window.quit("\x03", exit_code: 130)
+  window.press("{ctrl_u}L{ctrl_u}q", until: "Its file is missing.")
+  window.quit(ctrl_c, exit_code: 130)
   if io.read("songs/unsaved 2.json") != saved { panic("z's lines weren't kept") }
 }
 
