@@ -192,6 +192,16 @@ test "a phrase can't be doubled without end by setting the pulses back" {
   expect_refusal(edit student, "+", "Can't double: a line can't have more than 2,000,000 pulses.")
 }
 
+test "if a beat and a line would both pass their limits, the beat's is the reason given" {
+  var student = in_new_window()
+  _ = student.press("g{"+".repeat(14)}2++++/40000\r")
+  expect_refusal(edit student, "+", "Can't double: a beat can't have more than 65,535 pulses.")
+  expect_to_see(student.press("2+"), [
+    "Can't double: a line can't have more than 2,000,000 pulses.",
+    "Phrase (1572864)",
+  ])
+}
+
 test "either line can be doubled up to its limit and no further, but can be typed past it" {
   var student = Student.new()
   _ = student.press(each("", "L"))

@@ -76,6 +76,22 @@ test "if the screen has no changes, Ctrl-C keeps just the copy" {
   expect library.open("songs", "unsaved 1").phrase == [:dha, :ge, :tin, :na]
 }
 
+test "Ctrl-C keeps one copy with both of z's lines" {
+  run_as_written()
+  Stdin.after(1s, "{ctrl_u}dg{ctrl_u}Ln{ctrl_u}{ctrl_c}")
+  expect main() == 130 and library.names("songs") == ["unsaved 1"]
+  kept = library.open("songs", "unsaved 1")
+  expect kept.lead_in == [:na] and kept.phrase == [:dha, :ge]
+}
+
+test "Ctrl-C keeps a copy with z's line even if the screen has the same one" {
+  run_as_written()
+  Stdin.after(1s, "{ctrl_u}dg{ctrl_u}dg{ctrl_c}")
+  expect main() == 130 and library.names("songs") == ["unsaved 1", "unsaved 2"]
+  screen = library.open("songs", "unsaved 1")
+  expect screen.phrase == [:dha, :ge] and library.open("songs", "unsaved 2") == screen
+}
+
 test "Ctrl-C keeps saved work whose file has been deleted" {
   run_as_written()
   Stdin.after(1s, "gsone\r")
@@ -89,6 +105,24 @@ test "Ctrl-C keeps saved work whose file has been deleted" {
   )
 
   expect library.names("songs") == ["unsaved 1"]
+  expect library.open("songs", "unsaved 1").phrase == [:ti, :ra, :ki, :ta, :dha, :ge]
+}
+
+test "with a folder in place of the file, q asks and says so, and Ctrl-C keeps the work" {
+  run_as_written()
+  Stdin.after(1s, "gsone\r")
+  Stdin.after(3s, "q")
+  Stdin.after(4s, ctrl_c)
+  _ = tasks.all(
+    () => main(),
+    () => {
+      _ = tasks.sleep(2s)
+      io.remove("songs/one.json")
+      io.make_folders("songs/one.json")
+    },
+  )
+
+  expect last_screen().contains("Its file can't be read: it's a folder.")
   expect library.open("songs", "unsaved 1").phrase == [:ti, :ra, :ki, :ta, :dha, :ge]
 }
 

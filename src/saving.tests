@@ -1,6 +1,8 @@
 import system { FakeDisk, FakeLog }
 import ./ledger { Fate, Ledger, Step, Steps, each_short_run, saved_work }
-import ./student { Student, ctrl_u, down, escape, flattened, in_new_window, left, screen_after }
+import ./student {
+  Student, backspace, ctrl_u, down, escape, flattened, in_new_window, left, screen_after,
+}
 
 with Fs, Disk, FileInfo, FileControl = FakeDisk.new(), Log = FakeLog.new()
 
@@ -129,6 +131,25 @@ test "a save on the way out that fails or is called off doesn't quit" {
   expect student.press("sa\r").contains("Saved as a.") and not student.session.has_quit()
 }
 
+test "a save on the way out asks before replacing, and quits after R" {
+  var first = in_new_window(), second = in_new_window()
+  _ = first.press("sone\rq")
+  expect first.session.has_quit()
+  expect second.press("gqsone\r").contains("already saved as one.")
+    and not second.session.has_quit()
+  _ = second.press("R")
+  expect second.session.has_quit()
+  expect library.open("songs", "one").phrase == [:ti, :ra, :ki, :ta, :dha, :ge]
+}
+
+test "Esc in place of R calls off quitting too" {
+  var first = in_new_window(), second = in_new_window()
+  _ = first.press("sone\rq")
+  _ = second.press("gqsone\r{escape}")
+  expect second.press("stwo\r").contains("Saved as two.") and not second.session.has_quit()
+  expect library.open("songs", "one") == first.app.piece
+}
+
 test "opening another composition asks about unsaved work too" {
   var student = Student.new()
   expect student.press("dsa\rno").contains("aren't saved")
@@ -199,6 +220,34 @@ test "opening asks if the file goes while the list is up" {
   io.remove("songs/one.json")
   expect student.press("\r").contains("Its file is missing.") and student.app.piece.phrase.has(:ge)
   expect student.press("D\r").contains("Phrase (1)  dhin")
+}
+
+test "D no longer counts once the list has been closed" {
+  var student = in_new_window()
+  expect student.press("gsone\rnoD{escape}").contains("Phrase (7)  ti ra ki ta dha ge na")
+  expect student.press("q").contains("aren't saved")
+  _ = student.press(escape)
+  screen = student.press("{backspace}o")
+  expect screen.contains("enter open") and not screen.contains("aren't saved")
+  io.remove("songs/one.json")
+  expect student.press("\r").contains("Its file is missing.")
+}
+
+test "a line from before the save is unsaved again once z has swapped it in and out" {
+  var student = in_new_window()
+  swapped_in = student.press("{ctrl_u}dgtn{ctrl_u}nnstwo\rz")
+  expect swapped_in.starts_with(" two (edited)") and swapped_in.contains("(4)  dha ge tin na")
+  swapped_out = student.press("z")
+  expect swapped_out.starts_with(" two  ") and swapped_out.contains("(2)  na na")
+  expect student.press("q").contains(z_warning) and not student.session.has_quit()
+}
+
+test "opening a composition leaves z with nothing to bring back" {
+  var student = in_new_window()
+  screen = student.press("sone\rg{ctrl_u}Ln{ctrl_u}oD\rzLz")
+  expect screen.contains("Lead-in (0)") and screen.contains("Phrase (5)  ti ra ki ta dha")
+  _ = student.press("q")
+  expect student.session.has_quit()
 }
 
 test "a small terminal has the whole question" {
