@@ -78,45 +78,6 @@ test "a long cycle's numbers aren't cut into other numbers" {
   expect screen_after("1iedc20000\r").contains("┬199…┬199…")
 }
 
-// Reads the screen as a student would, knowing only that a cell is five columns wide.
-test "the grid has the phrase three times, with equal gaps, and its last stroke under X" (
-  bols: ShortPhrase,
-  beats: Few,
-  subdivision: Few,
-  gap: Few?,
-) {
-  if bols.all(bol => bol == :rest) { return }
-  var piece = Composition.new()
-  piece.phrase = bols
-  piece.set_cycle(Cycle.parse("{beats}"))
-  piece.set_subdivision(subdivision)
-  piece.change_outer_gap(gap else 0)
-
-  // Each line is one cycle.
-  columns = 5 * beats * subdivision
-  line_count = 3 + 54 / (beats * subdivision)
-  var frame = Frame.new((columns, 2 * line_count))
-  lines = Layout { ..Layout.new(columns, 2, beats, subdivision), visible_lines: line_count }
-  Scene.new(piece).draw(edit frame, lines, 0)
-
-  var heard = List<Text>(), last_ruler = ""
-  rows = frame.text().lines().map(row => row.pad_end(columns).char_list())
-  for line in rows.chunks(2) {
-    for column in 0..columns by 5 {
-      text = line[1][column + 1..column + 5].map(char => "{char}").join("").trim().lower_ascii()
-      if text != "·" { heard.push(text) }
-      if text is not "·" | "~" | "-" {
-        last_ruler = line[0][column..column + 4].map(char => "{char}").join("")
-      }
-    }
-  }
-
-  once = bols.map(bol => if bol == :rest { "-" } else { "{bol.name}" })
-  pause = List.filled(gap else 0, "~").map(mark => "{mark}")
-  expect heard == once + pause + once + pause + once
-  expect last_ruler == "╥1 X"
-}
-
 type Columns = Int where 40 <= it <= 200
 type Rows = Int where 14 <= it <= 60
 
@@ -190,12 +151,15 @@ fn Piece.written_out(self) -> List<Seen> {
   page
 }
 
-// The beats are counted back and on from the last stroke, which has to be under beat 1.
 fn check_whole_grid(size: (Int, Int), piece: Piece) {
   var student = Student.new(size)
   _ = student.press(piece.keys())
   expect piece.pause is not none or reading.visible_lines(student.frame()).size >= 2
-  lines = reading.whole_grid(edit student)
+  check_lines(reading.whole_grid(edit student), piece)
+}
+
+// The beats are counted back and on from the last stroke, which has to be under beat 1 and its X.
+fn check_lines(lines: [List<Seen>], piece: Piece) {
   seen = lines.join([])
   begins_line = lines.flat_map(line => List.filled_by(line.size, cell => cell == 0))
 
@@ -207,6 +171,7 @@ fn check_whole_grid(size: (Int, Int), piece: Piece) {
   for at, edit pulse in expected {
     if (at - sam) % piece.subdivision == 0 {
       pulse.beat = ((at - sam) / piece.subdivision).floor_mod(piece.beats) + 1
+      pulse.is_sam = pulse.beat == 1
     }
 
     // A round's number is shown only where the round or a line begins.
@@ -227,6 +192,29 @@ test "the whole tihai can be read on a terminal of any shape" (
 ) {
   if bols.all(bol => bol == :rest) { return }
   check_whole_grid((columns, rows), Piece { bols, beats, subdivision, gap: gap else 0 })
+}
+
+// This grid may be 5 columns wide or 405, which is beyond the terminals above.
+test "with five columns for each pulse, a cycle fits on a line" (
+  bols: ShortPhrase,
+  beats: Few,
+  subdivision: Few,
+  gap: Few?,
+) {
+  if bols.all(bol => bol == :rest) { return }
+  piece = Piece { bols, beats, subdivision, gap: gap else 0 }
+  var student = Student.new()
+  _ = student.press(piece.keys())
+
+  pulses = beats * subdivision
+  line_count = 3 + 54 / pulses
+  var frame = Frame.new((5 * pulses, 2 * line_count))
+  whole = Layout { ..Layout.new(5 * pulses, 2, beats, subdivision), visible_lines: line_count }
+  Scene.new(student.app.piece).draw(edit frame, whole, 0)
+
+  lines = reading.bare_lines(frame)
+  expect lines.all(line => line.size == pulses) and reading.has_cells_of(frame, columns: 5)
+  check_lines(lines, piece)
 }
 
 type UpToFour = Int where 0 <= it <= 4

@@ -10,7 +10,8 @@ pub data Seen {
   beat: Int? = none,
   is_lit: Bool = false,
   round: Int? = none,
-  // The ruler has a star over it.
+  // The ruler has a double bar and "1 X" over it, and whether it has a star after those.
+  is_sam: Bool = false,
   is_starred: Bool = false,
 }
 
@@ -37,7 +38,8 @@ fn rows_of(frame: Frame) -> List<Row> {
 // Each word is in the middle of the rows under its ruler, and its color fills them all.
 fn read_line(ruler: Row, body: [Row]) -> List<Seen> {
   middle = body[body.size / 2]
-  var line = List<Seen>(), from = 0, beat: Int? = none, round: Int? = none, is_starred = false
+  var line = List<Seen>(), from = 0, beat: Int? = none, round: Int? = none
+  var is_sam = false, is_starred = false
   for column, char in middle.chars {
     if char is not ' ' | '│' | '║' | '▶' | '1'..='3' { continue }
     if from < column {
@@ -50,6 +52,7 @@ fn read_line(ruler: Row, body: [Row]) -> List<Seen> {
         beat: beat.take(),
         is_lit: style.reverse,
         round: round.take(),
+        is_sam: replace(edit is_sam, false),
         is_starred: replace(edit is_starred, false),
       })
     }
@@ -59,6 +62,7 @@ fn read_line(ruler: Row, body: [Row]) -> List<Seen> {
     if ruler.chars[column] is '┬' | '╥' {
       digits = ruler.chars[from..].find_where(next => not next.is_digit()) else 0
       beat = ruler.text(from, from + digits).to_int() else panic("a beat has no number")
+      is_sam = ruler.text(column, ruler.chars.size).starts_with("╥1 X")
       is_starred = ruler.text(from, ruler.chars.size).starts_with("1 X★")
     }
   }
@@ -70,8 +74,22 @@ fn read_line(ruler: Row, body: [Row]) -> List<Seen> {
 pub fn visible_lines(frame: Frame) -> List<List<Seen>> {
   rows = rows_of(frame)
   verdict = rows.find_where(row => row.text(0, 3) is " ✓ " | " ▶ ") else panic("no tihai lands")
-  grid = rows[3..verdict - 1]
+  read_lines(rows[3..verdict - 1])
+}
 
+// The lines of a frame that has nothing but the grid.
+pub fn bare_lines(frame: Frame) -> List<List<Seen>> { read_lines(rows_of(frame)) }
+
+// In such a frame, each cell is this wide: a bar line or a space, and then room for its word.
+pub fn has_cells_of(frame: Frame, columns: Size) -> Bool {
+  rows_of(frame).filter(row => not row.is_ruler()).all(row => {
+    row.chars[..frame.columns].chunks(columns).all(cell => {
+      cell[0] is ' ' | '│' | '║' and cell[1..].any(char => char != ' ')
+    })
+  })
+}
+
+fn read_lines(grid: [Row]) -> List<List<Seen>> {
   // Beside a chakradar's longer verdict, a small terminal may have room for just one line, of a
   // ruler and a row.
   height = 1 + (grid[1..].find_where(row => row.is_ruler()) else 1)
