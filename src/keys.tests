@@ -1,7 +1,9 @@
 // Presses keys in the program and follows them on paper, by the rules in README.md and NOTES.md.
+import system { FakeDisk, FakeLog }
 import ./paper { ends_on_sam, farmaishi_strokes, gaps_that_land, write_out }
 import ./student {
-  backspace, down, flattened, in_new_window, left, right, shift_left, shift_right, shift_tab, up,
+  backspace, down, end, flattened, home, in_new_window, left, right, screen_after, shift_left,
+  shift_right, shift_tab, up,
 }
 import ./tihai { Plan }
 
@@ -337,4 +339,39 @@ test "any move on a doubled grid, and then halving it, agrees with paper, whatev
     :move(:halve),
     :rest,
   ])
+}
+
+test "a key does the same however the terminal spells it" {
+  (usual, other) = each(
+    (backspace, "\x08"),
+    (home, "\x1bOH"),
+    (home, "\x1b[1~"),
+    (home, "\x1b[7~"),
+    (end, "\x1bOF"),
+    (end, "\x1b[4~"),
+    (end, "\x1b[8~"),
+    (up, "\x1bOA"),
+    (down, "\x1bOB"),
+    (right, "\x1bOC"),
+    (left, "\x1bOD"),
+    (shift_left, "\x1b[d"),
+    ("\r", "\x1bOM"),
+  )
+  setup = "dtn[{down}{down}{left}"
+  expect screen_after("{setup}{usual}hh") != screen_after("{setup}hh")
+  expect screen_after("{setup}{other}hh") == screen_after("{setup}{usual}hh")
+}
+
+test "whatever is pressed, the cursor stays in its line and only a tihai is played" (
+  choices: List<u8>,
+) with Fs, Disk, FileInfo, FileControl = FakeDisk.new(), Log = FakeLog.new() {
+  var student = in_new_window()
+  _ = student.frame()
+  for choice in choices.first_items(40) {
+    events = student.session.active_events()
+    student.session.send_event(events[choice % events.size])
+    _ = student.wait(700ms)
+    expect student.app.cursor <= student.app.piece.bols(student.app.line).size
+    expect student.app.playhead is none or student.app.piece.shown() is not none
+  }
 }
