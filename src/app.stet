@@ -1,6 +1,7 @@
 // The state of the interface, and what the student can do to it. There are no ports here.
 part editing, reciting
 
+import ./aside { Aside, Asides }
 import ./composition { Composition, Line, Refusal }
 import ./cycle { Count, Cycle }
 import ./library { FileFault, Name }
@@ -24,9 +25,6 @@ pub type Leaving = quit | open
 // A composition as it was when it was last opened or saved.
 pub data Saved { name: Name, piece: Composition }
 
-// A line that z would bring back. It's new if it was put aside since the last save.
-pub data Aside { bols: List<Bol>, is_new: Bool = true }
-
 // A refusal has the time of its key, so that a second one is shown for as long as the first.
 pub type Notice = saved(Name) | refused(Refusal, at: Duration)
 
@@ -36,11 +34,7 @@ pub data App {
   // The line that has the cursor, and how many of its bols come before the next one that's typed.
   line: Line = :phrase,
   cursor: Size = 0,
-  // The phrase that was last cleared or replaced, in case that was a slip. A starter doesn't take
-  // the place of the student's own.
-  phrase_aside: Aside? = none,
-  // The lead-in that was last cleared or replaced.
-  lead_in_aside: Aside? = none,
+  asides: Asides = Asides {},
   // A pulse on the grid's top line, if the student has scrolled it by hand.
   scrolled_to: Int? = none,
   playhead: Playhead? = none,
@@ -61,7 +55,7 @@ pub fn App.new() -> App {
   claim result.has_cursor_in_line()
 
   var app = App {}
-  app.replace_phrase(phrase.starters[2])
+  app.replace_line(:phrase, phrase.starters[2])
   app.piece.change_outer_gap(3)
   app
 }
@@ -92,24 +86,17 @@ pub fn App.has_unsaved_aside(self, fault: FileFault?) -> Bool {
   @unsaved_aside(:lead_in, fault) is not none or @unsaved_aside(:phrase, fault) is not none
 }
 
-fn App.aside(self, line: Line) -> edit Aside? {
-  if line is :lead_in { @lead_in_aside } else { @phrase_aside }
-}
-
 // What z has for this line, if that's unsaved work.
 fn App.unsaved_aside(self, line: Line, fault: FileFault?) -> [Bol]? {
   // Nothing is let go unasked but a starter, a line from before the save, or the one in the file.
-  claim if @aside(line) is some(kept) {
-    is_let_go = (line is :phrase and not is_own(kept.bols))
-      or not kept.is_new
-      or (fault is none and @saved is some(saved) and saved.piece.bols(line) == kept.bols)
-    if is_let_go { result is none } else { result is some(bols) and bols == kept.bols }
-  } else {
-    result is none
-  }
+  spec had = @asides.of_line(line)
+  spec is_let_go = not aside.is_own(line, had.bols)
+    or not had.is_new
+    or (fault is none and @saved is some(saved) and saved.piece.bols(line) == had.bols)
+  claim if is_let_go { result is none } else { result is some(bols) and bols == had.bols }
 
-  kept = try @aside(line)
-  if not kept.is_new or (line is :phrase and not is_own(kept.bols)) { return none }
+  kept = @asides.of_line(line)
+  if not kept.is_new or not aside.is_own(line, kept.bols) { return none }
   if fault is none and @saved is some(saved) and saved.piece.bols(line) == kept.bols { return none }
   kept.bols
 }
@@ -125,28 +112,14 @@ pub fn App.with_asides_put_back(self, fault: FileFault?) -> Composition {
   piece
 }
 
-// z keeps its lines, but the student has chosen to save without them.
 pub fn App.mark_saved(edit self, name: Name) {
-  claim self == App {
-    ..old self,
-    saved: Saved { name, piece: old @piece },
-    lead_in_aside: @lead_in_aside,
-    phrase_aside: @phrase_aside,
+  claim self == App { ..old self, saved: Saved { name, piece: old @piece }, asides: @asides }
+  claim every line: Line {
+    @asides.of_line(line).bols == (old @asides).of_line(line).bols
   }
 
-  claim @lead_in_aside?.bols == old @lead_in_aside?.bols
-  claim @phrase_aside?.bols == old @phrase_aside?.bols
-
   @saved = Saved { name, piece: @piece }
-  if edit @lead_in_aside is some(kept) { kept.is_new = false }
-  if edit @phrase_aside is some(kept) { kept.is_new = false }
-}
-
-// The phrase can't be had again from the list of starters, even by doubling or halving one.
-fn is_own(bols: [Bol]) -> Bool {
-  claim result == (bols.size > 0 and not phrase.counts_as_starter(bols))
-
-  not bols.is_empty() and not phrase.counts_as_starter(bols)
+  @asides.mark_old()
 }
 
 pub spec fn App.lists_compositions(self) -> Bool { @dialog is some(:open(_, _)) }

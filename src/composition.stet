@@ -12,6 +12,10 @@ pub type Held = start(Size) | gap(Gap) | pause(Gap) | farmaishi
 // The two lines of bols that a student types.
 pub type Line = lead_in | phrase
 
+pub fn Line.other(self) -> Line {
+  if self is :lead_in { :phrase } else { :lead_in }
+}
+
 pub type Composition {
   pub lead_in: List<Bol> = [],
   pub phrase: List<Bol>,

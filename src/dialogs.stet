@@ -80,7 +80,7 @@ fn choose_starter(edit app: App) {
     })
 
     if ui.is_pressed(:enter, help: "use it (z brings yours back)") {
-      open.replace_phrase(phrase.starters[open.selected])
+      open.replace_line(:phrase, phrase.starters[open.selected])
       open.close_dialog()
     }
   })

@@ -1,63 +1,11 @@
 // Editing the lead-in and the phrase, at the cursor.
 part of app
 
-// The cursor comes to the phrase, so that z can undo this.
-pub fn App.replace_phrase(edit self, take bols: List<Bol>) {
-  claim @piece.phrase == old bols and @line is :phrase and @cursor == @piece.phrase.size
-  claim @piece.lead_in == old @piece.lead_in and @lead_in_aside == old @lead_in_aside
-
-  // However many starters are tried or cleared, z still has the student's latest phrase.
-  claim if is_own(old @piece.phrase) {
-    @phrase_aside == Aside { bols: old @piece.phrase, is_new: true }
-  } else if old @phrase_aside is some(kept) and is_own(kept.bols) {
-    @phrase_aside == kept
-  } else if (old @piece.phrase).is_empty() {
-    @phrase_aside == old @phrase_aside
-  } else {
-    @phrase_aside == Aside { bols: old @piece.phrase, is_new: true }
-  }
-
-  (@line, @cursor) = (:phrase, bols.size)
-  replaced = replace(edit @piece.phrase, bols)
-  if replaced.is_empty() { return }
-  has_own_aside = @phrase_aside is some(kept) and is_own(kept.bols)
-  if is_own(replaced) or not has_own_aside { @phrase_aside = Aside { bols: replaced } }
-}
-
-// Every lead-in is the student's own, even one that's the same as a starter.
-fn App.replace_lead_in(edit self, take bols: List<Bol>) {
-  claim @piece.lead_in == old bols and @line is :lead_in and @cursor == @piece.lead_in.size
-  claim @piece.phrase == old @piece.phrase and @phrase_aside == old @phrase_aside
-  claim if (old @piece.lead_in).is_empty() {
-    @lead_in_aside == old @lead_in_aside
-  } else {
-    @lead_in_aside == Aside { bols: old @piece.lead_in, is_new: true }
-  }
-
-  (@line, @cursor) = (:lead_in, bols.size)
-  replaced = replace(edit @piece.lead_in, bols)
-  if not replaced.is_empty() { @lead_in_aside = Aside { bols: replaced } }
-}
-
-pub fn App.clear_line(edit self) {
-  match @line {
-    :lead_in => @replace_lead_in([])
-    :phrase => @replace_phrase([])
-  }
-}
-
-pub fn App.bring_back_line(edit self) {
-  match @line {
-    :lead_in => if @lead_in_aside.take() is some(kept) { @replace_lead_in(kept.bols) }
-    :phrase => if @phrase_aside.take() is some(kept) { @replace_phrase(kept.bols) }
-  }
-}
-
 pub spec fn App.has_cursor_in_line(self) -> Bool { @cursor <= @piece.bols(@line).size }
 
 // The cursor goes to the end of the other line.
 pub fn App.switch_line(edit self) {
-  @line = if @line is :phrase { :lead_in } else { :phrase }
+  @line = @line.other()
   @cursor = @piece.bols(@line).size
 }
 
@@ -78,6 +26,23 @@ pub fn App.erase_at_cursor(edit self) {
 
 // The cursor stops at either end of its line.
 pub fn App.move_cursor(edit self, to: Int) { @cursor = to.clamp(0, @piece.bols(@line).size) }
+
+// The cursor comes to that line, so that z can undo this.
+pub fn App.replace_line(edit self, line: Line, take bols: List<Bol>) {
+  claim @piece.bols(line) == old bols and @line == line and @cursor == @piece.bols(line).size
+  claim @piece.bols(line.other()) == (old @piece).bols(line.other())
+  claim @asides.follow_from(old @asides, line, (old @piece).bols(line))
+
+  (@line, @cursor) = (line, bols.size)
+  @asides.put_aside(line, replace(edit @piece.bols(line), bols))
+}
+
+pub fn App.clear_line(edit self) { @replace_line(@line, []) }
+
+pub fn App.bring_back_line(edit self) {
+  kept = replace(edit @asides.of_line(@line), Aside {})
+  if not kept.bols.is_empty() { @replace_line(@line, kept.bols) }
+}
 
 pub fn App.double_grid(edit self, now: Duration) {
   claim self == App { ..old self, piece: @piece, cursor: @cursor, notice: @notice }

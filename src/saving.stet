@@ -39,8 +39,7 @@ pub fn save(edit app: App, folder: Path, name: Name, replacing: Replacing) {
   claim before leave(_, _, _, is_discarding) { library.save returned _ and not is_discarding }
   claim app.saved
     == if library.save returned _ { Saved { name, piece: app.piece } } else { old app.saved }
-  claim library.save returned _
-    or (app.lead_in_aside == old app.lead_in_aside and app.phrase_aside == old app.phrase_aside)
+  claim library.save returned _ or app.asides == old app.asides
 
   library.save(folder, name, app.piece, replacing) catch e {
     match e {

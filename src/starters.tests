@@ -34,7 +34,7 @@ fn made_from_starters(max_size: Size) -> List<List<Bol>> {
   while next < made.size {
     for is_doubling in [true, false] {
       var app = App {}
-      app.replace_phrase(made[next])
+      app.replace_line(:phrase, made[next])
       if is_doubling { app.double_grid(0s) } else { app.halve_grid(0s) }
       if app.piece.phrase.size <= max_size { made.push_unique(app.piece.phrase) }
     }
@@ -59,8 +59,8 @@ test "a phrase counts as a starter exactly if doubling and halving can make it f
   starters = made_from_starters(128)
   for bols in made_from_starters(64).flat_map(made => near(made)) {
     var app = App {}
-    app.replace_phrase(own)
-    app.replace_phrase(bols)
+    app.replace_line(:phrase, own)
+    app.replace_line(:phrase, bols)
     app.clear_line()
     app.bring_back_line()
     expect app.piece.phrase == if starters.has(bols) { own } else { bols }
