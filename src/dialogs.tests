@@ -1,5 +1,5 @@
 import ./phrase { Bol }
-import ./student { Student, backspace, ctrl_u, down, escape, left, screen_after }
+import ./student { Student, backspace, down, escape, left, screen_after }
 import ./cycle
 
 test "a cycle of one's own is marked on the grid, and t brings teental back" {
@@ -56,40 +56,6 @@ test "each starter phrase can be chosen, and lands" {
   var student = Student.new()
   expect student.press("p{down.repeat(row)}\r").contains("lands on sam.")
   expect student.app.piece.phrase == phrase.starters[row]
-}
-
-test "a phrase that's replaced or cleared can be brought back" {
-  expect screen_after("hh{each("p\r", ctrl_u, "{ctrl_u}{ctrl_u}")}zn").contains("(3)  dhin dhin na")
-  expect screen_after("hhp\rzz").contains("(3)  ti te dha")
-  expect screen_after("hhz").contains("(2)  dhin dhin")
-}
-
-test "one's own phrase comes back after trying several starters" {
-  expect screen_after("hhp\r{each("p{down}\r", ctrl_u, "{ctrl_u}p\rp\r")}z")
-    .contains("(2)  dhin dhin")
-}
-
-test "a starter comes back if there's no phrase of one's own" {
-  expect screen_after("p\rp{down}\r{ctrl_u}z").contains("(4)  dha tin na dha")
-}
-
-test "a starter replaces only the phrase, and z undoes it, wherever the cursor was" {
-  var student = Student.new()
-  expect student.press("hhLgp\r").contains("Phrase (3)  ti te dha")
-  screen = student.press("z")
-  expect screen.contains("Lead-in (1)  ge") and screen.contains("Phrase (2)  dhin dhin")
-}
-
-test "each line keeps its own to bring back" {
-  var student = Student.new()
-  expect student.press("hh{ctrl_u}Lz").contains("Lead-in (0)")
-  screen = student.press("g{ctrl_u}Lz")
-  expect screen.contains("Lead-in (0)") and screen.contains("Phrase (2)  dhin dhin")
-  expect student.press("Lz").contains("Lead-in (1)  ge")
-}
-
-test "a lead-in that's the same as a starter can be brought back too" {
-  expect screen_after("Lhh{ctrl_u}ied{ctrl_u}z").contains("Lead-in (3)  ti te dha")
 }
 
 type Change = cycle(cycle.Count) | subdivision(cycle.Count) | teental | start

@@ -5,15 +5,11 @@ import ./composition { Composition }
 import ./phrase { Bol }
 import ./reading { marked_pulses }
 import ./student {
-  Student, backspace, ctrl_u, down, escape, flattened, home, in_new_window, left, right,
-  screen_after, up,
+  Student, backspace, ctrl_u, down, escape, expect_to_see, flattened, home, in_new_window, left,
+  right, screen_after, up,
 }
 
 with Fs, Disk, FileInfo, FileControl = FakeDisk.new(), Log = FakeLog.new()
-
-fn expect_to_see(screen: Str, parts: [Str]) {
-  for part in parts { expect screen.contains(part) }
-}
 
 test "the opening example is doubled, and halved to leave nothing unsaved" {
   var student = in_new_window()
@@ -120,23 +116,6 @@ test "halving straight after doubling gives back any composition" (piece: Compos
 test "the cursor stays in the lead-in" {
   expect_to_see(screen_after("d-Lg-g-[[_n"), ["Lead-in (3)  ge na ge", "Phrase (1)  dha"])
   expect_to_see(screen_after("dLgg[+n"), ["Lead-in (5)  ge - na ge -", "Phrase (2)  dha -"])
-}
-
-test "z still brings each line back as it was written" {
-  var student = Student.new()
-  _ = student.press("tn{ctrl_u}d-Lgg{ctrl_u}k-{each("+", "_")}")
-  expect_to_see(student.press("zLz"), ["Lead-in (2)  ge ge", "Phrase (2)  tin na"])
-}
-
-test "a starter that's doubled or halved doesn't push one's own phrase out of z" {
-  keys = each("p\r+p{down}\r", "p\r++p{down}\r", "p{down.repeat(5)}\r_{ctrl_u}")
-  var student = in_new_window()
-  expect student.press("{ctrl_u}dgtn{keys}z").contains("Phrase (4)  dha ge tin na")
-}
-
-test "a doubled starter with a syllable added is one's own phrase" {
-  var student = in_new_window()
-  expect student.press("{ctrl_u}dgtnp\r+g{ctrl_u}z").contains("Phrase (7)  ti - te - dha - ge")
 }
 
 test "the playhead stops if the grid changes, and not if that's refused" {

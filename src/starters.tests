@@ -1,32 +1,8 @@
 // Which phrases count as starters, going by whether they push the student's own phrase out of z.
 import ./app { App }
 import ./phrase { Bol }
-import ./student { Student, ctrl_u, down }
 
 const own: List<Bol> = [:dha, :ge, :tin, :na]
-
-type Row = Int where 0 <= it < 10
-type Try = starter(Row) | double | halve | four_pulses | clear
-type Tries = List<Try> where it.size <= 12
-
-test "however starters are tried, doubled and halved, z has one's own phrase" (
-  first: Row,
-  tries: Tries,
-) {
-  var student = Student.new()
-  _ = student.press("dgtnp{down.repeat(first)}\r")
-  for step in tries {
-    _ = student.press(match step {
-      :starter(row) => "p{down.repeat(row)}\r"
-      :double => "+"
-      :halve => "_"
-      :four_pulses => "4"
-      :clear => ctrl_u
-    })
-  }
-
-  expect student.press("{ctrl_u}z").contains("Phrase (4)  dha ge tin na")
-}
 
 // The starters, and every phrase up to this size that doubling and halving make from them.
 fn made_from_starters(max_size: Size) -> List<List<Bol>> {

@@ -59,3 +59,7 @@ pub fn screen_after(keys: Str) -> Text {
 
 // The screen's words with one space between them, so that a sentence is found even if it wraps.
 pub fn flattened(screen: Str) -> Text { screen.words().list().join(" ") }
+
+pub fn expect_to_see(screen: Str, parts: [Str]) {
+  for part in parts { expect screen.contains(part) }
+}
