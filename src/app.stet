@@ -4,9 +4,10 @@ part editing, reciting
 import ./aside { Aside, Asides }
 import ./composition { Composition, Line, Refusal }
 import ./cycle { Count, Cycle }
-import ./library { FileFault, Name }
+import ./library { Name }
 import ./phrase { Bol }
 import ./playhead { Playhead, ticks_per_beat }
+import ./unsaved { Unsaved }
 
 pub type Dialog =
   | cycle
@@ -17,7 +18,7 @@ pub type Dialog =
   | replace(Name)
   // `is_discarding` if the student came to the list by choosing to discard their work.
   | open(List<Name>, is_discarding: Bool)
-  | unsaved(Leaving, FileFault?)
+  | unsaved(Leaving, Unsaved)
 
 // The ways to leave the composition that's on the screen.
 pub type Leaving = quit | open
@@ -58,58 +59,6 @@ pub fn App.new() -> App {
   app.replace_line(:phrase, phrase.starters[2])
   app.piece.change_outer_gap(3)
   app
-}
-
-// Work is saved only while its file holds it. So these take the `fault` that was just found with
-// that file, if any.
-pub fn App.has_unsaved_work(self, fault: FileFault?) -> Bool {
-  claim result
-    or (not @has_unsaved_screen(fault) and every line: Line { @unsaved_aside(line, fault) is none })
-
-  @has_unsaved_screen(fault) or @has_unsaved_aside(fault)
-}
-
-pub fn App.has_unsaved_screen(self, fault: FileFault?) -> Bool {
-  // Nothing is let go unasked but what's in its file, two empty lines or the opening example.
-  claim result or match @saved {
-    some(saved) => fault is none and @piece == saved.piece
-    none => (@piece.phrase.size == 0 and @piece.lead_in.size == 0) or @piece == App.new().piece
-  }
-
-  if @saved is some(saved) { return fault is not none or @piece != saved.piece }
-  not (@piece.phrase.is_empty() and @piece.lead_in.is_empty()) and @piece != App.new().piece
-}
-
-pub fn App.has_unsaved_aside(self, fault: FileFault?) -> Bool {
-  claim result or every line: Line { @unsaved_aside(line, fault) is none }
-
-  @unsaved_aside(:lead_in, fault) is not none or @unsaved_aside(:phrase, fault) is not none
-}
-
-// What z has for this line, if that's unsaved work.
-fn App.unsaved_aside(self, line: Line, fault: FileFault?) -> [Bol]? {
-  // Nothing is let go unasked but a starter, a line from before the save, or the one in the file.
-  spec had = @asides.of_line(line)
-  spec is_let_go = not aside.is_own(line, had.bols)
-    or not had.is_new
-    or (fault is none and @saved is some(saved) and saved.piece.bols(line) == had.bols)
-  claim if is_let_go { result is none } else { result is some(bols) and bols == had.bols }
-
-  kept = @asides.of_line(line)
-  if not kept.is_new or not aside.is_own(line, kept.bols) { return none }
-  if fault is none and @saved is some(saved) and saved.piece.bols(line) == kept.bols { return none }
-  kept.bols
-}
-
-// The composition on the screen, with each unsaved line that z has in place of its own.
-pub fn App.with_asides_put_back(self, fault: FileFault?) -> Composition {
-  claim result.lead_in == (@unsaved_aside(:lead_in, fault) else @piece.lead_in)
-  claim result.phrase == (@unsaved_aside(:phrase, fault) else @piece.phrase)
-
-  var piece = copy @piece
-  if @unsaved_aside(:lead_in, fault) is some(bols) { piece.lead_in = bols }
-  if @unsaved_aside(:phrase, fault) is some(bols) { piece.phrase = bols }
-  piece
 }
 
 pub fn App.mark_saved(edit self, name: Name) {

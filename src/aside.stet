@@ -1,5 +1,5 @@
 // What z would bring back. A line that's cleared or replaced is put aside, in case that was a slip.
-import ./composition { Line }
+import ./composition { Composition, Line }
 import ./phrase { Bol }
 
 // It's empty if there's nothing to bring back, and new if it was put aside since the last save.
@@ -45,4 +45,14 @@ pub fn Asides.mark_old(edit self) {
   }
 
   for line in Line.all { @of_line(line).is_new = false }
+}
+
+// Returns the composition with what z has in place of each of these lines.
+pub fn Asides.put_back(self, lines: [Line], take piece: Composition) -> Composition {
+  claim every line: Line {
+    result.bols(line) == if lines.has(line) { @of_line(line).bols } else { (old piece).bols(line) }
+  }
+
+  for line in lines { piece.bols(line) = @of_line(line).bols }
+  piece
 }

@@ -2,10 +2,11 @@
 import extra/term_ui as ui
 import ./app { App, Leaving }
 import ./help
-import ./library { FileFault, Name }
+import ./library { Name }
 import ./phrase
 import ./saving
 import ./styles
+import ./unsaved { Unsaved }
 import ./words
 
 const max_list_rows = 10
@@ -27,7 +28,7 @@ pub fn show(edit app: App, folder: Path) {
     :help => dialog(edit app, "Keys", (edit _open) => help.page())
     :save => ask_for_name(edit app, folder)
     :replace(name) => confirm_replacing(edit app, folder, name)
-    :unsaved(leaving, fault) => confirm_leaving(edit app, folder, leaving, fault)
+    :unsaved(leaving, work) => confirm_leaving(edit app, folder, leaving, work)
     :open(names, is_discarding) => choose_saved(edit app, folder, names, is_discarding)
   }
 }
@@ -109,15 +110,15 @@ fn confirm_replacing(edit app: App, folder: Path, name: Name) {
 }
 
 // This key is a capital for the same reason.
-fn confirm_leaving(edit app: App, folder: Path, leaving: Leaving, fault: FileFault?) {
+fn confirm_leaving(edit app: App, folder: Path, leaving: Leaving, work: Unsaved) {
   claim before saving.leave(_, _, _, _) {
     last ui.is_pressed(key) returned true and key == :char('D')
   }
 
   dialog(edit app, "Not saved", (edit open) => {
     ui.text("This composition has changes that aren't saved.")
-    if fault is some(found) { ui.text(words.file_fault(found)) }
-    if open.has_unsaved_aside(fault) { ui.text("z has a line which saving won't keep.") }
+    if work.fault is some(fault) { ui.text(words.file_fault(fault)) }
+    if not work.asides.is_empty() { ui.text("z has a line which saving won't keep.") }
     if ui.is_pressed(:char('s'), help: "save first") {
       open.ask_for_name()
       open.after_saving = leaving

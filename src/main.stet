@@ -13,6 +13,7 @@ import ./composition { Composition }
 import ./dialogs
 import ./library
 import ./saving
+import ./unsaved
 import ./view
 
 // Finds the starts and gaps that land a thrice-repeated tabla phrase on sam.
@@ -62,16 +63,16 @@ fn run_on_screen(edit app: App, folder: Path) -> ui.Ending {
 
 // For an ending that gave no chance to ask, such as Ctrl-C or a window that was closed.
 fn keep_unsaved_work(app: App, folder: Path) {
-  claim any saving.file_fault(checked, _) returned fault {
+  claim any unsaved.find(checked, _) returned work {
     checked == app
-      and (not app.has_unsaved_screen(fault) or keep(piece: app.piece) called)
-      and (not app.has_unsaved_aside(fault) or keep(piece: app.with_asides_put_back(fault)) called)
+      and (not work.has_screen or keep(piece: app.piece) called)
+      and (work.asides.size == 0 or keep(piece: app.asides.put_back(work.asides, app.piece)) called)
   }
 
-  fault = saving.file_fault(app, folder)
-  if app.has_unsaved_screen(fault) { keep(folder, app.piece, "your composition") }
-  if app.has_unsaved_aside(fault) {
-    keep(folder, app.with_asides_put_back(fault), "a copy with what z had")
+  work = unsaved.find(app, folder)
+  if work.has_screen { keep(folder, app.piece, "your composition") }
+  if not work.asides.is_empty() {
+    keep(folder, app.asides.put_back(work.asides, app.piece), "a copy with what z had")
   }
 }
 

@@ -4,7 +4,8 @@ import io
 import json
 import extra/term_ui as ui
 import ./app { App, Leaving, Saved }
-import ./library { FileFault, Name, NameTaken, Replacing }
+import ./library { Name, NameTaken, Replacing }
+import ./unsaved
 
 // Saves under the name that was typed. If that would replace anything but the version that this
 // window last opened or saved, it asks first.
@@ -57,30 +58,18 @@ pub fn save(edit app: App, folder: Path, name: Name, replacing: Replacing) {
   if next is some(leaving) { leave(edit app, folder, leaving) }
 }
 
-// Looks at whether the file that was last opened or saved still holds that version.
-pub fn file_fault(app: App, folder: Path) -> FileFault? {
-  claim if app.saved is some(saved) {
-    any library.check(_, name, piece) returned fault {
-      name == saved.name and piece == saved.piece and result == fault
-    }
-  }
-
-  saved = try app.saved
-  library.check(folder, saved.name, saved.piece)
-}
-
 // Returns true if there's unsaved work, and so the question is now on the screen.
 fn ask_if_unsaved(edit app: App, folder: Path, leaving: Leaving) -> Bool {
   claim app.piece == old app.piece and app.playhead == old app.playhead
-  claim any file_fault(checked, _) returned fault {
+  claim any unsaved.find(checked, _) returned work {
     checked == old app
-      and result == (old app).has_unsaved_work(fault)
-      and if result { app.dialog == :unsaved(leaving, fault) } else { app == old app }
+      and result == not work.is_empty()
+      and if result { app.dialog == :unsaved(leaving, work) } else { app == old app }
   }
 
-  fault = file_fault(app, folder)
-  if not app.has_unsaved_work(fault) { return false }
-  app.open_dialog(:unsaved(leaving, fault))
+  work = unsaved.find(app, folder)
+  if work.is_empty() { return false }
+  app.open_dialog(:unsaved(leaving, work))
   true
 }
 
