@@ -14,14 +14,17 @@ pub type Dialog =
   | subdivision
   | starters
   | help
-  | save
-  | replace(Name)
-  // `is_discarding` if the student came to the list by choosing to discard their work.
-  | open(List<Name>, is_discarding: Bool)
-  | unsaved(Leaving, Unsaved)
+  // These hold all the progress of leaving a composition, so closing one calls that off.
+  | unsaved(Goal, Unsaved)
+  | save(next: Goal?)
+  | replace(Name, next: Goal?)
+  | open(Listing)
 
-// The ways to leave the composition that's on the screen.
-pub type Leaving = quit | open
+// What the student is leaving the composition on the screen to do.
+pub type Goal = quit | open
+
+// The compositions to choose from, and whether the student came to them by discarding their work.
+pub data Listing { names: List<Name>, is_work_discarded: Bool }
 
 // A composition as it was when it was last opened or saved.
 pub data Saved { name: Name, piece: Composition }
@@ -42,8 +45,6 @@ pub data App {
   // Shown for a moment at the foot of the screen.
   notice: Notice? = none,
   dialog: Dialog? = none,
-  // What the student was about to do before stopping to save.
-  after_saving: Leaving? = none,
   // What's in the open dialog's input, and why it was last refused.
   typed: Text = "",
   problem: Text = "",
@@ -71,18 +72,13 @@ pub fn App.mark_saved(edit self, name: Name) {
   @asides.mark_old()
 }
 
-pub spec fn App.lists_compositions(self) -> Bool { @dialog is some(:open(_, _)) }
+pub spec fn App.lists_compositions(self) -> Bool { @dialog is some(:open(_)) }
 
 pub fn App.open_dialog(edit self, take dialog: Dialog) {
   (@dialog, @typed, @problem, @selected) = (dialog, "", "", 0)
 }
 
-pub fn App.ask_for_name(edit self) {
-  @open_dialog(:save)
-  if @saved is some(saved) { @typed = saved.name }
-}
-
-pub fn App.close_dialog(edit self) { (@dialog, @after_saving) = (none, none) }
+pub fn App.close_dialog(edit self) { @dialog = none }
 
 fn App.use_cycle(edit self, take chosen: Cycle) {
   claim @piece.has_lines_of(old @piece) and @piece.cycle == old chosen

@@ -1,7 +1,8 @@
 // The boxes that open over the main screen. Esc closes any of them.
 import extra/term_ui as ui
-import ./app { App, Leaving }
+import ./app { App, Goal, Listing }
 import ./help
+import ./leaving
 import ./library { Name }
 import ./phrase
 import ./saving
@@ -12,12 +13,9 @@ import ./words
 const max_list_rows = 10
 
 pub fn show(edit app: App, folder: Path) {
-  claim before saving.open(_, _, _) { (old app).lists_compositions() }
-  claim before saving.ask_to_open(_, _, _, is_discarding) {
-    old app.dialog is some(:open(_, has_discarded)) and is_discarding == has_discarded
-  }
-
-  claim not app.lists_compositions() or (old app).lists_compositions() or saving.leave called
+  claim before leaving.open(_, _, _) { (old app).lists_compositions() }
+  claim before leaving.open_chosen(_, _, listing) { old app.dialog == :open(listing) }
+  claim leaving.is_the_only_way_to_list(old app, app)
   claim if (old app).has_cursor_in_line() { app.has_cursor_in_line() }
   claim app.playhead is none or app.playhead == old app.playhead
 
@@ -26,10 +24,10 @@ pub fn show(edit app: App, folder: Path) {
     :subdivision => choose_subdivision(edit app)
     :starters => choose_starter(edit app)
     :help => dialog(edit app, "Keys", (edit _open) => help.page())
-    :save => ask_for_name(edit app, folder)
-    :replace(name) => confirm_replacing(edit app, folder, name)
-    :unsaved(leaving, work) => confirm_leaving(edit app, folder, leaving, work)
-    :open(names, is_discarding) => choose_saved(edit app, folder, names, is_discarding)
+    :save(next) => choose_name(edit app, folder, next)
+    :replace(name, next) => confirm_replacing(edit app, folder, name, next)
+    :unsaved(goal, work) => confirm_leaving(edit app, folder, goal, work)
+    :open(listing) => choose_saved(edit app, folder, listing)
   }
 }
 
@@ -87,16 +85,16 @@ fn choose_starter(edit app: App) {
   })
 }
 
-fn ask_for_name(edit app: App, folder: Path) {
+fn choose_name(edit app: App, folder: Path, next: Goal?) {
   dialog(edit app, "Save", (edit open) => {
     ui.text("Name this composition, and press Enter.")
     ui.label("")
-    if ui.text_input("name", edit open.typed) { saving.save_as_typed(edit open, folder) }
+    if ui.text_input("name", edit open.typed) { saving.save_as_typed(edit open, folder, next) }
   })
 }
 
 // The key is a capital, so that a syllable that's typed ahead can't answer.
-fn confirm_replacing(edit app: App, folder: Path, name: Name) {
+fn confirm_replacing(edit app: App, folder: Path, name: Name, next: Goal?) {
   claim before library.save(_, replaced, _, _) {
     replaced == name and last ui.is_pressed(key) returned true and key == :char('R')
   }
@@ -104,14 +102,14 @@ fn confirm_replacing(edit app: App, folder: Path, name: Name) {
   dialog(edit app, "Replace?", (edit open) => {
     ui.text("Something else is already saved as {name}.")
     if ui.is_pressed(:char('R'), help: "replace it") {
-      saving.save(edit open, folder, name, :anything)
+      saving.save(edit open, folder, name, :anything, next)
     }
   })
 }
 
 // This key is a capital for the same reason.
-fn confirm_leaving(edit app: App, folder: Path, leaving: Leaving, work: Unsaved) {
-  claim before saving.leave(_, _, _, _) {
+fn confirm_leaving(edit app: App, folder: Path, goal: Goal, work: Unsaved) {
+  claim before leaving.discard_work(_, _, _) {
     last ui.is_pressed(key) returned true and key == :char('D')
   }
 
@@ -119,18 +117,15 @@ fn confirm_leaving(edit app: App, folder: Path, leaving: Leaving, work: Unsaved)
     ui.text("This composition has changes that aren't saved.")
     if work.fault is some(fault) { ui.text(words.file_fault(fault)) }
     if not work.asides.is_empty() { ui.text("z has a line which saving won't keep.") }
-    if ui.is_pressed(:char('s'), help: "save first") {
-      open.ask_for_name()
-      open.after_saving = leaving
-    }
-
+    if ui.is_pressed(:char('s'), help: "save first") { saving.begin(edit open, next: goal) }
     if ui.is_pressed(:char('D'), help: "discard them") {
-      saving.leave(edit open, folder, leaving, is_discarding: true)
+      leaving.discard_work(edit open, folder, goal)
     }
   })
 }
 
-fn choose_saved(edit app: App, folder: Path, names: [Name], is_discarding: Bool) {
+fn choose_saved(edit app: App, folder: Path, listing: Listing) {
+  names = listing.names
   dialog(edit app, "Open", (edit open) => {
     if names.is_empty() {
       if open.problem.is_empty() { ui.text("Nothing has been saved yet.") }
@@ -140,8 +135,6 @@ fn choose_saved(edit app: App, folder: Path, names: [Name], is_discarding: Bool)
     height = ui.Length.fixed(min(names.size, max_list_rows))
     open.selected =
       ui.list("saved", names.size, open.selected, height: height, row => { ui.label(names[row]) })
-    if ui.is_pressed(:enter, help: "open") {
-      saving.ask_to_open(edit open, folder, names[open.selected], is_discarding)
-    }
+    if ui.is_pressed(:enter, help: "open") { leaving.open_chosen(edit open, folder, listing) }
   })
 }

@@ -2,13 +2,14 @@
 import extra/term_ui as ui
 import ./app { App }
 import ./composition { Composition }
+import ./leaving
 import ./phrase { Bol }
 import ./saving
 
 const tempo_step = 5
 
 pub fn handle(edit app: App, folder: Path) {
-  claim not app.lists_compositions() or (old app).lists_compositions() or saving.leave called
+  claim leaving.is_the_only_way_to_list(old app, app)
   claim if (old app).has_cursor_in_line() { app.has_cursor_in_line() }
   claim if (old app).plays_in_tempo() and app.playhead is some(running) {
     running.tempo == old app.piece.tempo
@@ -19,18 +20,19 @@ pub fn handle(edit app: App, folder: Path) {
   if is_typed(' ') { app.play_or_stop(ui.elapsed()) }
   if is_typed('<') { app.piece.change_tempo(-tempo_step) }
   if is_typed('>') { app.piece.change_tempo(tempo_step) }
+  if is_typed('p') { app.open_dialog(:starters) }
   if is_typed('c') { app.open_dialog(:cycle) }
   if is_typed('/') { app.open_dialog(:subdivision) }
   if is_typed('?') { app.open_dialog(:help) }
-  if is_typed('s') { app.ask_for_name() }
-  if is_typed('o') { saving.ask_to_leave(edit app, folder, :open) }
-  if is_typed('q') { saving.ask_to_leave(edit app, folder, :quit) }
+  if is_typed('s') { saving.begin(edit app) }
+  if is_typed('o') { leaving.begin(edit app, folder, :open) }
+  if is_typed('q') { leaving.begin(edit app, folder, :quit) }
 }
 
 fn is_typed(char: Char) -> Bool { ui.is_pressed(:char(char)) }
 
 fn editing_keys(edit app: App) {
-  claim not app.lists_compositions() or (old app).lists_compositions()
+  claim app.dialog == old app.dialog
   claim if (old app).has_cursor_in_line() { app.has_cursor_in_line() }
 
   for bol in Bol.all {
@@ -48,7 +50,6 @@ fn editing_keys(edit app: App) {
   if is_typed('+') { app.double_grid(ui.elapsed()) }
   if is_typed('_') { app.halve_grid(ui.elapsed()) }
   if is_typed('L') { app.switch_line() }
-  if is_typed('p') { app.open_dialog(:starters) }
   if is_typed('[') { app.move_cursor(app.cursor - 1) }
   if is_typed(']') { app.move_cursor(app.cursor + 1) }
   if ui.is_pressed(:home) { app.move_cursor(0) }

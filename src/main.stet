@@ -15,6 +15,7 @@ import ./library
 import ./saving
 import ./unsaved
 import ./view
+import ./leaving
 
 // Finds the starts and gaps that land a thrice-repeated tabla phrase on sam.
 data Options {
@@ -36,10 +37,11 @@ claim never uses library.save except [
   library.rescue,
 ]
 
-claim never uses ui.quit except [saving.leave]
-claim never uses saving.open except [saving.ask_to_open]
-claim never uses saving.ask_to_open except [dialogs.choose_saved]
-claim never uses saving.leave except [saving.ask_to_leave, saving.save, dialogs.confirm_leaving]
+claim never uses ui.quit except [leaving.go_on, leaving.discard_work]
+claim never uses leaving.go_on except [leaving.begin, saving.save]
+claim never uses leaving.discard_work except [dialogs.confirm_leaving]
+claim never uses leaving.open except [leaving.open_chosen]
+claim never uses leaving.open_chosen except [dialogs.choose_saved]
 
 fn library_folder(options: Options) -> Path {
   if options.folder is some(chosen) { return chosen.path() }

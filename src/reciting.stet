@@ -7,6 +7,13 @@ pub spec fn App.plays_in_tempo(self) -> Bool {
   if @playhead is some(running) { running.tempo == @piece.tempo } else { true }
 }
 
+// `view.show` claims that the playhead keeps the student's tempo through every event. Saving and
+// leaving could change any part of the App, so its proof needs them to claim that they don't upset
+// it.
+pub spec fn App.recites_as(self, before: App) -> Bool {
+  @piece == before.piece and @playhead == before.playhead
+}
+
 // Call this after each event. If the tihai has changed, it comes back into view and the playhead
 // stops. If only the tempo has, the playhead carries on.
 pub fn App.follow_change(edit self, take before: Composition, now: Duration) {

@@ -8,6 +8,7 @@ import ./grid { Scene }
 import ./help
 import ./keys
 import ./layout { Layout }
+import ./leaving
 import ./phrase { Bol }
 import ./saving
 import ./styles
@@ -22,13 +23,10 @@ const notice_time = 3s
 pub fn show(edit app: App, folder: Path) {
   claim if (old app).plays_in_tempo() { app.plays_in_tempo() }
   claim if (old app).has_cursor_in_line() { app.has_cursor_in_line() }
+  claim leaving.is_the_only_way_to_list(old app, app)
 
   // The rules on replacing a file and on unsaved work trust this, so nothing else may change it.
-  claim app.saved == old app.saved or saving.save called or saving.open called
-
-  // The list of compositions knows whether the student chose to discard their work, so it mustn't
-  // appear except by way of the question.
-  claim not app.lists_compositions() or (old app).lists_compositions() or saving.leave called
+  claim app.saved == old app.saved or saving.save called or leaving.open called
 
   now = ui.elapsed()
   ui.with_size((columns, rows) => {
