@@ -7,6 +7,7 @@ import ./cycle { Count, Cycle }
 import ./library { Name }
 import ./phrase { Bol }
 import ./playhead { Playhead, ticks_per_beat }
+import ./starters
 import ./unsaved { Unsaved }
 
 pub type Dialog =
@@ -57,7 +58,7 @@ pub fn App.new() -> App {
   claim result.has_cursor_in_line()
 
   var app = App {}
-  app.replace_line(:phrase, phrase.starters[2])
+  app.replace_line(:phrase, starters.phrases[2])
   app.piece.change_outer_gap(3)
   app
 }

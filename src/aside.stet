@@ -1,6 +1,7 @@
 // What z would bring back. A line that's cleared or replaced is put aside, in case that was a slip.
 import ./composition { Composition, Line }
 import ./phrase { Bol }
+import ./starters
 
 // It's empty if there's nothing to bring back, and new if it was put aside since the last save.
 pub data Aside { bols: List<Bol> = [], is_new: Bool = false }
@@ -14,9 +15,9 @@ pub fn Asides.of_line(self, line: Line) -> edit Aside {
 // A phrase is the student's own unless it can be had again from the list of starters. Every lead-in
 // is, even one that's the same as a starter.
 pub fn is_own(line: Line, bols: [Bol]) -> Bool {
-  claim result == (bols.size > 0 and (line is :lead_in or not phrase.counts_as_starter(bols)))
+  claim result == (bols.size > 0 and (line is :lead_in or not starters.counts_as_one(bols)))
 
-  not bols.is_empty() and (line is :lead_in or not phrase.counts_as_starter(bols))
+  not bols.is_empty() and (line is :lead_in or not starters.counts_as_one(bols))
 }
 
 // This is what z should have once `replaced` has left its line. However many starters are tried or

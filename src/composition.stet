@@ -1,7 +1,8 @@
 // All that a student has chosen, and the tihai that comes of it.
 import json { Json }
 import ./cycle { Count, Cycle }
-import ./phrase { Bol, InTheWay }
+import ./phrase { Bol }
+import ./rhythm { InTheWay }
 import ./tihai { CyclePulses, Gap, Outcome, Plan, Tihai }
 
 // A start and an outer gap depend on each other. So only the one that the student chose last is
@@ -324,8 +325,8 @@ pub spec fn Composition.is_double_of(self, before: Composition) -> Bool {
   @subdivision == 2 * before.subdivision
     and @cycle == before.cycle
     and @tempo == before.tempo
-    and phrase.is_spread_out(before.lead_in, @lead_in)
-    and phrase.is_spread_out(before.phrase, @phrase)
+    and rhythm.is_double_of(@lead_in, before.lead_in)
+    and rhythm.is_double_of(@phrase, before.phrase)
     and match before.inner_gap {
       some(was) => @inner_gap is some(gap) and gap == 2 * was
       none => @inner_gap is none
@@ -359,8 +360,8 @@ pub fn Composition.doubled(self) -> Composition {
   if 2 * max(@lead_in.size, @phrase.size) > max_doubled_line { fail Refusal.line_too_long }
   Composition {
     ..copy self,
-    lead_in: phrase.spread_out(@lead_in),
-    phrase: phrase.spread_out(@phrase),
+    lead_in: rhythm.doubled(@lead_in),
+    phrase: rhythm.doubled(@phrase),
     subdivision,
     inner_gap,
     held,
@@ -369,8 +370,8 @@ pub fn Composition.doubled(self) -> Composition {
 
 pub spec fn Composition.can_halve(self) -> Bool {
   @subdivision % 2 == 0
-    and phrase.can_close_up(@lead_in)
-    and phrase.can_close_up(@phrase)
+    and rhythm.can_halve(@lead_in)
+    and rhythm.can_halve(@phrase)
     and @lead_in.size % 2 == 0
 }
 
@@ -378,8 +379,8 @@ pub spec fn Composition.is_half_of(self, before: Composition) -> Bool {
   2 * @subdivision == before.subdivision
     and @cycle == before.cycle
     and @tempo == before.tempo
-    and phrase.is_same_rhythm(@lead_in, before.lead_in)
-    and phrase.is_same_rhythm(@phrase, before.phrase)
+    and rhythm.is_half_of(@lead_in, before.lead_in)
+    and rhythm.is_half_of(@phrase, before.phrase)
     and match before.inner_gap {
       some(was) => @inner_gap is some(gap) and gap == was / 2
       none => @inner_gap is none
@@ -417,7 +418,7 @@ pub fn Composition.halved(self) -> Composition {
     :farmaishi => :farmaishi
   }
 
-  (half_lead_in, half_phrase) = (@closed_up(:lead_in), @closed_up(:phrase))
+  (half_lead_in, half_phrase) = (@halved_line(:lead_in), @halved_line(:phrase))
 
   // Rounding a lead-in up would move its strokes away from the first repetition.
   if @lead_in.size % 2 == 1 { fail Refusal.odd_lead_in }
@@ -431,8 +432,8 @@ pub fn Composition.halved(self) -> Composition {
   }
 }
 
-fn Composition.closed_up(self, line: Line) -> List<Bol> {
-  phrase.close_up(@bols(line)) catch syllable { fail Refusal.would_drop(line, syllable) }
+fn Composition.halved_line(self, line: Line) -> List<Bol> {
+  rhythm.halved(@bols(line)) catch syllable { fail Refusal.would_drop(line, syllable) }
 }
 
 // A piece that was doubled can always be halved, and is then just as it was.
@@ -442,8 +443,8 @@ pub proof fn halving_undoes_doubling(piece: Composition, double: Composition, ha
   claim if half.is_half_of(double) { half == piece }
 
   if half.is_half_of(double) {
-    phrase.closes_up_one_way(half.lead_in, piece.lead_in, double.lead_in)
-    phrase.closes_up_one_way(half.phrase, piece.phrase, double.phrase)
+    rhythm.halves_one_way(half.lead_in, piece.lead_in, double.lead_in)
+    rhythm.halves_one_way(half.phrase, piece.phrase, double.phrase)
   }
 }
 
@@ -455,7 +456,7 @@ pub proof fn doubling_moves_no_stroke(piece: Composition, double: Composition, p
     after.bol_at(pulse) == if pulse % 2 == 0 { before.bol_at(pulse / 2) } else { :rest }
   }
 
-  phrase.keeps_its_strokes(piece.phrase, double.phrase)
+  rhythm.keeps_its_strokes(piece.phrase, double.phrase)
   if piece.shown() is some(before) and double.shown() is some(after) {
     if piece.held is :farmaishi { tihai.farmaishi_pause_doubles(before.plan, after.plan) }
     tihai.strokes_double(before, after, pulse)

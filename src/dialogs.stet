@@ -6,6 +6,7 @@ import ./leaving
 import ./library { Name }
 import ./phrase
 import ./saving
+import ./starters
 import ./styles
 import ./unsaved { Unsaved }
 import ./words
@@ -73,13 +74,13 @@ fn choose_subdivision(edit app: App) {
 
 fn choose_starter(edit app: App) {
   dialog(edit app, "Starter phrases", (edit open) => {
-    count = phrase.starters.size
+    count = starters.phrases.size
     open.selected = ui.list("starters", count, open.selected, height: :fixed(count), row => {
-      ui.label(phrase.written(phrase.starters[row]))
+      ui.label(phrase.written(starters.phrases[row]))
     })
 
     if ui.is_pressed(:enter, help: "use it (z brings yours back)") {
-      open.replace_line(:phrase, phrase.starters[open.selected])
+      open.replace_line(:phrase, starters.phrases[open.selected])
       open.close_dialog()
     }
   })

@@ -52,10 +52,10 @@ test "a dialog that's left changes nothing" {
 }
 
 test "each starter phrase can be chosen, and lands" {
-  row = each(0..phrase.starters.size)
+  row = each(0..starters.phrases.size)
   var student = Student.new()
   expect student.press("p{down.repeat(row)}\r").contains("lands on sam.")
-  expect student.app.piece.phrase == phrase.starters[row]
+  expect student.app.piece.phrase == starters.phrases[row]
 }
 
 type Change = cycle(cycle.Count) | subdivision(cycle.Count) | teental | start

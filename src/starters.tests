@@ -1,12 +1,11 @@
 // Which phrases count as starters, going by whether they push the student's own phrase out of z.
 import ./app { App }
-import ./phrase { Bol }
 
 const own: List<Bol> = [:dha, :ge, :tin, :na]
 
 // The starters, and every phrase up to this size that doubling and halving make from them.
 fn made_from_starters(max_size: Size) -> List<List<Bol>> {
-  var made = copy phrase.starters, next = 0
+  var made = copy phrases, next = 0
   while next < made.size {
     for is_doubling in [true, false] {
       var app = App {}

@@ -5,6 +5,7 @@
 // round, and a chakradar is three, with two equal pauses. Either lands by its start and its *outer
 // gap*, which is the gap of a plain tihai and the pause of a chakradar.
 import ./phrase { Bol }
+import ./rhythm
 
 // These ranges aren't musical limits. They only keep the arithmetic from overflowing.
 pub type CyclePulses = Int where 1 <= it < 1 << 32
@@ -377,8 +378,8 @@ pub proof fn farmaishi_pause_is_shortest(tihai: Tihai) {
 // The same lines, cycle and gap, counted in pulses that are half as long.
 pub spec fn Plan.is_double_of(self, before: Plan) -> Bool {
   @cycle_pulses == 2 * before.cycle_pulses
-    and phrase.is_spread_out(before.lead_in, @lead_in)
-    and phrase.is_spread_out(before.phrase, @phrase)
+    and rhythm.is_double_of(@lead_in, before.lead_in)
+    and rhythm.is_double_of(@phrase, before.phrase)
     and match before.inner_gap {
       some(was) => @inner_gap is some(gap) and gap == 2 * was
       none => @inner_gap is none
@@ -394,7 +395,7 @@ proof fn start_doubles(before: Tihai, after: Tihai) {
   require after.plan.is_double_of(before.plan), after.outer_gap == 2 * before.outer_gap
   claim after.last_stroke == 2 * before.last_stroke and after.start == 2 * before.start
 
-  phrase.keeps_its_strokes(before.plan.phrase, after.plan.phrase)
+  rhythm.keeps_its_strokes(before.plan.phrase, after.plan.phrase)
 }
 
 // With its outer gap doubled too, a tihai has each stroke at twice its pulse, and no others.
