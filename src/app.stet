@@ -2,7 +2,7 @@
 part editing, reciting
 
 import ./aside { Aside, Asides }
-import ./composition { Composition, Line, Refusal }
+import ./composition { CantDouble, CantHalve, Composition, Line }
 import ./cycle { Count, Cycle }
 import ./library { Name }
 import ./phrase { Bol }
@@ -31,7 +31,10 @@ pub data Listing { names: List<Name>, is_work_discarded: Bool }
 pub data Saved { name: Name, piece: Composition }
 
 // A refusal has the time of its key, so that a second one is shown for as long as the first.
-pub type Notice = saved(Name) | refused(Refusal, at: Duration)
+pub type Notice =
+  | saved(Name)
+  | cant_double(CantDouble, at: Duration)
+  | cant_halve(CantHalve, at: Duration)
 
 pub data App {
   piece: Composition = Composition.new(),

@@ -1,8 +1,6 @@
 // Doubling and halving the grid, at the keyboard. Pulses are counted from 1, at the start.
 import system { FakeDisk, FakeLog }
 import ./app { App }
-import ./composition { Composition }
-import ./phrase { Bol }
 import ./reading { marked_pulses }
 import ./student {
   Student, backspace, ctrl_u, down, escape, expect_to_see, flattened, home, in_new_window, left,

@@ -1,4 +1,4 @@
-// Editing the lead-in and the phrase, at the cursor.
+// Editing the lead-in and the phrase, and keeping the cursor in its place.
 part of app
 
 pub spec fn App.has_cursor_in_line(self) -> Bool { @cursor <= @piece.bols(@line).size }
@@ -49,15 +49,15 @@ pub fn App.double_grid(edit self, now: Duration) {
   claim if (old @piece).can_double() {
     @piece.is_double_of(old @piece) and @cursor == 2 * old @cursor and @notice is none
   } else {
-    @piece == old @piece and @cursor == old @cursor and @notice is some(:refused(_, _))
+    @piece == old @piece and @cursor == old @cursor and @notice is some(:cant_double(_, _))
   }
 
   // However often it's pressed, it can't use up the memory.
   claim @piece.lead_in.size <= max(old @piece.lead_in.size, 2_000_000)
   claim @piece.phrase.size <= max(old @piece.phrase.size, 2_000_000)
 
-  @piece = @piece.doubled() catch refusal {
-    @notice = :refused(refusal, now)
+  @piece = @piece.doubled() catch reason {
+    @notice = :cant_double(reason, now)
     return
   }
 
@@ -69,11 +69,11 @@ pub fn App.halve_grid(edit self, now: Duration) {
   claim if (old @piece).can_halve() {
     @piece.is_half_of(old @piece) and @cursor == (old @cursor + 1) / 2 and @notice is none
   } else {
-    @piece == old @piece and @cursor == old @cursor and @notice is some(:refused(_, _))
+    @piece == old @piece and @cursor == old @cursor and @notice is some(:cant_halve(_, _))
   }
 
-  @piece = @piece.halved() catch refusal {
-    @notice = :refused(refusal, now)
+  @piece = @piece.halved() catch reason {
+    @notice = :cant_halve(reason, now)
     return
   }
 

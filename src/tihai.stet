@@ -375,6 +375,8 @@ pub proof fn farmaishi_pause_is_shortest(tihai: Tihai) {
   claim if tihai.is_farmaishi() { tihai.plan.farmaishi_pause() <= tihai.outer_gap }
 }
 
+// The rest is for `doubling_moves_no_stroke` in doubling.stet, which can't see inside a Tihai.
+
 // The same lines, cycle and gap, counted in pulses that are half as long.
 pub spec fn Plan.is_double_of(self, before: Plan) -> Bool {
   @cycle_pulses == 2 * before.cycle_pulses

@@ -218,7 +218,8 @@ fn offers(piece: Composition) {
 fn notice(edit app: App, latest: Notice) {
   ui.column(padding: (1, 0), () => match latest {
     :saved(name) => ui.label("Saved as {name}.", style: styles.good)
-    :refused(refusal, _) => ui.text(words.refusal(refusal), style: styles.bad)
+    :cant_double(reason, _) => ui.text(words.cant_double(reason), style: styles.bad)
+    :cant_halve(reason, _) => ui.text(words.cant_halve(reason), style: styles.bad)
   })
 
   if ui.after("{latest}", notice_time) { app.notice = none }

@@ -1,5 +1,5 @@
 // How the screen speaks of places in the cycle, gaps and tihais.
-import ./composition { Composition, Held, Refusal }
+import ./composition { CantDouble, CantHalve, Composition, Held }
 import ./cycle { Count }
 import ./library { FileFault }
 import ./tihai { Gap, Miss, Tihai }
@@ -77,13 +77,18 @@ fn start_and_gap(tihai: Tihai, subdivision: Count) -> Text {
   "{place(tihai.start, subdivision)}, {outer_gap(tihai.plan.is_chakradar())} {tihai.outer_gap}"
 }
 
-// Each of these fits on a row of 80 columns, so that it takes none from the grid.
-pub fn refusal(reason: Refusal) -> Text {
+// Each refusal fits on a row of 80 columns, so that it takes none from the grid.
+pub fn cant_double(reason: CantDouble) -> Text {
   match reason {
     :too_many_pulses => "Can't double: a beat can't have more than 65,535 pulses."
     :gap_too_long => "Can't double: a gap can't have more than 4,294,967,295 pulses."
     :pause_too_long => "Can't double: a pause can't have more than 4,294,967,295 pulses."
     :line_too_long => "Can't double: a line can't have more than 2,000,000 pulses."
+  }
+}
+
+pub fn cant_halve(reason: CantHalve) -> Text {
+  match reason {
     :odd_pulses(pulses) =>
       "Can't halve: a beat has {pulses.with_noun("pulse", "pulses")}, which is an odd number."
     :would_drop(line, syllable) => {
