@@ -15,10 +15,10 @@ pub type Cycle { pub readonly sections: List<Section> }
 
 pub Cycle is Json
 
-pub table Problem | message: Str {
+pub table Problem | message: Text {
   not_a_number    | "Write a number of beats, sections such as 2+3+(2)+3, or t for teental."
   empty_section   | "Each section needs at least one beat."
-  too_many_beats  | "A cycle can't have more than 65,535 beats."
+  too_many_beats  | "A cycle can't have more than {max_count.with_commas()} beats."
 }
 
 pub fn Cycle.teental() -> Cycle {

@@ -30,3 +30,5 @@ test "a cycle's size is checked" {
 test "a cycle reads back as it's written" (cycle: Cycle) {
   expect Cycle.parse(cycle.written()) == cycle
 }
+
+expect Problem.too_many_beats.message == "A cycle can't have more than 65,535 beats."

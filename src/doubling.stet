@@ -2,7 +2,7 @@
 part of composition
 
 // Doubling alone has this limit, since a few presses of its key could use up the memory.
-const max_doubled_line = 2_000_000
+pub const max_doubled_line = 2_000_000
 
 pub type CantDouble = too_many_pulses | gap_too_long | pause_too_long | line_too_long
 

@@ -9,7 +9,9 @@ import ./rhythm
 
 // These ranges aren't musical limits. They only keep the arithmetic from overflowing.
 pub type CyclePulses = Int where 1 <= it < 1 << 32
-pub type Gap = Int where 0 <= it < 1 << 32
+pub type Gap = Int where 0 <= it <= max_gap
+
+pub const max_gap = (1 << 32) - 1
 
 // What a tihai holds at one pulse. `repetition` is 0, 1 or 2, and `index` is a place in its line.
 pub type Part = outside | lead_in(index: Size) | gap | phrase(repetition: Int, index: Size) | pause

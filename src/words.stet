@@ -2,7 +2,7 @@
 import ./composition { CantDouble, CantHalve, Composition, Held }
 import ./cycle { Count }
 import ./library { FileFault }
-import ./tihai { Gap, Miss, Tihai }
+import ./tihai { Gap, Miss, Tihai, max_gap }
 
 pub const ordinals = ["1st", "2nd", "3rd"]
 
@@ -79,12 +79,14 @@ fn start_and_gap(tihai: Tihai, subdivision: Count) -> Text {
 
 // Each refusal fits on a row of 80 columns, so that it takes none from the grid.
 pub fn cant_double(reason: CantDouble) -> Text {
-  match reason {
-    :too_many_pulses => "Can't double: a beat can't have more than 65,535 pulses."
-    :gap_too_long => "Can't double: a gap can't have more than 4,294,967,295 pulses."
-    :pause_too_long => "Can't double: a pause can't have more than 4,294,967,295 pulses."
-    :line_too_long => "Can't double: a line can't have more than 2,000,000 pulses."
+  (noun, limit) = match reason {
+    :too_many_pulses => ("beat", cycle.max_count)
+    :gap_too_long => ("gap", max_gap)
+    :pause_too_long => ("pause", max_gap)
+    :line_too_long => ("line", composition.max_doubled_line)
   }
+
+  "Can't double: a {noun} can't have more than {limit.with_commas()} pulses."
 }
 
 pub fn cant_halve(reason: CantHalve) -> Text {
