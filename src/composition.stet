@@ -80,12 +80,12 @@ spec fn Composition.holds_outer_gap(self, pulses: Int) -> Bool {
 }
 
 // The tihai that's offered for this outer gap, or none if the phrase has no stroke.
-pub fn Composition.offer(self, gap: Gap) -> Tihai? {
+pub fn Composition.offer(self, outer_gap: Gap) -> Tihai? {
   claim never panics
   claim (result is none) == @phrase.all(bol => bol == :rest)
-  claim if result is some(found) { @is_played_by(found) and found.outer_gap == gap }
+  claim if result is some(found) { @is_played_by(found) and found.outer_gap == outer_gap }
 
-  Tihai.with_outer_gap(@plan(), gap)
+  Tihai.with_outer_gap(@plan(), outer_gap)
 }
 
 pub fn Composition.outcome(self) -> Outcome {
@@ -102,7 +102,7 @@ pub fn Composition.outcome(self) -> Outcome {
 
   outer_gap = match @held {
     :start(start) => return tihai.from_start(@plan(), start)
-    :gap(gap) | :pause(gap) => gap
+    :gap(chosen) | :pause(chosen) => chosen
     :farmaishi => @plan().farmaishi_pause()
   }
 
@@ -116,7 +116,7 @@ pub fn Composition.shown(self) -> Tihai? {
   claim if result is some(found) { @is_played_by(found) }
   claim if result is some(found) {
     match @held {
-      :gap(gap) | :pause(gap) => found.outer_gap == gap
+      :gap(outer_gap) | :pause(outer_gap) => found.outer_gap == outer_gap
       :start(start) => found.is_best_for(start)
       :farmaishi => found.is_farmaishi()
     }
@@ -134,8 +134,8 @@ pub fn Composition.shown(self) -> Tihai? {
 }
 
 // A student is never told that a start can't work while the list offers a tihai from it.
-pub proof fn no_offer_is_refused(piece: Composition, gap: Gap) {
-  claim if piece.outcome() is :misses(miss) and piece.offer(gap) is some(offered) {
+pub proof fn no_offer_is_refused(piece: Composition, outer_gap: Gap) {
+  claim if piece.outcome() is :misses(miss) and piece.offer(outer_gap) is some(offered) {
     offered.start != miss.start
   }
 }
@@ -178,8 +178,8 @@ pub fn Composition.change_outer_gap(edit self, pulses: Int) {
   }
 
   current = @shown() else return
-  gap = Gap.of(current.outer_gap + pulses) else return
-  @held = if @is_chakradar() { :pause(gap) } else { :gap(gap) }
+  outer_gap = Gap.of(current.outer_gap + pulses) else return
+  @held = if @is_chakradar() { :pause(outer_gap) } else { :gap(outer_gap) }
 }
 
 // Goes on to a longer or a shorter outer gap that lands from the same start.
@@ -187,12 +187,12 @@ pub fn Composition.change_outer_gap_in_place(edit self, steps: Int) {
   claim self == Composition { ..old self, held: @held }
   claim @shown()?.start == (old self).shown()?.start
   claim if (old self).shown() is some(before) {
-    wanted = before.outer_gap + steps * before.gap_spacing()
+    wanted = before.outer_gap + steps * before.outer_gap_spacing()
     if 0 <= wanted <= 4_294_967_295 { @holds_outer_gap(wanted) } else { @held == old @held }
   }
 
   current = @shown() else return
-  @change_outer_gap(steps * current.gap_spacing())
+  @change_outer_gap(steps * current.outer_gap_spacing())
   proof if @held != old @held and @shown() is some(next) {
     tihai.spacing_keeps_start(current, next, steps)
   }

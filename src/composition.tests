@@ -6,39 +6,39 @@ fn lesson() -> Composition {
   piece
 }
 
-fn start_and_gap(piece: Composition) -> (Int, Int)? {
+fn start_and_outer_gap(piece: Composition) -> (Int, Int)? {
   if piece.outcome() is :lands(found) { (found.start, found.outer_gap) } else { none }
 }
 
 test "the start follows a held gap" {
   var piece = lesson()
-  expect start_and_gap(piece) == (8, 0)
+  expect start_and_outer_gap(piece) == (8, 0)
   piece.change_outer_gap(-1)
-  expect start_and_gap(piece) == (8, 0)
+  expect start_and_outer_gap(piece) == (8, 0)
   piece.change_outer_gap(1)
-  expect start_and_gap(piece) == (6, 1)
+  expect start_and_outer_gap(piece) == (6, 1)
   piece.phrase.push(:dha)
-  expect start_and_gap(piece) == (3, 1)
+  expect start_and_outer_gap(piece) == (3, 1)
 }
 
 test "the gap follows a held start" {
   var piece = lesson()
   piece.move_start(-8)
-  expect start_and_gap(piece) == (0, 4)
+  expect start_and_outer_gap(piece) == (0, 4)
   piece.phrase = [:ti, :te, :ka, :ta, :dha]
-  expect start_and_gap(piece) == (0, 1)
+  expect start_and_outer_gap(piece) == (0, 1)
   piece.move_start(-2)
-  expect start_and_gap(piece) == (14, 2)
+  expect start_and_outer_gap(piece) == (14, 2)
 }
 
 test "a lead-in moves the start of a held gap, and the gap of a held start" {
   var piece = lesson()
   piece.lead_in = [:dha, :ge]
-  expect start_and_gap(piece) == (6, 0)
+  expect start_and_outer_gap(piece) == (6, 0)
   piece.move_start(-2)
-  expect start_and_gap(piece) == (4, 1)
+  expect start_and_outer_gap(piece) == (4, 1)
   piece.lead_in = []
-  expect start_and_gap(piece) == (4, 2)
+  expect start_and_outer_gap(piece) == (4, 2)
 }
 
 test "a start that can't work is kept until the nearest is taken" {
@@ -46,16 +46,16 @@ test "a start that can't work is kept until the nearest is taken" {
   piece.move_start(-1)
   expect piece.outcome() is :misses(miss) and (miss.earlier.start, miss.later.start) == (6, 8)
   piece.take_nearest_start()
-  expect start_and_gap(piece) == (8, 0)
+  expect start_and_outer_gap(piece) == (8, 0)
 }
 
 test "one start has longer gaps too" {
   var piece = lesson()
   piece.change_outer_gap_in_place(1)
-  expect start_and_gap(piece) == (8, 8)
+  expect start_and_outer_gap(piece) == (8, 8)
   piece.change_outer_gap_in_place(-1)
   piece.change_outer_gap_in_place(-1)
-  expect start_and_gap(piece) == (8, 0)
+  expect start_and_outer_gap(piece) == (8, 0)
 }
 
 test "a held start keeps its distance from sam in another cycle" {
@@ -81,7 +81,7 @@ test "the largest cycle, at the finest subdivision, still lands" {
   piece.set_cycle(Cycle.parse("65535"))
   piece.set_subdivision(65_535)
   piece.move_start(1)
-  expect start_and_gap(piece) == (65_535 * 65_535 - 7, (65_535 * 65_535 - 1) / 2)
+  expect start_and_outer_gap(piece) == (65_535 * 65_535 - 7, (65_535 * 65_535 - 1) / 2)
 }
 
 test "switching on keeps the gap, and chooses a pause that's equal to it" {
@@ -140,7 +140,7 @@ test "asking for a farmaishi switches the chakradar on with the drawn gap, and l
   var piece = lesson()
   piece.move_start(-2)
   piece.choose_farmaishi()
-  expect piece.inner_gap == 1 and piece.held is :farmaishi and start_and_gap(piece) == (14, 1)
+  expect piece.inner_gap == 1 and piece.held is :farmaishi and start_and_outer_gap(piece) == (14, 1)
 }
 
 test "a farmaishi stays chosen while there's no tihai, and through keys that do nothing" {
@@ -149,7 +149,7 @@ test "a farmaishi stays chosen while there's no tihai, and through keys that do 
   piece.choose_farmaishi()
   piece.change_outer_gap(1)
   piece.phrase = [:ti, :ra, :ki, :ta]
-  expect start_and_gap(piece) == (13, 0)
+  expect start_and_outer_gap(piece) == (13, 0)
 
   piece.change_outer_gap(-1)
   piece.change_outer_gap_in_place(-1)

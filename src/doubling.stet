@@ -8,7 +8,7 @@ pub type CantDouble = too_many_pulses | gap_too_long | pause_too_long | line_too
 
 pub spec fn Composition.can_double(self) -> Bool {
   2 * @subdivision <= 65_535
-    and (if @held is :gap(gap) | :pause(gap) { 2 * gap <= 4_294_967_295 } else { true })
+    and (if @held is :gap(chosen) | :pause(chosen) { 2 * chosen <= 4_294_967_295 } else { true })
     and (if @inner_gap is some(gap) { 2 * gap <= 4_294_967_295 } else { true })
     and 2 * @lead_in.size <= 2_000_000
     and 2 * @phrase.size <= 2_000_000

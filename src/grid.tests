@@ -56,7 +56,7 @@ test "the cross is on the chosen start just when that can't work" {
   for start in 0..16 {
     rows = student.press(right).lines()[3..11]
     crossed = rows.filter_map(row => row.char_list().find('✗')).map(column => column / 5)
-    expect crossed == if paper.gaps_that_land(plan, start).is_empty() { [start] } else { [] }
+    expect crossed == if paper.outer_gaps_that_land(plan, start).is_empty() { [start] } else { [] }
   }
 }
 

@@ -10,7 +10,7 @@ import ./words
 pub fn composing(piece: Composition) {
   hints([
     ("←→", "start"),
-    ("↑↓", words.outer_gap(piece.is_chakradar())),
+    ("↑↓", words.outer_gap_noun(piece.is_chakradar())),
     ("1-9", "pulses"),
     ("c", "cycle"),
     ("Space", "recite"),

@@ -1,32 +1,32 @@
 // Presses keys in the program and follows them on paper, by the rules in README.md and NOTES.md.
 import system { FakeDisk, FakeLog }
-import ./paper { ends_on_sam, farmaishi_strokes, gaps_that_land, write_out }
+import ./paper { ends_on_sam, farmaishi_strokes, outer_gaps_that_land, write_out }
 import ./student {
   backspace, down, end, flattened, home, in_new_window, left, right, screen_after, shift_left,
   shift_right, shift_tab, up,
 }
 import ./tihai { Plan }
 
-table Move    | keys: Str {
-  earlier     | left
-  later       | right
-  beat_back   | shift_left
-  beat_on     | shift_right
-  shorter     | up
-  longer      | down
-  next_gap    | "\t"
-  earlier_gap | shift_tab
-  nearest     | "\r"
-  erase       | backspace
-  slower      | "<"
-  faster      | ">"
-  other_line  | "L"
-  chakradar   | "C"
-  narrower    | ","
-  wider       | "."
-  farmaishi   | "F"
-  double      | "+"
-  halve       | "_"
+table Move          | keys: Str {
+  earlier           | left
+  later             | right
+  beat_back         | shift_left
+  beat_on           | shift_right
+  shorter           | up
+  longer            | down
+  next_outer_gap    | "\t"
+  earlier_outer_gap | shift_tab
+  nearest           | "\r"
+  erase             | backspace
+  slower            | "<"
+  faster            | ">"
+  other_line        | "L"
+  chakradar         | "C"
+  narrower          | ","
+  wider             | "."
+  farmaishi         | "F"
+  double            | "+"
+  halve             | "_"
 }
 
 type Few = Int where 1 <= it <= 5
@@ -43,8 +43,8 @@ fn Step.keys(self) -> Text {
   }
 }
 
-// `gap` is the pause in a chakradar, which has an `inner_gap`. It counts only if neither a start
-// nor a farmaishi was chosen.
+// `outer_gap` is the pause in a chakradar, which has an `inner_gap`. It counts only if neither a
+// start nor a farmaishi was chosen.
 type Notebook {
   lead_in: List<Bol> = [],
   is_in_lead_in: Bool = false,
@@ -53,12 +53,12 @@ type Notebook {
   subdivision: Int = 2,
   tempo: Int = 60,
   start: Int? = none,
-  gap: Int = 3,
+  outer_gap: Int = 3,
   inner_gap: Int? = none,
   wants_farmaishi: Bool = false,
 }
 
-data Found { start: Int, gap: Int }
+data Found { start: Int, outer_gap: Int }
 
 fn Notebook.pulses(self) -> Int { @beats * @subdivision }
 
@@ -71,28 +71,30 @@ fn Notebook.line(self) -> edit List<Bol> {
 }
 
 fn Notebook.is_farmaishi(self, found: Found) -> Bool {
-  not farmaishi_strokes(@plan(), found.start, found.gap).is_empty()
+  not farmaishi_strokes(@plan(), found.start, found.outer_gap).is_empty()
 }
 
-fn Notebook.with_gap(self, gap: Int) -> Found? {
+fn Notebook.with_outer_gap(self, outer_gap: Int) -> Found? {
   if @bols.all(bol => bol == :rest) { return none }
   for start in 0..@pulses() {
-    if ends_on_sam(write_out(@plan(), start, gap), @pulses()) { return Found { start, gap } }
+    if ends_on_sam(write_out(@plan(), start, outer_gap), @pulses()) {
+      return Found { start, outer_gap }
+    }
   }
 
   none
 }
 
-// Looks further and further to both sides, and lists the shorter gap first.
+// Looks further and further to both sides, and lists the shorter outer gap first.
 fn Notebook.nearest(self, chosen: Int) -> List<Found> {
   for distance in 0..@pulses() {
     var found = List<Found>()
     for start in [chosen - distance, chosen + distance].map(pulse => pulse.floor_mod(@pulses())) {
-      gap = gaps_that_land(@plan(), start).first() else continue
-      found.push_unique(Found { start, gap })
+      outer_gap = outer_gaps_that_land(@plan(), start).first() else continue
+      found.push_unique(Found { start, outer_gap })
     }
 
-    if not found.is_empty() { return found.sorted_by(near => near.gap) }
+    if not found.is_empty() { return found.sorted_by(near => near.outer_gap) }
   }
 
   []
@@ -101,7 +103,7 @@ fn Notebook.nearest(self, chosen: Int) -> List<Found> {
 fn Notebook.shortest_farmaishi(self) -> Found? {
   var pause = 0
   loop {
-    found = try @with_gap(pause)
+    found = try @with_outer_gap(pause)
     if @is_farmaishi(found) { return found }
     pause += 1
   }
@@ -109,7 +111,7 @@ fn Notebook.shortest_farmaishi(self) -> Found? {
 
 fn Notebook.drawn(self) -> Found? {
   if @wants_farmaishi { return @shortest_farmaishi() }
-  if @start is some(chosen) { @nearest(chosen).first() } else { @with_gap(@gap) }
+  if @start is some(chosen) { @nearest(chosen).first() } else { @with_outer_gap(@outer_gap) }
 }
 
 fn Notebook.move_start(edit self, pulses: Int) {
@@ -117,33 +119,33 @@ fn Notebook.move_start(edit self, pulses: Int) {
   @wants_farmaishi = false
 }
 
-fn Notebook.change_gap(edit self, pulses: Int) {
+fn Notebook.change_outer_gap(edit self, pulses: Int) {
   drawn = @drawn() else return
-  if drawn.gap + pulses >= 0 {
-    (@start, @gap, @wants_farmaishi) = (none, drawn.gap + pulses, false)
+  if drawn.outer_gap + pulses >= 0 {
+    (@start, @outer_gap, @wants_farmaishi) = (none, drawn.outer_gap + pulses, false)
   }
 }
 
 fn Notebook.switch_chakradar(edit self) {
   if @inner_gap.take() is some(gap) {
-    (@gap, @wants_farmaishi) = (gap, false)
+    (@outer_gap, @wants_farmaishi) = (gap, false)
   } else {
-    @gap = @drawn()?.gap else if @start is none { @gap } else { 0 }
-    @inner_gap = @gap
+    @outer_gap = @drawn()?.outer_gap else if @start is none { @outer_gap } else { 0 }
+    @inner_gap = @outer_gap
   }
 }
 
 fn Notebook.spacing(self) -> Int {
   drawn = @drawn() else return 0
-  gaps = gaps_that_land(@plan(), drawn.start)
-  gaps[1] - gaps[0]
+  outer_gaps = outer_gaps_that_land(@plan(), drawn.start)
+  outer_gaps[1] - outer_gaps[0]
 }
 
 fn Notebook.double(edit self) {
   @subdivision *= 2
   @lead_in = @lead_in.flat_map(bol => [bol, Bol.rest])
   @bols = @bols.flat_map(bol => [bol, Bol.rest])
-  (@start, @gap) = (@start.map(start => start * 2), @gap * 2)
+  (@start, @outer_gap) = (@start.map(start => start * 2), @outer_gap * 2)
   @inner_gap = @inner_gap.map(gap => gap * 2)
 }
 
@@ -155,7 +157,7 @@ fn Notebook.halve(edit self) {
   if @lead_in.size % 2 == 1 { return }
   if @subdivision % 2 == 1 or strokes(lead_in + bols) != strokes(@lead_in + @bols) { return }
   @set_subdivision(@subdivision / 2)
-  (@lead_in, @bols, @gap) = (lead_in, bols, @gap / 2)
+  (@lead_in, @bols, @outer_gap) = (lead_in, bols, @outer_gap / 2)
   @inner_gap = @inner_gap.map(gap => gap / 2)
 }
 
@@ -180,10 +182,10 @@ fn Notebook.follow(edit self, step: Step) {
     :move(:later) => @move_start(1)
     :move(:beat_back) => @move_start(-@subdivision)
     :move(:beat_on) => @move_start(@subdivision)
-    :move(:shorter) => @change_gap(-1)
-    :move(:longer) => @change_gap(1)
-    :move(:next_gap) => @change_gap(@spacing())
-    :move(:earlier_gap) => @change_gap(-@spacing())
+    :move(:shorter) => @change_outer_gap(-1)
+    :move(:longer) => @change_outer_gap(1)
+    :move(:next_outer_gap) => @change_outer_gap(@spacing())
+    :move(:earlier_outer_gap) => @change_outer_gap(-@spacing())
     :move(:nearest) => if @start is not none and @drawn() is some(drawn) { @start = drawn.start }
     :move(:erase) => _ = @line().pop()
     :move(:slower) => @tempo = max(@tempo - 5, 5)
@@ -208,21 +210,21 @@ fn Notebook.place(self, pulse: Int) -> Text {
 
 fn Notebook.verdict(self, drawn: Found) -> Text {
   if @start is some(chosen) and chosen != drawn.start {
-    near = @nearest(chosen).map(found => "{@place(found.start)}, gap {found.gap}.")
+    near = @nearest(chosen).map(found => "{@place(found.start)}, gap {found.outer_gap}.")
     return "✗ A start on {@place(chosen)} can't work: no gap lands this phrase on sam."
       + " Enter takes the nearest: {near.join(" As near: ")} ╭"
   }
 
-  gaps = in_words("gaps", drawn.gap)
+  gaps = in_words("gaps", drawn.outer_gap)
   last = @bols.last_where(bol => bol != :rest) else panic("a tihai has a stroke")
   "✓ From {@place(drawn.start)}, with {gaps}, the last {last.name} lands on sam."
     + " Your {if @start is none { "gap" } else { "start" }} stays as you edit."
-    + " Tab tries gaps of {drawn.gap + @spacing()} pulse"
+    + " Tab tries gaps of {drawn.outer_gap + @spacing()} pulse"
 }
 
 fn Notebook.chakradar_verdict(self, drawn: Found, gap: Int) -> Text {
   if @start is some(chosen) and chosen != drawn.start {
-    near = @nearest(chosen).map(found => "{@place(found.start)}, pause {found.gap}.")
+    near = @nearest(chosen).map(found => "{@place(found.start)}, pause {found.outer_gap}.")
     return "✗ A start on {@place(chosen)} can't work: with gap {gap}, no pause lands on sam."
       + " Nearest (Enter): {near.join(" As near: ")} ╭"
   }
@@ -230,24 +232,24 @@ fn Notebook.chakradar_verdict(self, drawn: Found, gap: Int) -> Text {
   kind = if @is_farmaishi(drawn) { "Farmaishi" } else { "Chakradar" }
   held = if @wants_farmaishi { "farmaishi" } else if @start is none { "pause" } else { "start" }
   "✓ {kind} from {@place(drawn.start)}, with {in_words("gaps", gap)}"
-    + " and {in_words("pauses", drawn.gap)}. Your {held} stays as you edit."
-    + " Tab tries pauses of {drawn.gap + @spacing()} pulse"
+    + " and {in_words("pauses", drawn.outer_gap)}. Your {held} stays as you edit."
+    + " Tab tries pauses of {drawn.outer_gap + @spacing()} pulse"
 }
 
 fn in_words(silences: Str, pulses: Int) -> Text {
   if pulses == 0 { "no {silences}" } else { "{silences} of {pulses.with_noun("pulse", "pulses")}" }
 }
 
-fn Notebook.offer(self, gap: Int) -> Text {
-  found = @with_gap(gap) else panic("every gap has a start")
-  page = write_out(@plan(), found.start, gap)
+fn Notebook.offer(self, outer_gap: Int) -> Text {
+  found = @with_outer_gap(outer_gap) else panic("every outer_gap has a start")
+  page = write_out(@plan(), found.start, outer_gap)
   last = page.find_last_where(bol => bol != :rest) else panic("a tihai has a stroke")
   sams = List
     .filled_by(last, pulse => pulse > found.start and pulse % @pulses() == 0)
     .count(is_crossed => is_crossed)
   crossing = if sams == 0 { "" } else { " crosses {sams.with_noun("sam", "sams")}" }
   name = if @inner_gap is none { "gap" } else if @is_farmaishi(found) { "★ pause" } else { "pause" }
-  "│ {name} {gap} from {@place(found.start)}{crossing} │"
+  "│ {name} {outer_gap} from {@place(found.start)}{crossing} │"
 }
 
 fn Notebook.check(self, screen: Str) {
@@ -275,7 +277,9 @@ fn Notebook.check(self, screen: Str) {
   expect text.contains(
     if @inner_gap is some(gap) { @chakradar_verdict(found, gap) } else { @verdict(found) }
   )
-  for row in 0..5 { expect text.contains(@offer(max(found.gap - 2, 0) + row)) }
+  for row in 0..5 {
+    expect text.contains(@offer(max(found.outer_gap - 2, 0) + row))
+  }
 }
 
 // The screen has to be wide enough for the whole phrase.

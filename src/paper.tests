@@ -24,10 +24,10 @@ pub fn ends_on_sam(page: [Bol], cycle_pulses: Int) -> Bool {
 }
 
 // Tries each outer gap, up to two cycles long. A stroke in the lead-in isn't enough for a tihai.
-pub fn gaps_that_land(plan: Plan, start: Int) -> List<Int> {
+pub fn outer_gaps_that_land(plan: Plan, start: Int) -> List<Int> {
   if plan.phrase.all(bol => bol == :rest) { return [] }
-  gaps = List.filled_by(2 * plan.cycle_pulses + 1, gap => gap)
-  gaps.filter(gap => ends_on_sam(write_out(plan, start, gap), plan.cycle_pulses))
+  outer_gaps = List.filled_by(2 * plan.cycle_pulses + 1, outer_gap => outer_gap)
+  outer_gaps.filter(outer_gap => ends_on_sam(write_out(plan, start, outer_gap), plan.cycle_pulses))
 }
 
 // Writes the chakradar out with just one stroke to a phrase, its last, and no lead-in that sounds.

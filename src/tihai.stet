@@ -3,13 +3,14 @@
 //
 // A round is the lead-in and the phrase three times, with two equal gaps. A plain tihai is one
 // round, and a chakradar is three, with two equal pauses. Either lands by its start and its *outer
-// gap*, which is the gap of a plain tihai and the pause of a chakradar.
+// gap*, which is the gap of a plain tihai and the pause of a chakradar. "Gap" alone is always the
+// silence between repetitions of the phrase, which in a chakradar is also called the *inner gap*.
 import ./phrase { Bol }
 import ./rhythm
 
 // These ranges aren't musical limits. They only keep the arithmetic from overflowing.
 pub type CyclePulses = Int where 1 <= it < 1 << 32
-pub type Gap = Int where 0 <= it <= max_gap
+pub type Gap = Int where 0 <= it <= max_gap  // The length of an inner or an outer gap.
 
 pub const max_gap = (1 << 32) - 1
 
@@ -94,38 +95,38 @@ pub spec fn Tihai.is_from(self, plan: Plan, start: Int) -> Bool {
 }
 
 // Whether the same plan would land with another start and outer gap.
-spec fn Tihai.would_land(self, start: Int, gap: Int) -> Bool {
-  gap >= 0 and @plan.lands(@last_stroke, start, gap)
+spec fn Tihai.would_land(self, start: Int, outer_gap: Int) -> Bool {
+  outer_gap >= 0 and @plan.lands(@last_stroke, start, outer_gap)
 }
 
-spec fn Tihai.no_shorter_gap_from(self, start: Int) -> Bool {
-  every gap in 0..@outer_gap { not @would_land(start, gap) }
+spec fn Tihai.no_shorter_outer_gap_from(self, start: Int) -> Bool {
+  every outer_gap in 0..@outer_gap { not @would_land(start, outer_gap) }
 }
 
-spec fn Tihai.no_gap_from(self, start: Int) -> Bool {
-  every gap: Int { not @would_land(start, gap) }
+spec fn Tihai.no_outer_gap_from(self, start: Int) -> Bool {
+  every outer_gap: Int { not @would_land(start, outer_gap) }
 }
 
-// No gap of any length lands from the start, and the two tihais are from the pulses next to it,
-// each with its shortest gap.
+// No outer gap of any length lands from the start, and the two tihais are from the pulses next to
+// it, each with its shortest outer gap.
 pub spec fn Miss.is_right(self, plan: Plan) -> Bool {
   @earlier.is_from(plan, (@start + plan.cycle_pulses - 1) % plan.cycle_pulses)
     and @later.is_from(plan, (@start + 1) % plan.cycle_pulses)
-    and @earlier.no_shorter_gap_from(@earlier.start)
-    and @later.no_shorter_gap_from(@later.start)
-    and @later.no_gap_from(@start)
+    and @earlier.no_shorter_outer_gap_from(@earlier.start)
+    and @later.no_shorter_outer_gap_from(@later.start)
+    and @later.no_outer_gap_from(@start)
 }
 
 // This is the tihai to show for a chosen start. It begins there, or else nothing can and it begins
-// a pulse away. Of those that are as near, none has a shorter gap.
+// a pulse away. Of those that are as near, none has a shorter outer gap.
 pub spec fn Tihai.is_best_for(self, chosen: Int) -> Bool {
-  if @start == chosen { return @no_shorter_gap_from(chosen) }
+  if @start == chosen { return @no_shorter_outer_gap_from(chosen) }
   before = (chosen + @plan.cycle_pulses - 1) % @plan.cycle_pulses
   after = (chosen + 1) % @plan.cycle_pulses
-  @no_gap_from(chosen)
+  @no_outer_gap_from(chosen)
     and (@start == before or @start == after)
-    and @no_shorter_gap_from(before)
-    and @no_shorter_gap_from(after)
+    and @no_shorter_outer_gap_from(before)
+    and @no_shorter_outer_gap_from(after)
 }
 
 // Returns the tihai that lands from this start with the shortest outer gap, or else the nearest
@@ -134,13 +135,13 @@ pub fn from_start(plan: Plan, start: Size) -> Outcome {
   require start < plan.cycle_pulses
   claim (result is :no_stroke) == plan.phrase.all(bol => bol == :rest)
   claim if result is :lands(found) {
-    found.is_from(plan, start) and found.no_shorter_gap_from(start)
+    found.is_from(plan, start) and found.no_shorter_outer_gap_from(start)
   }
 
   claim if result is :misses(miss) { miss.start == start and miss.is_right(plan) }
 
   last_stroke = plan.phrase.find_last_where(bol => bol != :rest) else return :no_stroke
-  if shortest_gap(plan, last_stroke, start) is some(outer_gap) {
+  if shortest_outer_gap(plan, last_stroke, start) is some(outer_gap) {
     return :lands(Tihai { plan, start, outer_gap, last_stroke })
   }
 
@@ -157,19 +158,19 @@ fn neighbor(plan: Plan, last_stroke: Size, start: Size) -> Tihai {
   proved require start < plan.cycle_pulses and is_last_stroke(plan.phrase, last_stroke)
   proved require (start + plan.lead_in.size + last_stroke) % 2 == 0
 
-  outer_gap = shortest_gap(plan, last_stroke, start) else panic("every other start works")
+  outer_gap = shortest_outer_gap(plan, last_stroke, start) else panic("every other start works")
   Tihai { plan, start, outer_gap, last_stroke }
 }
 
 // The outer gaps add an even number of pulses. So they can't make up an odd shortfall, unless the
 // cycle is odd too, and then they can reach the sam after.
-fn shortest_gap(plan: Plan, last_stroke: Size, start: Size) -> Gap? {
+fn shortest_outer_gap(plan: Plan, last_stroke: Size, start: Size) -> Gap? {
   claim (result is none)
     == (plan.cycle_pulses % 2 == 0 and (start + plan.lead_in.size + last_stroke) % 2 == 1)
-  claim if result is some(gap) { plan.lands(last_stroke, start, gap) }
-  claim every gap: Int {
-    if gap >= 0 and plan.lands(last_stroke, start, gap) {
-      result is some(shortest) and shortest <= gap
+  claim if result is some(outer_gap) { plan.lands(last_stroke, start, outer_gap) }
+  claim every outer_gap: Int {
+    if outer_gap >= 0 and plan.lands(last_stroke, start, outer_gap) {
+      result is some(shortest) and shortest <= outer_gap
     }
   }
 
@@ -179,20 +180,20 @@ fn shortest_gap(plan: Plan, last_stroke: Size, start: Size) -> Gap? {
 }
 
 // The outer gaps that land from one start are this far apart.
-pub fn Tihai.gap_spacing(self) -> Int {
+pub fn Tihai.outer_gap_spacing(self) -> Int {
   if @plan.cycle_pulses % 2 == 0 { @plan.cycle_pulses / 2 } else { @plan.cycle_pulses }
 }
 
 // Tihais whose outer gaps are that far apart, or a multiple of it, have the same start.
 pub proof fn spacing_keeps_start(one: Tihai, other: Tihai, steps: Int) {
   require other.plan == one.plan
-  require other.outer_gap == one.outer_gap + steps * one.gap_spacing()
+  require other.outer_gap == one.outer_gap + steps * one.outer_gap_spacing()
   claim other.start == one.start
 
   spec length = one.plan.cycle_pulses
   spec added = if length % 2 == 0 { steps } else { 2 * steps }
 
-  // The two gaps together add whole cycles, so the starts are whole cycles apart.
+  // The two outer gaps together add whole cycles, so the starts are whole cycles apart.
   prove 2 * (other.outer_gap - one.outer_gap) == added * length
   spec apart = other.landing() / length - one.landing() / length - added
   prove other.start - one.start == apart * length

@@ -1,4 +1,4 @@
-import ./paper { ends_on_sam, farmaishi_strokes, gaps_that_land, write_out }
+import ./paper { ends_on_sam, farmaishi_strokes, outer_gaps_that_land, write_out }
 
 type SmallCycle = Int where 1 <= it <= 40
 type SmallGap = Int where 0 <= it <= 90
@@ -26,12 +26,12 @@ test "a tihai matches one that's written out, and ends on sam" (
   lead_in: List<Bol>,
   bols: List<Bol>,
   cycle_pulses: SmallCycle,
-  gap: SmallGap,
+  outer_gap: SmallGap,
   inner_gap: SmallGap?,
 ) {
   plan = Plan { lead_in, phrase: bols, cycle_pulses, inner_gap }
-  tihai = Tihai.with_outer_gap(plan, gap) else return
-  page = write_out(plan, tihai.start, gap)
+  tihai = Tihai.with_outer_gap(plan, outer_gap) else return
+  page = write_out(plan, tihai.start, outer_gap)
   expect ends_on_sam(page, cycle_pulses)
   for pulse in -2..page.size + 2 { expect tihai.bol_at(pulse) == (page.get(pulse) else :rest) }
 }
@@ -87,19 +87,19 @@ test "a lead-in alone has no tihai" {
 
 fn check_against_paper(plan: Plan, start: Size) {
   cycle_pulses = plan.cycle_pulses
-  gaps = gaps_that_land(plan, start)
+  outer_gaps = outer_gaps_that_land(plan, start)
   match from_start(plan, start) {
     :no_stroke => expect plan.phrase.all(bol => bol == :rest)
     :lands(tihai) => {
-      expect tihai.start == start and tihai.outer_gap == gaps[0]
-      expect gaps[1] == tihai.outer_gap + tihai.gap_spacing()
+      expect tihai.start == start and tihai.outer_gap == outer_gaps[0]
+      expect outer_gaps[1] == tihai.outer_gap + tihai.outer_gap_spacing()
     }
     :misses(miss) => {
-      expect gaps.is_empty()
+      expect outer_gaps.is_empty()
       expect (miss.earlier.start + 1) % cycle_pulses == start
       expect miss.later.start == (start + 1) % cycle_pulses
       for near in [miss.earlier, miss.later] {
-        expect near.outer_gap == gaps_that_land(plan, near.start)[0]
+        expect near.outer_gap == outer_gaps_that_land(plan, near.start)[0]
         expect miss.nearest().outer_gap <= near.outer_gap
       }
     }

@@ -204,11 +204,11 @@ fn offers(piece: Composition) {
     border_style: styles.muted,
     () => {
       current = piece.shown() else return
-      first_gap = max(current.outer_gap - offer_rows / 2, 0)
+      first_outer_gap = max(current.outer_gap - offer_rows / 2, 0)
       for row in 0..offer_rows {
-        gap = Gap.of(first_gap + row) else break
-        offer = piece.offer(gap) else panic("the phrase has a stroke")
-        style = if gap == current.outer_gap { styles.selected } else { styles.plain }
+        outer_gap = Gap.of(first_outer_gap + row) else break
+        offer = piece.offer(outer_gap) else panic("the phrase has a stroke")
+        style = if outer_gap == current.outer_gap { styles.selected } else { styles.plain }
         ui.label(words.offer(offer, piece.subdivision), style: style)
       }
     },

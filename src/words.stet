@@ -13,7 +13,7 @@ pub fn place(pulse: Size, subdivision: Count) -> Text {
   if within == 0 { "beat {beat}" } else { "beat {beat}+{within}/{subdivision}" }
 }
 
-pub fn outer_gap(is_chakradar: Bool) -> Str {
+pub fn outer_gap_noun(is_chakradar: Bool) -> Str {
   if is_chakradar { "pause" } else { "gap" }
 }
 
@@ -48,8 +48,8 @@ pub fn choice(held: Held, tihai: Tihai) -> Text {
   }
 
   stays = "Your {chosen} stays as you edit."
-  longer = Gap.of(tihai.outer_gap + tihai.gap_spacing()) else return stays
-  "{stays} Tab tries {silences(outer_gap(tihai.plan.is_chakradar()), longer)} from here."
+  longer = Gap.of(tihai.outer_gap + tihai.outer_gap_spacing()) else return stays
+  "{stays} Tab tries {silences(outer_gap_noun(tihai.plan.is_chakradar()), longer)} from here."
 }
 
 pub fn missing(miss: Miss, subdivision: Count) -> Text {
@@ -67,14 +67,18 @@ pub fn nearest(miss: Miss, subdivision: Count) -> Text {
 
   // A chakradar needs the shorter words, to fit on a row of 80 columns.
   opening = if drawn.plan.is_chakradar() { "Nearest (Enter)" } else { "Enter takes the nearest" }
-  advice = "{opening}: {start_and_gap(drawn, subdivision)}."
+  advice = "{opening}: {start_and_outer_gap(drawn, subdivision)}."
 
   // In a cycle of two pulses, the one before is also the one after.
-  if other == drawn { advice } else { "{advice} As near: {start_and_gap(other, subdivision)}." }
+  if other == drawn {
+    advice
+  } else {
+    "{advice} As near: {start_and_outer_gap(other, subdivision)}."
+  }
 }
 
-fn start_and_gap(tihai: Tihai, subdivision: Count) -> Text {
-  "{place(tihai.start, subdivision)}, {outer_gap(tihai.plan.is_chakradar())} {tihai.outer_gap}"
+fn start_and_outer_gap(tihai: Tihai, subdivision: Count) -> Text {
+  "{place(tihai.start, subdivision)}, {outer_gap_noun(tihai.plan.is_chakradar())} {tihai.outer_gap}"
 }
 
 // Each refusal fits on a row of 80 columns, so that it takes none from the grid.
@@ -135,12 +139,12 @@ pub fn offers_title(piece: Composition) -> Text {
 
 // One row of the list of tihais that land.
 pub fn offer(tihai: Tihai, subdivision: Count) -> Text {
-  noun = outer_gap(tihai.plan.is_chakradar())
-  gap = "{noun} {"{tihai.outer_gap}".pad_end(3)}"
+  noun = outer_gap_noun(tihai.plan.is_chakradar())
+  outer_gap = "{noun} {"{tihai.outer_gap}".pad_end(3)}"
   start = "from {place(tihai.start, subdivision)}".pad_end(17)
   sams_crossed = tihai.landing() / tihai.plan.cycle_pulses - 1
   crossing = if sams_crossed > 0 { "crosses {sams_crossed.with_noun("sam", "sams")}" } else { "" }
-  row = "{gap} {start} {crossing}"
+  row = "{outer_gap} {start} {crossing}"
   if not tihai.plan.is_chakradar() { return row }
   if tihai.is_farmaishi() { "★ {row}" } else { "  {row}" }
 }
