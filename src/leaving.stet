@@ -12,7 +12,7 @@ import ./unsaved
 
 pub fn begin(edit app: App, folder: Path, goal: Goal) {
   claim app.recites_as(old app)
-  claim is_the_only_way_to_list(old app, app)
+  claim go_on called or app.dialog is some(:unsaved(_, _))
   claim before go_on(_, _, _) { ask_if_unsaved returned false }
 
   if not ask_if_unsaved(edit app, folder, goal) { go_on(edit app, folder, goal) }
@@ -68,7 +68,7 @@ fn list(edit app: App, folder: Path, is_work_discarded: Bool) {
 
 // `open_chosen` trusts the list to say whether the student discarded their work, so no other code
 // may put one up. `view.show` claims that of every event. Its proof is too long to make in one
-// piece, so the keys, the dialogs, `saving.save` and `begin` each claim it of their share.
+// piece, so the keys, the dialogs and `saving.save` each claim it of their share.
 pub spec fn is_the_only_way_to_list(before: App, after: App) -> Bool {
   not after.lists_compositions()
     or before.lists_compositions()
