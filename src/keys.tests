@@ -241,7 +241,7 @@ fn in_words(silences: Str, pulses: Int) -> Text {
 }
 
 fn Notebook.offer(self, outer_gap: Int) -> Text {
-  found = @with_outer_gap(outer_gap) else panic("every outer_gap has a start")
+  found = @with_outer_gap(outer_gap) else panic("every outer gap has a start")
   page = write_out(@plan(), found.start, outer_gap)
   last = page.find_last_where(bol => bol != :rest) else panic("a tihai has a stroke")
   sams = List
