@@ -1,9 +1,28 @@
-// A teacher's worked examples of lead-ins and chakradars. Pulses are counted from 1, at the start.
+// A teacher's worked examples. Pulses are counted from 1, at the start.
 import system { FakeDisk, FakeLog }
 import ./reading { marked_pulses, recited }
-import ./student { Student, ctrl_u, down, escape, in_new_window, left, lesson, right, up }
+import ./student {
+  Student, ctrl_u, down, escape, expect_to_see, in_new_window, left, lesson, right, screen_after,
+  up,
+}
 
 with Fs, Disk, FileInfo, FileControl = FakeDisk.new(), Log = FakeLog.new()
+
+test "the first tihai in README.md is composed, recited, saved and opened again" {
+  var student = in_new_window(), next_time = in_new_window()
+  expect student.press("{ctrl_u}1ied{up}{up}") == screen_after(lesson + down)
+  expect_to_see(student.press(right), ["beat 8 can't work", "beat 9, gap 0", "beat 7, gap 1"])
+  expect student.press("\r").contains("✓ From beat 9, with no gaps")
+
+  expect student.press(" ").contains("▶ Come in on beat 9: 4")
+  expect student.wait(12s).contains("▶ Sam!")
+  expect not student.wait(1s).contains("▶")
+
+  expect student.press("sfirst\r").contains("Saved as first.")
+  _ = student.press("q")
+  expect student.session.has_quit()
+  expect_to_see(next_time.press("o\r"), ["Phrase (3)  ti te dha", "✓ From beat 9, with no gaps"])
+}
 
 test "a lead-in brings the opening example's start forward" {
   var student = in_new_window()
